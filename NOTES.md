@@ -1,0 +1,14 @@
+# Notes
+
+## Open questions
+- **May a street reopen between two passes?** Today it does, if the margins leave a gap between them. Longer margins close the gap.
+- **Do planners, traffic staff and volunteer leads have different rights?** Today they're all organizers, who may change anything. Marshals only read.
+- **What if a reroute bypasses the junction where the turnaround branches off?** Today it's refused until someone moves or removes the turnaround.
+
+## Rules that must always hold
+1. The course is one continuous route, and a reroute changes only the stretch that it names.
+2. The course is 42,195 m whenever the turnaround can make it so. Otherwise it's as near as it can be, and the shortfall or excess is shown to the meter.
+3. Kilometer marker N stands where a runner has run N km, and a pinned station stays where it was pinned.
+4. No runner meets traffic: a street or a junction is closed for every pass, from before the fastest runner until after the slowest.
+5. Everyone's mirror is the saved course, and a marshal gets every changed closing time of their own junctions, and of no others.
+6. A confirmed change is never lost, to a crash or to a colleague who rerouted without having seen it.
