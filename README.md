@@ -1,0 +1,2 @@
+# Marathon Course Table
+A TCP server where organizers plan one marathon's course together.

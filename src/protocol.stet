@@ -1,0 +1,62 @@
+// Reads a client's line as a change to the plan. README.md lists the commands.
+import ./plan { Change }
+import ./refusal { Refusal }
+import ./schedule { Margin, Margins, Pace, Paces, TimeOfDay }
+
+table usage(command: Str) -> Str? {
+  "START"   => "START hh:mm"
+  "PACES"   => "PACES fastest slowest"
+  "MARGINS" => "MARGINS before after"
+  else      => none
+}
+
+pub fn parse(line: [u8]) -> Change {
+  text = line.utf8() else fail Refusal.unknown_command
+  match text.words().list() {
+    ["START", time] => :set_start(parse_time(time))
+    ["PACES", fastest, slowest] => :set_paces(parse_paces(fastest, slowest))
+    ["MARGINS", before, after] => {
+      :set_margins(Margins { before: parse_margin(before), after: parse_margin(after) })
+    }
+    [command, ..] => fail Refusal.usage(usage(command) else fail Refusal.unknown_command)
+    [] => fail Refusal.unknown_command
+  }
+}
+
+// Reads "2:50" as 170, whether that's hours and minutes or minutes and seconds.
+fn parse_sixtieths(word: Str) -> Int? {
+  (left, rest) = word.cut(':')
+  right = try rest
+  whole = try left.parse_digits(10)
+  sixtieths = try right.parse_digits(10)
+  if right.size == 2 and whole < 60 and sixtieths < 60 { Int(whole * 60 + sixtieths) } else { none }
+}
+
+fn parse_time(word: Str) -> TimeOfDay {
+  if parse_sixtieths(word) is some(minutes) and TimeOfDay.of(minutes * 60) is some(time) {
+    return time
+  }
+
+  fail Refusal.bad_value("a time from 00:00 to 23:59")
+}
+
+fn parse_pace(word: Str) -> Pace {
+  if parse_sixtieths(word) is some(seconds) and Pace.of(seconds) is some(pace) { return pace }
+  fail Refusal.bad_value("a pace from 0:01 to 59:59")
+}
+
+fn parse_paces(first: Str, second: Str) -> Paces {
+  fastest = parse_pace(first)
+  slowest = parse_pace(second)
+  if fastest > slowest { fail Refusal.bad_value("the faster pace first") }
+  Paces { fastest, slowest }
+}
+
+fn parse_margin(word: Str) -> Margin {
+  Margin.of(parse_number(word)) else fail Refusal.bad_value("at most 1440 minutes")
+}
+
+fn parse_number(word: Str) -> Size {
+  if word.parse_digits(10) is some(digits) and Size.of(digits) is some(number) { return number }
+  fail Refusal.bad_value("a whole number")
+}

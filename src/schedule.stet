@@ -1,0 +1,19 @@
+// The race's timing: when runners reach a distance, and how long a closing has to last.
+
+pub const seconds_per_day = 24 * 60 * 60
+
+// A time is in seconds from the midnight that begins race day.
+pub type TimeOfDay = Int where 0 <= it < seconds_per_day
+pub type Pace = Int where 1 <= it < 60 * 60     // In seconds per kilometer.
+pub type Margin = Int where 0 <= it <= 24 * 60  // In minutes.
+
+pub data Paces { fastest: Pace, slowest: Pace } where fastest <= slowest
+
+// How long a street is closed before the first runner, and after the last.
+pub data Margins { before: Margin, after: Margin }
+
+pub data Schedule {
+  start: TimeOfDay = 9 * 60 * 60,
+  paces: Paces = Paces { fastest: 170, slowest: 540 },
+  margins: Margins = Margins { before: 15, after: 10 },
+}
