@@ -8,6 +8,7 @@ import tasks
 import server/listener
 import server/saved_state
 import ./plan { database }
+import ./staff { Staff }
 import ./talk
 
 data Options is cli.Cli {
@@ -18,19 +19,20 @@ data Options is cli.Cli {
 fn main() {
   system.private_file_modes()
   options = cli.read<Options>("course-table")
+  team = staff.from_env()
   folder: Path = options.data?.path() else "data"
   with saved_state.Store = database.open_in(folder) {
-    database.upkeep().run(() => serve(options.listen))
+    database.upkeep().run(() => serve(options.listen, team))
   }
 }
 
-fn serve(address: net.Address) {
+fn serve(address: net.Address, team: Staff) {
   has_listened = listener.serve(
     address.host,
     address.port,
     talk.options,
     port => Console.line("listening on {address.line_with_port(port)}"),
-    connection => talk.handle_connection(edit connection),
+    connection => talk.handle_connection(edit connection, team),
     talk.send_goodbye,
   )
   if not has_listened { tasks.quit(1) }

@@ -10,6 +10,13 @@ table usage(command: Str) -> Str? {
   else      => none
 }
 
+// Returns the token in a connection's first line.
+pub fn parse_hello(line: [u8]) -> Text {
+  text = line.utf8() else fail Refusal.not_signed_in
+  ["HELLO", token] = text.words().list() else fail Refusal.not_signed_in
+  token
+}
+
 pub fn parse(line: [u8]) -> Change {
   text = line.utf8() else fail Refusal.unknown_command
   match text.words().list() {

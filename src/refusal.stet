@@ -1,5 +1,12 @@
 // Why a request was refused. A refused request changes nothing.
-pub type Refusal = unknown_command | usage(form: Text) | bad_value(expected: Text)
+pub type Refusal =
+  | unknown_command
+  | usage(form: Text)
+  | bad_value(expected: Text)
+  | not_signed_in
+  | wrong_token
+  | too_many_tries
+  | not_an_organizer
 
 // One word for programs, and then a sentence for people.
 pub fn Refusal.explain(self) -> Text {
@@ -7,5 +14,9 @@ pub fn Refusal.explain(self) -> Text {
     :unknown_command => "unknown that isn't a command"
     :usage(form) => "usage {form}"
     :bad_value(expected) => "value expected {expected}"
+    :not_signed_in => "denied begin with HELLO and your token"
+    :wrong_token => "denied nobody has that token"
+    :too_many_tries => "denied there were too many wrong tokens, so try again later"
+    :not_an_organizer => "denied only an organizer may change the course"
   }
 }

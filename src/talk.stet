@@ -6,7 +6,9 @@ import server/rules
 import ./plan { database }
 import ./protocol
 import ./refusal { Refusal }
+import ./staff { Member, Staff }
 
+const max_hello_size = 1 << 10
 const max_line_size = 128 << 10
 
 pub const options: listener.Options = listener.Options {
@@ -15,10 +17,17 @@ pub const options: listener.Options = listener.Options {
   shutdown_timeout: 4s,
 }
 
-pub fn handle_connection(edit connection: listener.Connection) {
+pub fn handle_connection(edit connection: listener.Connection, team: Staff) {
+  connection.mark_idle()
+  hello = connection.read_line(max_hello_size)
+  member = team.sign_in(connection.socket, protocol.parse_hello(hello)) catch reason {
+    return connection.send("ERR {reason.explain()}\n")
+  }
+
+  connection.send("OK {member.name} {member.role}\n")
   loop {
     connection.mark_idle()
-    reply = respond(connection.read_line(max_line_size))
+    reply = respond(connection.read_line(max_line_size), member)
     connection.send("{reply.line}\n")
     if reply.is_last { return }
   }
@@ -26,8 +35,8 @@ pub fn handle_connection(edit connection: listener.Connection) {
 
 data Reply { line: Text, is_last: Bool = false }
 
-fn respond(line: [u8]) -> Reply {
-  revision = save_change(line) catch e {
+fn respond(line: [u8], member: Member) -> Reply {
+  revision = save_change(line, member) catch e {
     return match e {
       // After an unknown command, the client may be speaking another protocol.
       Refusal(reason) => Reply {
@@ -48,8 +57,9 @@ fn respond(line: [u8]) -> Reply {
   Reply { line: "OK {revision}" }
 }
 
-fn save_change(line: [u8]) -> Int {
+fn save_change(line: [u8], member: Member) -> Int {
   change = protocol.parse(line)
+  if member.role is not :organizer { fail Refusal.not_an_organizer }
   database.change(rules.no_caller(), (plan, _) => plan.apply(change))
 }
 
