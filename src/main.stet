@@ -7,6 +7,7 @@ import system
 import tasks
 import server/listener
 import server/saved_state
+import ./mirror { SheetCache, Sheets }
 import ./plan { database }
 import ./staff { Staff }
 import ./talk
@@ -21,7 +22,7 @@ fn main() {
   options = cli.read<Options>("course-table")
   team = staff.from_env()
   folder: Path = options.data?.path() else "data"
-  with saved_state.Store = database.open_in(folder) {
+  with saved_state.Store = database.open_in(folder), Sheets = SheetCache {} {
     database.upkeep().run(() => serve(options.listen, team))
   }
 }

@@ -1,61 +1,99 @@
 // These tests run the real main on a simulated network, disk and clock.
-import server/scenarios { power_loss, set_disk_fault, start, write_bytes }
+import server/scenarios {
+  power_loss, set_disk_fault, start, write_bytes, wait, checkpoint, send_sigterm,
+}
+import ./client { sign_in }
 
 with scenarios
 
-// Ann and Bo are organizers, and Max and Mia are marshals.
+// Ann and Bo are organizers, and Mia and Tom are marshals.
 const settings: [Str] = [
   "--listen",
   "127.0.0.1:8090",
   "ORGANIZERS=ann:secret-token-of-ann,bo:secret-token-of-bo",
-  "MARSHALS=max:secret-token-of-max,mia:secret-token-of-mia",
+  "MARSHALS=mia:secret-token-of-mia,tom:secret-token-of-tom",
 ]
 
 fn with_server(scenario: fn()) { scenarios.run(main, settings: settings, scenario) }
 
-// Sends a line on the named connection, which stays open, and returns what arrives.
-fn send(connection: Str, line: Str) -> Text {
-  write_bytes(connection, "{line}\n", 10s).bytes().utf8_lossy()
-}
-
-fn sign_in(name: Str) {
-  expect send(name, "HELLO secret-token-of-{name}").starts_with("OK {name} ")
-}
+// ## Connections
 
 test "a client has to begin with a known token" {
   with_server(() => {
     first_line = each("HELLO guess", "HELLO", "START 8:00")
     reply = write_bytes("stranger", "{first_line}\nSTART 8:00\n", 1s)
     expect reply.bytes().starts_with("ERR denied") and reply.is_closed()
-
-    sign_in("ann")
-    expect send("ann", "START 8:00") == "OK 1\n"
+    expect sign_in("ann").revision == 0
   })
 }
 
 test "a marshal can't change anything" {
   with_server(() => {
-    sign_in("max")
-    expect send("max", "START 8:00") == "ERR denied only an organizer may change the course\n"
-  })
-}
-
-test "a confirmed change survives a power failure" {
-  with_server(() => {
-    sign_in("ann")
-    expect send("ann", "START 8:00") == "OK 1\n"
-    power_loss()
-    start([])
-    sign_in("bo")
-    expect send("bo", "MARGINS 5 5") == "OK 2\n"
+    var mia = sign_in("mia")
+    expect mia.ask("START 8:00") == "ERR denied only an organizer may change the course"
+    expect sign_in("ann").revision == 0
   })
 }
 
 test "a slip in a command keeps the connection, and a line that isn't a command closes it" {
   with_server(() => {
-    sign_in("ann")
+    _ = sign_in("ann")
     reply = write_bytes("ann", "START\nEAT pears\nSTART 8:00\n", 1s)
     expect reply.bytes() == "ERR usage START hh:mm\nERR unknown that isn't a command\n"
     expect reply.is_closed()
+  })
+}
+
+test "a shutdown tells a listening client, and doesn't wait for it" {
+  with_server(() => {
+    _ = sign_in("mia")
+    since = checkpoint()
+    send_sigterm()
+    expect since.exit_codes() == [0]
+    expect checkpoint().at - since.at < 3000
+    expect write_bytes("mia", "", 1s).bytes() == "BYE the server is stopping\n"
+  })
+}
+
+// ## Mirrors
+
+test "a client that has been silent for an hour is sent just the rows that change" {
+  with_server(() => {
+    var ann = sign_in("ann"), mia = sign_in("mia")
+    expect mia.updates == ["SET start 09:00:00", "SET paces 2:50 9:00", "SET margins 15 10"]
+
+    wait(1h, jumps: 5)
+    expect ann.ask("PACES 3:00 10:05") == "OK 1"
+    mia.listen()
+    for client in [ann, mia] {
+      expect client.updates == ["SET paces 3:00 10:05"] and client.revision == 1
+    }
+  })
+}
+
+// ## Saving
+
+test "a confirmed change survives a power failure" {
+  with_server(() => {
+    var ann = sign_in("ann")
+    expect ann.ask("START 8:00") == "OK 1"
+    power_loss()
+    start([])
+    bo = sign_in("bo")
+    expect bo.rows == ann.rows and bo.revision == ann.revision
+  })
+}
+
+test "nobody sees a change that couldn't be saved" {
+  with_server(() => {
+    var ann = sign_in("ann"), mia = sign_in("mia")
+    set_disk_fault(:full)
+    expect ann.ask("START 8:00").starts_with("ERR unsaved")
+    mia.listen()
+    expect ann.updates.is_empty() and mia.updates.is_empty()
+
+    set_disk_fault(:ok)
+    expect ann.ask("MARGINS 5 5") == "OK 1"
+    expect ann.updates == ["SET margins 5 5"]
   })
 }

@@ -3,6 +3,7 @@ import error
 import net
 import server/listener
 import server/rules
+import ./mirror { Mirror }
 import ./plan { database }
 import ./protocol
 import ./refusal { Refusal }
@@ -24,12 +25,33 @@ pub fn handle_connection(edit connection: listener.Connection, team: Staff) {
     return connection.send("ERR {reason.explain()}\n")
   }
 
-  connection.send("OK {member.name} {member.role}\n")
+  connection.idle_timeout = forever  // A member may only listen. TCP keepalive drops a dead one.
+  var view = Mirror()
+  connection.send("{view.catch_up()}OK {member.name} {member.role}\n")
   loop {
-    connection.mark_idle()
-    reply = respond(connection.read_line(max_line_size), member)
-    connection.send("{reply.line}\n")
+    reply = respond(follow_until_line(edit connection, edit view), member)
+
+    // The update goes first, so that a client's mirror already has whatever a reply speaks of.
+    connection.send("{view.catch_up()}{reply.line}\n")
     if reply.is_last { return }
+  }
+}
+
+// Sends updates until the client's next line arrives, and returns that.
+fn follow_until_line(edit connection: listener.Connection, edit view: Mirror) -> List<u8> {
+  loop {
+    revision = view.revision()
+    news = database.watch(plan => plan.revision != revision) catch failure {
+      Log.line("can't watch the plan: {failure}")
+      fail listener.EndReason.aborted
+    }
+
+    connection.mark_idle()
+    if connection.read_line_or(max_line_size, news.key, () => news.is_due()) is some(line) {
+      return line
+    }
+
+    connection.send(view.catch_up())
   }
 }
 

@@ -1,0 +1,56 @@
+// A client for scenes, which keeps a mirror as README.md describes.
+import server/scenarios { write_bytes, write_bytes_until }
+
+pub data Client {
+  connection: Text,
+  rows: Map<Text, Text> = Map(),
+  revision: Int = -1,
+  updates: List<Text> = [],  // The SET and DEL lines that the latest call received.
+}
+
+pub fn sign_in(name: Str, connection: Str? = none) -> Client {
+  var client = Client { connection: connection else name }
+  expect client.ask("HELLO secret-token-of-{name}").starts_with("OK {name} ")
+  client
+}
+
+// Returns the reply, which is empty if none came.
+pub fn Client.ask(edit self, request: Str) -> Text {
+  received = write_bytes_until(@connection, "{request}\n", 10s, so_far => {
+    so_far.bytes().ends_with("\n") and so_far.bytes().utf8_lossy().lines().any(is_reply)
+  })
+
+  @take_in(received.bytes().utf8_lossy())
+}
+
+pub fn Client.listen(edit self) {
+  expect @take_in(write_bytes(@connection, "", 1s).bytes().utf8_lossy()) == ""
+}
+
+fn is_reply(line: Str) -> Bool { line.starts_with("OK ") or line.starts_with("ERR ") }
+
+// Applies the updates, and returns the other lines.
+fn Client.take_in(edit self, text: Str) -> Text {
+  @updates = []
+  var others = List<Text>()
+  for line in text.lines() {
+    match line.words().list() {
+      ["SET", key, ..] => {
+        @rows[key] = line.trim_prefix("SET {key} ")
+        @updates.push(line)
+      }
+      ["DEL", key] => {
+        expect @rows.swap_remove(key) is not none
+        @updates.push(line)
+      }
+      ["REV", number] => {
+        revision = number.to_int() else panic("a revision is a number")
+        expect revision > @revision
+        @revision = revision
+      }
+      else => others.push(line)
+    }
+  }
+
+  others.join("\n")
+}

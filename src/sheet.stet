@@ -1,0 +1,34 @@
+// Writes one revision of the plan out as the rows that clients mirror. README.md lists them.
+import ./plan { Plan }
+import ./rows { Rows }
+import ./schedule { Pace, Schedule, seconds_per_day }
+
+pub data Sheet { revision: Int, common: Rows = Rows() }
+
+pub fn of(plan: Plan) -> Sheet {
+  var sheet = Sheet { revision: plan.revision }
+  sheet.add_schedule(plan.schedule)
+  sheet
+}
+
+fn Sheet.add_schedule(edit self, timing: Schedule) {
+  @common["start"] = time_text(timing.start)
+  @common["paces"] = "{pace_text(timing.paces.fastest)} {pace_text(timing.paces.slowest)}"
+  @common["margins"] = "{timing.margins.before} {timing.margins.after}"
+}
+
+// ## Values
+
+// A time that isn't on race day ends with the number of days from it.
+fn time_text(time: Int) -> Text {
+  days = time.floor_div(seconds_per_day)
+  seconds = time.floor_mod(seconds_per_day)
+  clock = [seconds / 3600, seconds / 60 % 60, seconds % 60].map(part => part.zero_pad(2)).join(":")
+  if days == 0 { clock } else if days > 0 { "{clock}+{days}d" } else { "{clock}{days}d" }
+}
+
+fn pace_text(pace: Pace) -> Text { "{pace / 60}:{(pace % 60).zero_pad(2)}" }
+
+expect time_text(32_405) == "09:00:05"
+expect time_text(86_400) == "00:00:00+1d"
+expect time_text(-60) == "23:59:00-1d"
