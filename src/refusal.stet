@@ -7,6 +7,9 @@ pub type Refusal =
   | wrong_token
   | too_many_tries
   | not_an_organizer
+  | too_many(limit: Int, things: Text)
+  | no_junction(Text)
+  | no_way(from: Text, to: Text)
 
 // One word for programs, and then a sentence for people.
 pub fn Refusal.explain(self) -> Text {
@@ -18,5 +21,8 @@ pub fn Refusal.explain(self) -> Text {
     :wrong_token => "denied nobody has that token"
     :too_many_tries => "denied there were too many wrong tokens, so try again later"
     :not_an_organizer => "denied only an organizer may change the course"
+    :too_many(limit, things) => "limit there may be at most {limit} {things}"
+    :no_junction(junction) => "map {junction} isn't on the map"
+    :no_way(from, to) => "map no streets lead from {from} to {to}"
   }
 }

@@ -1,0 +1,118 @@
+// The street network, which is read from a map file when the server starts.
+import graph
+import ./names { Name }
+import ./refusal { Refusal }
+import ./streets { Junction, Street, StreetMeters, Walk }
+
+// These keep one command from making a course that's too large to mirror.
+const max_walk_streets = 2_000
+const max_walk_meters = 1_000_000
+const max_street_name_size = 200
+
+pub type City { listing: Listing, network: graph.Network, costs: List<u32> }
+
+// A junction's number is its node in the network, and a street's position is its edge.
+data Listing {
+  nodes: Map<Junction, Size> = Map(),
+  streets: List<Street> = [],
+  edges: Map<(Junction, Junction), Size> = Map(),
+}
+
+// ## Reading a map
+
+pub data BadMap { line_number: Int, problem: Literal }
+
+pub BadMap is Shown {
+  fn text(self) -> LogLine { "line {@line_number} of the map: {@problem}" }
+}
+
+pub fn parse(map: Str) -> City {
+  var listing = Listing {}
+  for index, line in map.lines() {
+    if line.is_blank() or line.trim_start().starts_with("#") { continue }
+    line_number = index + 1
+    street = parse_street(line, line_number)
+    if street.from == street.to or listing.edges.has((street.from, street.to)) {
+      fail BadMap { line_number, problem: "a loop or a parallel street needs a junction partway" }
+    }
+
+    listing.add(street)
+  }
+
+  ends =
+    listing.streets.map(street => (Int(listing.node(street.from)), Int(listing.node(street.to))))
+  network = graph.Network.undirected(listing.nodes.size, ends) else panic("each end is a node")
+  costs = listing.streets.map(street => u32(street.meters))
+  City { listing, network, costs }
+}
+
+fn parse_street(line: Str, line_number: Int) -> Street {
+  words = line.words().list()
+  [first, second, length, _, ..] = words
+    else fail BadMap { line_number, problem: "expected two junctions, a length and a name" }
+  (some(from), some(to)) = (Name.of(first), Name.of(second))
+    else fail BadMap { line_number, problem: "a junction is up to 40 of a-z, 0-9 and -" }
+  some(some(meters)) = length.to_int().map(number => StreetMeters.of(number))
+    else fail BadMap { line_number, problem: "a length is from 1 to 100000 whole meters" }
+
+  name = words[3..].join(" ")
+  if name.size > max_street_name_size or name.char_list().any(char => char.is_unsafe_to_print()) {
+    fail BadMap { line_number, problem: "a street's name is up to 200 bytes of printable text" }
+  }
+
+  Street { from, to, meters, name }
+}
+
+fn Listing.add(edit self, street: Street) {
+  for (from, to) in [(street.from, street.to), (street.to, street.from)] {
+    if not @nodes.has(from) { @nodes[from] = @nodes.size }
+    @edges[(from, to)] = @streets.size
+  }
+
+  @streets.push(street)
+}
+
+fn Listing.node(self, junction: Junction) -> Size {
+  @nodes.get(junction) else panic("the junction is on the map")
+}
+
+// ## Finding the way
+
+pub fn City.check_junction(self, junction: Junction) {
+  if not @listing.nodes.has(junction) { fail Refusal.no_junction(junction) }
+}
+
+pub fn City.street(self, from: Junction, to: Junction) -> Street? {
+  @street_leaving(from, try @listing.edges.get((from, to)))
+}
+
+fn City.street_leaving(self, from: Junction, edge: Size) -> Street {
+  street = @listing.streets[edge]
+  if street.from == from { street } else { street.reversed() }
+}
+
+// Goes from each waypoint to the next by the street that joins them, or else by the shortest way.
+pub fn City.trace(self, waypoints: [Junction]) -> Walk {
+  require not waypoints.is_empty()
+
+  for waypoint in waypoints { @check_junction(waypoint) }
+
+  var walk = Walk(waypoints[0])
+  for waypoint in waypoints[1..] {
+    for edge in @edges_between(walk.finish(), waypoint) {
+      walk.extend(@street_leaving(walk.finish(), edge))
+    }
+
+    if walk.streets.size > max_walk_streets { fail Refusal.too_many(max_walk_streets, "streets") }
+  }
+
+  if walk.meters() > max_walk_meters { fail Refusal.too_many(max_walk_meters, "meters") }
+  walk
+}
+
+fn City.edges_between(self, from: Junction, to: Junction) -> List<Size> {
+  if @listing.edges.get((from, to)) is some(edge) { return [edge] }
+  way = @network.shortest_path(@listing.node(from), @listing.node(to), @costs)
+    else fail Refusal.no_way(from, to)
+  way.edges.map(edge => Size(edge))
+}
