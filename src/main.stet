@@ -1,39 +1,42 @@
-// course-table --listen HOST:PORT [--data DIR]
+// course-table --listen HOST:PORT --map FILE [--data DIR]
 //
 // A server where organizers plan one marathon's course together. README.md has the protocol.
 import cli
+import io
 import net
 import system
 import tasks
 import server/listener
 import server/saved_state
+import ./city
 import ./mirror { SheetCache, Sheets }
 import ./plan { database }
-import ./staff { Staff }
-import ./talk
+import ./staff
+import ./talk { Setup }
 
 data Options is cli.Cli {
   listen: net.Address,  // where clients connect
+  map: cli.File,        // the street network
   data: cli.File?,      // the folder that holds the plan (data by default)
 }
 
 fn main() {
   system.private_file_modes()
   options = cli.read<Options>("course-table")
-  team = staff.from_env()
+  setup = Setup { team: staff.from_env(), town: city.parse(io.read_text(options.map.path())) }
   folder: Path = options.data?.path() else "data"
   with saved_state.Store = database.open_in(folder), Sheets = SheetCache {} {
-    database.upkeep().run(() => serve(options.listen, team))
+    database.upkeep().run(() => serve(options.listen, setup))
   }
 }
 
-fn serve(address: net.Address, team: Staff) {
+fn serve(address: net.Address, setup: Setup) {
   has_listened = listener.serve(
     address.host,
     address.port,
     talk.options,
     port => Console.line("listening on {address.line_with_port(port)}"),
-    connection => talk.handle_connection(edit connection, team),
+    connection => talk.handle_connection(edit connection, setup),
     talk.send_goodbye,
   )
   if not has_listened { tasks.quit(1) }

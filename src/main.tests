@@ -3,6 +3,7 @@ import server/scenarios {
   power_loss, set_disk_fault, start, write_bytes, wait, checkpoint, send_sigterm,
 }
 import ./client { sign_in }
+import ./seaford { draw_loop }
 
 with scenarios
 
@@ -10,11 +11,15 @@ with scenarios
 const settings: [Str] = [
   "--listen",
   "127.0.0.1:8090",
+  "--map",
+  "seaford.map",
   "ORGANIZERS=ann:secret-token-of-ann,bo:secret-token-of-bo",
   "MARSHALS=mia:secret-token-of-mia,tom:secret-token-of-tom",
 ]
 
-fn with_server(scenario: fn()) { scenarios.run(main, settings: settings, scenario) }
+fn with_server(scenario: fn()) {
+  scenarios.run(main, settings: settings, files: [("seaford.map", seaford.map)], scenario)
+}
 
 // ## Connections
 
@@ -76,7 +81,7 @@ test "a client that has been silent for an hour is sent just the rows that chang
 test "a confirmed change survives a power failure" {
   with_server(() => {
     var ann = sign_in("ann")
-    expect ann.ask("START 8:00") == "OK 1"
+    expect ann.ask(draw_loop) == "OK 1"
     power_loss()
     start([])
     bo = sign_in("bo")

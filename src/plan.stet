@@ -1,9 +1,20 @@
 // What the organizers have decided. Only this is saved, and all else is worked out from it.
 import server/saved_state
 import server/store
+import ./city { City }
+import ./refusal { Refusal }
+import ./route { Route }
 import ./schedule { Margins, Paces, Schedule, TimeOfDay }
+import ./streets { Junction }
 
-pub type Plan { pub readonly revision: Int = 0, pub readonly schedule: Schedule = Schedule {} }
+pub type Plan {
+  pub readonly revision: Int = 0,
+  pub readonly schedule: Schedule = Schedule {},
+  pub readonly route: Route? = none,
+  route_changed_in: Int = 0,
+}
+
+pub fn Plan.new() -> Plan { Plan {} }
 
 pub Plan is store.Tables
 
@@ -15,16 +26,40 @@ pub Plan is saved_state.Stored {
   }
 }
 
-pub type Change = set_start(TimeOfDay) | set_paces(Paces) | set_margins(Margins)
+pub type Change =
+  | set_start(TimeOfDay)
+  | set_paces(Paces)
+  | set_margins(Margins)
+  | edit_route(seen: Int, how: RouteEdit)  // `seen` is the revision that its author was looking at.
+
+pub type RouteEdit = draw(waypoints: List<Junction>)
 
 // Returns the new revision.
-pub fn Plan.apply(edit self, change: Change) -> Int {
+pub fn Plan.apply(edit self, change: Change, town: City) -> Int {
+  // Nobody overwrites a change to the route that they haven't seen.
+  claim identical(@route, old @route)
+    or (change is :edit_route(seen, _)
+      and seen >= old @route_changed_in
+      and @route_changed_in == @revision)
+
   match change {
     :set_start(start) => @schedule.start = start
     :set_paces(paces) => @schedule.paces = paces
     :set_margins(margins) => @schedule.margins = margins
+    :edit_route(seen, how) => {
+      if seen > @revision { fail Refusal.future_revision }
+      if seen < @route_changed_in { fail Refusal.stale(@route_changed_in) }
+      @route = @edited_route(how, town)
+      @route_changed_in = @revision + 1
+    }
   }
 
   @revision += 1
   @revision
+}
+
+fn Plan.edited_route(self, how: RouteEdit, town: City) -> Route {
+  match how {
+    :draw(waypoints) => Route(town.trace(waypoints))
+  }
 }

@@ -1,4 +1,5 @@
 // Reads a client's line as a change to the plan. README.md lists the commands.
+import ./names { Name }
 import ./plan { Change }
 import ./refusal { Refusal }
 import ./schedule { Margin, Margins, Pace, Paces, TimeOfDay }
@@ -7,6 +8,7 @@ table usage(command: Str) -> Str? {
   "START"   => "START hh:mm"
   "PACES"   => "PACES fastest slowest"
   "MARGINS" => "MARGINS before after"
+  "ROUTE"   => "ROUTE revision start [via...] finish"
   else      => none
 }
 
@@ -19,16 +21,22 @@ pub fn parse_hello(line: [u8]) -> Text {
 
 pub fn parse(line: [u8]) -> Change {
   text = line.utf8() else fail Refusal.unknown_command
-  match text.words().list() {
+  words = text.words().list()
+  match words {
     ["START", time] => :set_start(parse_time(time))
     ["PACES", fastest, slowest] => :set_paces(parse_paces(fastest, slowest))
     ["MARGINS", before, after] => {
       :set_margins(Margins { before: parse_margin(before), after: parse_margin(after) })
     }
+    ["ROUTE", seen, _, _, ..] => :edit_route(parse_number(seen), :draw(parse_names(words[2..])))
     [command, ..] => fail Refusal.usage(usage(command) else fail Refusal.unknown_command)
     [] => fail Refusal.unknown_command
   }
 }
+
+fn parse_name(word: Str) -> Name { Name.of(word) else fail Refusal.bad_value(names.description) }
+
+fn parse_names(words: [Str]) -> List<Name> { words.map(word => parse_name(word)) }
 
 // Reads "2:50" as 170, whether that's hours and minutes or minutes and seconds.
 fn parse_sixtieths(word: Str) -> Int? {

@@ -10,6 +10,9 @@ pub type Refusal =
   | too_many(limit: Int, things: Text)
   | no_junction(Text)
   | no_way(from: Text, to: Text)
+  | goes_nowhere
+  | stale(changed_in: Int)
+  | future_revision
 
 // One word for programs, and then a sentence for people.
 pub fn Refusal.explain(self) -> Text {
@@ -24,5 +27,8 @@ pub fn Refusal.explain(self) -> Text {
     :too_many(limit, things) => "limit there may be at most {limit} {things}"
     :no_junction(junction) => "map {junction} isn't on the map"
     :no_way(from, to) => "map no streets lead from {from} to {to}"
+    :goes_nowhere => "route that wouldn't run along any street"
+    :stale(changed_in) => "stale the route changed in revision {changed_in}, so look at it again"
+    :future_revision => "value there's no such revision yet"
   }
 }

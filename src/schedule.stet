@@ -17,3 +17,15 @@ pub data Schedule {
   paces: Paces = Paces { fastest: 170, slowest: 540 },
   margins: Margins = Margins { before: 15, after: 10 },
 }
+
+// Both arrivals are rounded away from the runners in between, to a whole second.
+pub fn Schedule.first_arrival(self, distance: Int) -> Int {
+  @start + (distance * @paces.fastest).floor_div(1000)
+}
+
+pub fn Schedule.last_arrival(self, distance: Int) -> Int {
+  @start + (distance * @paces.slowest).ceil_div(1000)
+}
+
+expect Schedule { start: 0 }.first_arrival(42_195) == 7_173
+expect Schedule { start: 0 }.last_arrival(42_195) == 22_786

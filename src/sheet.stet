@@ -1,5 +1,7 @@
 // Writes one revision of the plan out as the rows that clients mirror. README.md lists them.
+import ./course { Course, race_meters }
 import ./plan { Plan }
+import ./route { Route }
 import ./rows { Rows }
 import ./schedule { Pace, Schedule, seconds_per_day }
 
@@ -8,6 +10,12 @@ pub data Sheet { revision: Int, common: Rows = Rows() }
 pub fn of(plan: Plan) -> Sheet {
   var sheet = Sheet { revision: plan.revision }
   sheet.add_schedule(plan.schedule)
+  if plan.route is some(drawn) {
+    laid = course.lay_out(drawn)
+    sheet.add_route(drawn)
+    sheet.add_course(laid, plan.schedule)
+  }
+
   sheet
 }
 
@@ -17,7 +25,24 @@ fn Sheet.add_schedule(edit self, timing: Schedule) {
   @common["margins"] = "{timing.margins.before} {timing.margins.after}"
 }
 
+fn Sheet.add_route(edit self, drawn: Route) { @common["route"] = drawn.walk.junctions().join(" ") }
+
+fn Sheet.add_course(edit self, laid: Course, timing: Schedule) {
+  @common["length"] = length_text(laid.meters())
+  for index, corner in laid.corners() {
+    first = time_text(timing.first_arrival(corner.distance))
+    last = time_text(timing.last_arrival(corner.distance))
+    @common["corner/{index}"] = "{corner.junction} {corner.distance} {first} {last}"
+  }
+}
+
 // ## Values
+
+fn length_text(meters: Int) -> Text {
+  if meters < race_meters { return "{meters} short {race_meters - meters}" }
+  if meters > race_meters { return "{meters} over {meters - race_meters}" }
+  "{meters} exact"
+}
 
 // A time that isn't on race day ends with the number of days from it.
 fn time_text(time: Int) -> Text {
@@ -29,6 +54,9 @@ fn time_text(time: Int) -> Text {
 
 fn pace_text(pace: Pace) -> Text { "{pace / 60}:{(pace % 60).zero_pad(2)}" }
 
+expect length_text(42_194) == "42194 short 1"
+expect length_text(42_195) == "42195 exact"
+expect length_text(42_196) == "42196 over 1"
 expect time_text(32_405) == "09:00:05"
 expect time_text(86_400) == "00:00:00+1d"
 expect time_text(-60) == "23:59:00-1d"

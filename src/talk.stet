@@ -3,6 +3,7 @@ import error
 import net
 import server/listener
 import server/rules
+import ./city { City }
 import ./mirror { Mirror }
 import ./plan { database }
 import ./protocol
@@ -18,10 +19,13 @@ pub const options: listener.Options = listener.Options {
   shutdown_timeout: 4s,
 }
 
-pub fn handle_connection(edit connection: listener.Connection, team: Staff) {
+// What the server was started with.
+pub data Setup { team: Staff, town: City }
+
+pub fn handle_connection(edit connection: listener.Connection, setup: Setup) {
   connection.mark_idle()
   hello = connection.read_line(max_hello_size)
-  member = team.sign_in(connection.socket, protocol.parse_hello(hello)) catch reason {
+  member = setup.team.sign_in(connection.socket, protocol.parse_hello(hello)) catch reason {
     return connection.send("ERR {reason.explain()}\n")
   }
 
@@ -29,7 +33,7 @@ pub fn handle_connection(edit connection: listener.Connection, team: Staff) {
   var view = Mirror()
   connection.send("{view.catch_up()}OK {member.name} {member.role}\n")
   loop {
-    reply = respond(follow_until_line(edit connection, edit view), member)
+    reply = respond(follow_until_line(edit connection, edit view), member, setup)
 
     // The update goes first, so that a client's mirror already has whatever a reply speaks of.
     connection.send("{view.catch_up()}{reply.line}\n")
@@ -57,8 +61,8 @@ fn follow_until_line(edit connection: listener.Connection, edit view: Mirror) ->
 
 data Reply { line: Text, is_last: Bool = false }
 
-fn respond(line: [u8], member: Member) -> Reply {
-  revision = save_change(line, member) catch e {
+fn respond(line: [u8], member: Member, setup: Setup) -> Reply {
+  revision = save_change(line, member, setup) catch e {
     return match e {
       // After an unknown command, the client may be speaking another protocol.
       Refusal(reason) => Reply {
@@ -79,10 +83,10 @@ fn respond(line: [u8], member: Member) -> Reply {
   Reply { line: "OK {revision}" }
 }
 
-fn save_change(line: [u8], member: Member) -> Int {
+fn save_change(line: [u8], member: Member, setup: Setup) -> Int {
   change = protocol.parse(line)
   if member.role is not :organizer { fail Refusal.not_an_organizer }
-  database.change(rules.no_caller(), (plan, _) => plan.apply(change))
+  database.change(rules.no_caller(), (plan, _) => plan.apply(change, setup.town))
 }
 
 pub fn send_goodbye(socket: net.Conn, reason: listener.EndReason) {

@@ -1,0 +1,18 @@
+// The sample town, for other tests.
+import ./city
+import ./plan { Plan }
+import ./protocol
+
+pub const map: [u8] = embed "../maps/seaford.map"
+
+// It's 38,200 m, and begins and ends with High Street.
+pub const draw_loop =
+  "ROUTE 0 plaza market mill bridge abbey quarry harbor depot stadium market plaza"
+
+pub fn plan_after(commands: [Str]) -> Plan {
+  town = city.parse(map.utf8_lossy())
+  var planned = Plan()
+  for command in commands { _ = planned.apply(protocol.parse(command), town) }
+
+  planned
+}
