@@ -4,9 +4,6 @@ import ./names { Name }
 import ./refusal { Refusal }
 import ./streets { Junction, Street, StreetMeters, Walk }
 
-// These keep one command from making a course that's too large to mirror.
-const max_walk_streets = 2_000
-const max_walk_meters = 1_000_000
 const max_street_name_size = 200
 
 pub type City { listing: Listing, network: graph.Network, costs: List<u32> }
@@ -103,10 +100,9 @@ pub fn City.trace(self, waypoints: [Junction]) -> Walk {
       walk.extend(@street_leaving(walk.finish(), edge))
     }
 
-    if walk.streets.size > max_walk_streets { fail Refusal.too_many(max_walk_streets, "streets") }
+    walk.check_size()
   }
 
-  if walk.meters() > max_walk_meters { fail Refusal.too_many(max_walk_meters, "meters") }
   walk
 }
 

@@ -5,6 +5,7 @@ pub data Client {
   connection: Text,
   rows: Map<Text, Text> = Map(),
   revision: Int = -1,
+  reply: Text = "",          // The reply to the latest request.
   updates: List<Text> = [],  // The SET and DEL lines that the latest call received.
 }
 
@@ -20,7 +21,8 @@ pub fn Client.ask(edit self, request: Str) -> Text {
     so_far.bytes().ends_with("\n") and so_far.bytes().utf8_lossy().lines().any(is_reply)
   })
 
-  @take_in(received.bytes().utf8_lossy())
+  @reply = @take_in(received.bytes().utf8_lossy())
+  @reply
 }
 
 pub fn Client.listen(edit self) {

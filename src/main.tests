@@ -1,4 +1,5 @@
 // These tests run the real main on a simulated network, disk and clock.
+import tasks
 import server/scenarios {
   power_loss, set_disk_fault, start, write_bytes, wait, checkpoint, send_sigterm,
 }
@@ -73,6 +74,22 @@ test "a client that has been silent for an hour is sent just the rows that chang
     for client in [ann, mia] {
       expect client.updates == ["SET paces 3:00 10:05"] and client.revision == 1
     }
+  })
+}
+
+test "when two organizers reroute at once, one is told to look again, and both see the winner" {
+  with_server(() => {
+    var clients = [sign_in("ann"), sign_in("bo")]
+    expect clients[0].ask(draw_loop) == "OK 1"
+    requests = ["REROUTE 1 bridge quarry", "REROUTE 1 abbey farm quarry"]
+    simulate(only: [], () => tasks.each(edit clients, (i, client) => {
+      _ = client.ask(requests[i])
+    }))
+
+    winner = clients.find_where(client => client.reply == "OK 2") else panic("neither won")
+    expect clients[1 - winner].reply.starts_with("ERR stale")
+    expect clients[0].rows == clients[1].rows
+    expect clients[0].rows.get("length") == ["35300 short 6895", "42800 over 605"][winner]
   })
 }
 

@@ -5,7 +5,7 @@ import ./city { City }
 import ./refusal { Refusal }
 import ./route { Route }
 import ./schedule { Margins, Paces, Schedule, TimeOfDay }
-import ./streets { Junction }
+import ./streets { Junction, Visit }
 
 pub type Plan {
   pub readonly revision: Int = 0,
@@ -32,7 +32,9 @@ pub type Change =
   | set_margins(Margins)
   | edit_route(seen: Int, how: RouteEdit)  // `seen` is the revision that its author was looking at.
 
-pub type RouteEdit = draw(waypoints: List<Junction>)
+pub type RouteEdit =
+  | draw(waypoints: List<Junction>)
+  | reroute(from: Visit, via: List<Junction>, to: Visit)
 
 // Returns the new revision.
 pub fn Plan.apply(edit self, change: Change, town: City) -> Int {
@@ -61,5 +63,10 @@ pub fn Plan.apply(edit self, change: Change, town: City) -> Int {
 fn Plan.edited_route(self, how: RouteEdit, town: City) -> Route {
   match how {
     :draw(waypoints) => Route(town.trace(waypoints))
+    :reroute(from, via, to) => {
+      drawn = @route else fail Refusal.no_route
+      stretch = town.trace([from.junction] + via + [to.junction])
+      drawn.rerouted(drawn.walk.stop_of(from), drawn.walk.stop_of(to), stretch)
+    }
   }
 }

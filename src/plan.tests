@@ -7,3 +7,35 @@ test "a route can only be changed by someone who has seen its last change" {
   expect plan_after([draw_loop, "ROUTE 2 plaza mill"]) fails :future_revision
   expect plan_after([draw_loop, "START 8:00", "ROUTE 1 plaza mill"]).revision == 3
 }
+
+// ## Rerouting
+
+fn route_after(command: Str) -> Text {
+  drawn = plan_after([draw_loop, command]).route else panic("a route was drawn")
+  drawn.walk.junctions().join(" ")
+}
+
+test "a stretch can be replaced by a detour, a shortcut, a loop or nothing" {
+  expect route_after("REROUTE 1 mill school bridge")
+    == "plaza market mill school bridge abbey quarry harbor depot stadium market plaza"
+  expect route_after("REROUTE 1 mill quarry")
+    == "plaza market mill bridge quarry harbor depot stadium market plaza"
+  expect route_after("REROUTE 1 market#2 mill market#2")
+    == "plaza market mill bridge abbey quarry harbor depot stadium market mill market plaza"
+  expect route_after("REROUTE 1 market#1 market#2") == "plaza market plaza"
+}
+
+test "a reroute has to name one stretch of the route" {
+  expect route_after("REROUTE 1 market mill") fails :ambiguous("market", 2)
+  expect route_after("REROUTE 1 market#0 mill") fails :not_on_route("market#0")
+  expect route_after("REROUTE 1 mill market#3") fails :not_on_route("market#3")
+  expect route_after("REROUTE 1 mill school") fails :not_on_route("school")
+  expect route_after("REROUTE 1 bridge school mill") fails :backward
+  expect route_after("REROUTE 1 plaza#1 plaza#2") fails :goes_nowhere
+  expect plan_after(["REROUTE 0 mill bridge"]) fails :no_route
+}
+
+test "a reroute can't take the route past its limit" {
+  laps = " bridge mill".repeat(120)  // This is 984 km.
+  expect route_after("REROUTE 1 mill{laps}") fails :too_many(_, "meters")
+}

@@ -3,12 +3,14 @@ import ./names { Name }
 import ./plan { Change }
 import ./refusal { Refusal }
 import ./schedule { Margin, Margins, Pace, Paces, TimeOfDay }
+import ./streets { Visit }
 
 table usage(command: Str) -> Str? {
   "START"   => "START hh:mm"
   "PACES"   => "PACES fastest slowest"
   "MARGINS" => "MARGINS before after"
   "ROUTE"   => "ROUTE revision start [via...] finish"
+  "REROUTE" => "REROUTE revision from [via...] to"
   else      => none
 }
 
@@ -29,6 +31,10 @@ pub fn parse(line: [u8]) -> Change {
       :set_margins(Margins { before: parse_margin(before), after: parse_margin(after) })
     }
     ["ROUTE", seen, _, _, ..] => :edit_route(parse_number(seen), :draw(parse_names(words[2..])))
+    ["REROUTE", seen, from, .., to] => {
+      via = parse_names(words[3..words.size - 1])
+      :edit_route(parse_number(seen), :reroute(parse_visit(from), via, parse_visit(to)))
+    }
     [command, ..] => fail Refusal.usage(usage(command) else fail Refusal.unknown_command)
     [] => fail Refusal.unknown_command
   }
@@ -37,6 +43,12 @@ pub fn parse(line: [u8]) -> Change {
 fn parse_name(word: Str) -> Name { Name.of(word) else fail Refusal.bad_value(names.description) }
 
 fn parse_names(words: [Str]) -> List<Name> { words.map(word => parse_name(word)) }
+
+// Reads "mill", or "mill#2" for the route's second visit there.
+fn parse_visit(word: Str) -> Visit {
+  (junction, number) = word.cut('#')
+  Visit { junction: parse_name(junction), number: number.map(digits => parse_number(digits)) }
+}
 
 // Reads "2:50" as 170, whether that's hours and minutes or minutes and seconds.
 fn parse_sixtieths(word: Str) -> Int? {

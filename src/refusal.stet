@@ -13,6 +13,10 @@ pub type Refusal =
   | goes_nowhere
   | stale(changed_in: Int)
   | future_revision
+  | not_on_route(visit: Text)
+  | ambiguous(junction: Text, visits: Int)
+  | backward
+  | no_route
 
 // One word for programs, and then a sentence for people.
 pub fn Refusal.explain(self) -> Text {
@@ -30,5 +34,10 @@ pub fn Refusal.explain(self) -> Text {
     :goes_nowhere => "route that wouldn't run along any street"
     :stale(changed_in) => "stale the route changed in revision {changed_in}, so look at it again"
     :future_revision => "value there's no such revision yet"
+    :not_on_route(visit) => "route {visit} isn't on the route"
+    :ambiguous(junction, visits) =>
+      "route say which of {junction}#1 to {junction}#{visits} you mean"
+    :backward => "route a stretch can't end before it begins"
+    :no_route => "route draw a route first"
   }
 }

@@ -1,6 +1,11 @@
 // Streets, and unbroken walks along them.
 import server/store
 import ./names { Name }
+import ./refusal { Refusal }
+
+// These keep a course from growing too large to mirror.
+const max_walk_streets = 2_000
+const max_walk_meters = 1_000_000
 
 pub type Junction = Name
 pub type StreetMeters = Int where 1 <= it <= 100_000
@@ -39,4 +44,40 @@ pub fn Walk.extend(edit self, street: Street) {
   require street.from == @finish()
 
   @streets.push(street)
+}
+
+pub fn Walk.check_size(self) {
+  if @streets.size > max_walk_streets { fail Refusal.too_many(max_walk_streets, "streets") }
+  if @meters() > max_walk_meters { fail Refusal.too_many(max_walk_meters, "meters") }
+}
+
+// Returns the walk with `stretch` in place of what lies between two stops.
+pub fn Walk.spliced(self, first: Int, last: Int, stretch: Walk) -> Walk {
+  proved require 0 <= first <= last <= @streets.size
+  proved require stretch.start == @junction_at(first) and stretch.finish() == @junction_at(last)
+  claim result.start == @start and result.finish() == @finish()
+  claim result.streets == @streets[..first] + stretch.streets + @streets[last..]
+
+  Walk { start: @start, streets: @streets[..first] + stretch.streets + @streets[last..] }
+}
+
+// A stop as people name it. `number` counts from 1, and is only needed if there are several visits.
+pub data Visit { junction: Junction, number: Size? = none }
+
+pub fn Walk.stop_of(self, visit: Visit) -> Int {
+  claim if succeeds {
+    0 <= result <= @streets.size and @junction_at(result) == visit.junction
+  }
+
+  var stops = List<Int>()
+  for stop in 0..@streets.size + 1 {
+    if @junction_at(stop) == visit.junction { stops.push(stop) }
+  }
+
+  if visit.number is some(number) {
+    return stops.get(number - 1) else fail Refusal.not_on_route("{visit.junction}#{number}")
+  }
+
+  if stops.size > 1 { fail Refusal.ambiguous(visit.junction, stops.size) }
+  stops.first() else fail Refusal.not_on_route(visit.junction)
 }
