@@ -1,15 +1,23 @@
 // The course as it's run: every street in order, with its distances from the start line.
 import ./route { Route }
-import ./streets { Junction, Street }
+import ./streets { Junction, Street, Walk }
 
 pub const race_meters = 42_195
 
 // One pass along a street. A runner has run `start` meters on entering it, and `end` on leaving.
-pub data Leg { street: Street, start: Int, end: Int }
+// The leg that `turns_back` goes to the cone and returns, so every junction is a whole number of
+// meters from the start line even if the cone stands on a half.
+pub data Leg { street: Street, start: Int, end: Int, turns_back: Bool = false }
 
-pub fn Leg.exit(self) -> Junction { @street.to }
+pub fn Leg.meters(self) -> Int { @end - @start }
 
-spec fn Leg.fits_street(self) -> Bool { @end - @start == @street.meters }
+pub fn Leg.exit(self) -> Junction {
+  if @turns_back { @street.from } else { @street.to }
+}
+
+spec fn Leg.fits_street(self) -> Bool {
+  if @turns_back { 0 < @end - @start < 2 * @street.meters } else { @end - @start == @street.meters }
+}
 
 pub type Course { pub readonly start: Junction, pub readonly legs: List<Leg> = [] }
   // **One continuous route.** Each leg begins at the place and the distance where the last ended.
@@ -29,19 +37,71 @@ pub fn Course.meters(self) -> Int { @legs.last()?.end else 0 }
 
 // ## Laying it out
 
+// The course's length with the cone at the far end of its spur.
+spec fn longest_meters(drawn: Route) -> Int {
+  spur_meters = if drawn.turnaround is some(turn) { total_meters(turn.spur.streets) } else { 0 }
+  total_meters(drawn.walk.streets) + 2 * spur_meters
+}
+
+spec fn total_meters(run: [Street]) -> Int { run.sum(street => street.meters) }
+
+// Slides the turnaround to where it makes up the race distance, or comes nearest to that.
 pub fn lay_out(drawn: Route) -> Course {
   claim result.start == drawn.walk.start and result.finish() == drawn.walk.finish()
-  claim result.meters() == drawn.walk.meters()
 
-  var course = Course { start: drawn.walk.start }
-  for stop, street in drawn.walk.streets {
-    invariant course.start == drawn.walk.start and course.finish() == drawn.walk.junction_at(stop)
-    invariant course.meters() == drawn.walk.streets[..stop].sum(each => each.meters)
+  // **The race distance.** A course is only short with the cone all the way out, and only over with
+  // it all the way in.
+  spec shortest = total_meters(drawn.walk.streets)
+  claim shortest <= result.meters() <= longest_meters(drawn)
+  claim if result.meters() < 42_195 { result.meters() == longest_meters(drawn) }
+  claim if result.meters() > 42_195 { result.meters() == shortest }
 
-    course.run_along(street)
+  walk = drawn.walk
+  var course = Course { start: walk.start }
+  turn = drawn.turnaround else {
+    course.follow(walk, 0, walk.streets.size)
+    return course
   }
 
+  course.follow(walk, 0, turn.stop)
+  course.run_out_and_back(turn.spur, 0, race_meters - walk.meters())
+  course.follow(walk, turn.stop, walk.streets.size)
   course
+}
+
+// Runs from one stop of a walk to a later one.
+fn Course.follow(edit self, walk: Walk, first: Int, last: Int) {
+  proved require 0 <= first <= last <= walk.streets.size and @finish() == walk.junction_at(first)
+  claim @start == old @start and @finish() == walk.junction_at(last)
+  claim @meters() == old @meters() + total_meters(walk.streets[first..last])
+
+  for stop in first..last {
+    invariant @start == old @start and @finish() == walk.junction_at(stop)
+    invariant @meters() == old @meters() + total_meters(walk.streets[first..stop])
+
+    @run_along(walk.streets[stop])
+  }
+}
+
+// Adds as many of the `wanted` meters as the spur has room for beyond `stop`.
+fn Course.run_out_and_back(edit self, spur: Walk, stop: Int, wanted: Int) {
+  proved require 0 <= stop <= spur.streets.size and @finish() == spur.junction_at(stop)
+  claim @start == old @start and @finish() == old @finish()
+  claim @meters() == old @meters() + min(max(wanted, 0), 2 * total_meters(spur.streets[stop..]))
+  claim terminates
+
+  if wanted <= 0 or stop == spur.streets.size { return }
+  street = spur.streets[stop]
+  if wanted < 2 * street.meters {
+    @legs.push(Leg { street, start: @meters(), end: @meters() + wanted, turns_back: true })
+    return
+  }
+
+  @run_along(street)
+
+  // allow(deep-input): there is a level for each street of the spur, and a walk has at most 2,000.
+  @run_out_and_back(spur, stop + 1, wanted - 2 * street.meters)
+  @run_along(street.reversed())
 }
 
 fn Course.run_along(edit self, street: Street) {
@@ -58,4 +118,18 @@ pub data Corner { junction: Junction, distance: Int }
 pub fn Course.corners(self) -> List<Corner> {
   first: List<Corner> = [Corner { junction: @start, distance: 0 }]
   first + @legs.map(leg => Corner { junction: leg.exit(), distance: leg.end })
+}
+
+// Where runners turn. It may be at either end of its street, and then no leg turns back.
+pub data Cone { street: Street, half_meters: Int }
+
+// Finds the cone from how many meters the spur adds to the course.
+pub fn cone_on(spur: Walk, added_meters: Int) -> Cone {
+  var half_meters = added_meters
+  for street in spur.streets {
+    if half_meters <= 2 * street.meters { return Cone { street, half_meters } }
+    half_meters -= 2 * street.meters
+  }
+
+  panic("a spur adds at most twice its length")
 }

@@ -35,6 +35,8 @@ pub type Change =
 pub type RouteEdit =
   | draw(waypoints: List<Junction>)
   | reroute(from: Visit, via: List<Junction>, to: Visit)
+  | set_turnaround(base: Visit, onward: List<Junction>)
+  | remove_turnaround
 
 // Returns the new revision.
 pub fn Plan.apply(edit self, change: Change, town: City) -> Int {
@@ -64,9 +66,16 @@ fn Plan.edited_route(self, how: RouteEdit, town: City) -> Route {
   match how {
     :draw(waypoints) => Route(town.trace(waypoints))
     :reroute(from, via, to) => {
-      drawn = @route else fail Refusal.no_route
+      drawn = @drawn_route()
       stretch = town.trace([from.junction] + via + [to.junction])
       drawn.rerouted(drawn.walk.stop_of(from), drawn.walk.stop_of(to), stretch)
     }
+    :set_turnaround(base, onward) => {
+      drawn = @drawn_route()
+      drawn.with_turnaround(drawn.walk.stop_of(base), town.trace([base.junction] + onward))
+    }
+    :remove_turnaround => Route(@drawn_route().walk)
   }
 }
+
+fn Plan.drawn_route(self) -> Route { @route else fail Refusal.no_route }

@@ -6,12 +6,13 @@ import ./schedule { Margin, Margins, Pace, Paces, TimeOfDay }
 import ./streets { Visit }
 
 table usage(command: Str) -> Str? {
-  "START"   => "START hh:mm"
-  "PACES"   => "PACES fastest slowest"
-  "MARGINS" => "MARGINS before after"
-  "ROUTE"   => "ROUTE revision start [via...] finish"
-  "REROUTE" => "REROUTE revision from [via...] to"
-  else      => none
+  "START"      => "START hh:mm"
+  "PACES"      => "PACES fastest slowest"
+  "MARGINS"    => "MARGINS before after"
+  "ROUTE"      => "ROUTE revision start [via...] finish"
+  "REROUTE"    => "REROUTE revision from [via...] to"
+  "TURNAROUND" => "TURNAROUND revision base [via...] end, or TURNAROUND revision OFF"
+  else         => none
 }
 
 // Returns the token in a connection's first line.
@@ -34,6 +35,10 @@ pub fn parse(line: [u8]) -> Change {
     ["REROUTE", seen, from, .., to] => {
       via = parse_names(words[3..words.size - 1])
       :edit_route(parse_number(seen), :reroute(parse_visit(from), via, parse_visit(to)))
+    }
+    ["TURNAROUND", seen, "OFF"] => :edit_route(parse_number(seen), :remove_turnaround)
+    ["TURNAROUND", seen, base, _, ..] => {
+      :edit_route(parse_number(seen), :set_turnaround(parse_visit(base), parse_names(words[3..])))
     }
     [command, ..] => fail Refusal.usage(usage(command) else fail Refusal.unknown_command)
     [] => fail Refusal.unknown_command

@@ -17,6 +17,7 @@ pub type Refusal =
   | ambiguous(junction: Text, visits: Int)
   | backward
   | no_route
+  | bypasses_turnaround(junction: Text)
 
 // One word for programs, and then a sentence for people.
 pub fn Refusal.explain(self) -> Text {
@@ -39,5 +40,7 @@ pub fn Refusal.explain(self) -> Text {
       "route say which of {junction}#1 to {junction}#{visits} you mean"
     :backward => "route a stretch can't end before it begins"
     :no_route => "route draw a route first"
+    :bypasses_turnaround(junction) =>
+      "route the turnaround leaves from {junction}, so move it first"
   }
 }

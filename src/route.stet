@@ -1,16 +1,29 @@
-// The route as organizers draw it.
+// The route as organizers draw it: a walk from start to finish, and a place for a turnaround.
 import server/store
 import ./refusal { Refusal }
 import ./streets { Walk }
 
-pub type Route { pub readonly walk: Walk }
+// At a stop of the route, runners go out along the spur as far as a cone, and back the same way.
+pub data Turnaround { stop: Int, spur: Walk }
+
+pub type Route { pub readonly walk: Walk, pub readonly turnaround: Turnaround? = none }
   claim @walk.streets.size > 0
+  claim if @turnaround is some(turn) {
+    0 <= turn.stop <= @walk.streets.size and turn.spur.start == @walk.junction_at(turn.stop)
+  }
 
 pub Route is store.Row
 
 pub fn Route.new(take walk: Walk) -> Route {
   if walk.streets.is_empty() { fail Refusal.goes_nowhere }
   Route { walk }
+}
+
+pub fn Route.with_turnaround(self, stop: Int, take spur: Walk) -> Route {
+  require 0 <= stop <= @walk.streets.size and spur.start == @walk.junction_at(stop)
+
+  if spur.streets.is_empty() { fail Refusal.goes_nowhere }
+  Route { walk: @walk, turnaround: Turnaround { stop, spur } }
 }
 
 // Replaces what lies between two stops.
@@ -25,8 +38,22 @@ pub fn Route.rerouted(self, first: Int, last: Int, stretch: Walk) -> Route {
       and result.walk.finish() == @walk.finish()
   }
 
+  claim if succeeds { result.turnaround?.spur == @turnaround?.spur }
+
   if first > last { fail Refusal.backward }
   walk = @walk.spliced(first, last, stretch)
   walk.check_size()
-  Route(walk)
+  route = Route(walk)
+  turn = @turnaround else return route
+
+  stop = if turn.stop <= first {
+    turn.stop
+  } else if turn.stop >= last {
+    turn.stop - last + first + stretch.streets.size
+  } else {
+    base = turn.spur.start
+    first + (stretch.junctions().find(base) else fail Refusal.bypasses_turnaround(base))
+  }
+
+  route.with_turnaround(stop, turn.spur)
 }

@@ -9,6 +9,9 @@ pub const map: [u8] = embed "../maps/seaford.map"
 pub const draw_loop =
   "ROUTE 0 plaza market mill bridge abbey quarry harbor depot stadium market plaza"
 
+// The spur is 3,000 m.
+pub const add_turnaround = "TURNAROUND 1 harbor lighthouse"
+
 pub fn plan_after(commands: [Str]) -> Plan {
   town = city.parse(map.utf8_lossy())
   var planned = Plan()

@@ -12,7 +12,7 @@ pub fn of(plan: Plan) -> Sheet {
   sheet.add_schedule(plan.schedule)
   if plan.route is some(drawn) {
     laid = course.lay_out(drawn)
-    sheet.add_route(drawn)
+    sheet.add_route(drawn, laid)
     sheet.add_course(laid, plan.schedule)
   }
 
@@ -25,7 +25,16 @@ fn Sheet.add_schedule(edit self, timing: Schedule) {
   @common["margins"] = "{timing.margins.before} {timing.margins.after}"
 }
 
-fn Sheet.add_route(edit self, drawn: Route) { @common["route"] = drawn.walk.junctions().join(" ") }
+fn Sheet.add_route(edit self, drawn: Route, laid: Course) {
+  junctions = drawn.walk.junctions()
+  @common["route"] = junctions.join(" ")
+  turn = drawn.turnaround else return
+  base = turn.spur.start
+  visit = junctions[..turn.stop + 1].count(junction => junction == base)
+  @common["turnaround"] = "{base}#{visit} {turn.spur.junctions()[1..].join(" ")}"
+  cone = course.cone_on(turn.spur, laid.meters() - drawn.walk.meters())
+  @common["cone"] = "{cone.street.from} {cone.street.to} {half_text(cone.half_meters)}"
+}
 
 fn Sheet.add_course(edit self, laid: Course, timing: Schedule) {
   @common["length"] = length_text(laid.meters())
@@ -42,6 +51,10 @@ fn length_text(meters: Int) -> Text {
   if meters < race_meters { return "{meters} short {race_meters - meters}" }
   if meters > race_meters { return "{meters} over {meters - race_meters}" }
   "{meters} exact"
+}
+
+fn half_text(meters: Int) -> Text {
+  if meters % 2 == 0 { "{meters / 2}" } else { "{meters / 2}.5" }
 }
 
 // A time that isn't on race day ends with the number of days from it.

@@ -1,4 +1,4 @@
-import ./seaford { draw_loop }
+import ./seaford { add_turnaround, draw_loop }
 
 fn sheet_after(commands: [Str]) -> Sheet { of(seaford.plan_after(commands)) }
 
@@ -15,3 +15,38 @@ test "the corners' times follow the start and the paces" {
   common = sheet_after([draw_loop, "START 23:00", "PACES 3:00 12:00"]).common
   expect common.get("corner/2") == "mill 5000 23:15:00 00:00:00+1d"
 }
+
+// ## The turnaround
+
+// Returns the sheet after these changes to revision 2, which is the loop and its turnaround.
+fn marathon_after(commands: [Str]) -> Sheet { sheet_after([draw_loop, add_turnaround] + commands) }
+
+test "the cone slides to restore the distance, and stops at the ends of its spur" {
+  (reroute, cone, length) = each(
+    ("mill bridge", "pier lighthouse 797.5", "42195 exact"),
+    ("mill school bridge", "pier lighthouse 372.5", "42195 exact"),
+    ("plaza#2 market plaza#2", "harbor pier 197.5", "42195 exact"),
+    ("bridge quarry", "pier lighthouse 1800", "41300 short 895"),
+    ("abbey farm quarry", "harbor pier 0", "42800 over 605"),
+  )
+  common = marathon_after(["REROUTE 2 {reroute}"]).common
+  expect common.get("turnaround") == "harbor#1 pier lighthouse"
+  expect common.get("cone") == cone
+  expect common.get("length") == length
+}
+
+test "a turnaround stays at its own visit when a reroute adds an earlier one" {
+  common = marathon_after(["REROUTE 2 quarry harbor quarry"]).common
+  expect common.get("turnaround") == "harbor#2 pier lighthouse"
+}
+
+test "a reroute has to pass the turnaround's base, unless that's removed first" {
+  expect marathon_after(["REROUTE 2 quarry harbor depot"]).common == marathon_after([]).common
+  expect marathon_after(["REROUTE 2 quarry mill depot"]) fails :bypasses_turnaround("harbor")
+
+  common = marathon_after(["TURNAROUND 2 OFF", "REROUTE 3 quarry mill depot"]).common
+  expect not common.has("turnaround") and not common.has("cone")
+}
+
+expect marathon_after(["TURNAROUND 2 mill mill"]) fails :goes_nowhere
+expect marathon_after(["TURNAROUND 2 pier lighthouse"]) fails :not_on_route("pier")
