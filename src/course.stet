@@ -1,6 +1,6 @@
 // The course as it's run: every street in order, with its distances from the start line.
 import ./route { Route }
-import ./streets { Junction, Street, Walk }
+import ./streets { Junction, Spot, Street, Walk }
 
 pub const race_meters = 42_195
 
@@ -111,6 +111,48 @@ fn Course.run_along(edit self, street: Street) {
 }
 
 // ## Places on it
+
+// Whether a runner on this leg is at `spot` after `distance` meters, on the way out or back.
+spec fn Leg.is_at(self, distance: Int, spot: Spot) -> Bool {
+  is_outward = distance == @start + spot.offset
+  is_homeward = distance == @end - spot.offset
+  spot.street == @street
+    and if @turns_back {
+      2 * spot.offset <= @end - @start and (is_outward or is_homeward)
+    } else {
+      is_outward
+    }
+}
+
+spec fn Course.is_at(self, distance: Int, spot: Spot) -> Bool {
+  any leg in @legs { leg.is_at(distance, spot) }
+}
+
+// Returns where a runner is after `distance` meters, or none if that's past the finish.
+pub fn Course.spot_at(self, distance: Int) -> Spot? {
+  require distance > 0
+  claim if result is some(spot) { @is_at(distance, spot) } else { distance > @meters() }
+
+  leg = @legs[try @legs.find_where(each => distance <= each.end)]
+  run = distance - leg.start
+  Spot {
+    street: leg.street,
+    offset: if leg.turns_back { min(run, leg.end - distance) } else { run },
+  }
+}
+
+pub fn Course.markers(self) -> List<Spot> {
+  // **Markers follow distance.** Each whole kilometer has one, where a runner completes it.
+  claim result.size == max(@meters() / 1000, 0)
+  claim every i in 0..result.size { @is_at(1000 * (i + 1), result[i]) }
+
+  var markers = List<Spot>()
+  for index in 0..@meters() / 1000 {
+    markers.push(@spot_at((index + 1) * 1000) else panic("a marker isn't past the finish"))
+  }
+
+  markers
+}
 
 // One pass through a junction.
 pub data Corner { junction: Junction, distance: Int }

@@ -4,6 +4,7 @@ import ./plan { Plan }
 import ./route { Route }
 import ./rows { Rows }
 import ./schedule { Pace, Schedule, seconds_per_day }
+import ./streets { Spot }
 
 pub data Sheet { revision: Int, common: Rows = Rows() }
 
@@ -43,6 +44,8 @@ fn Sheet.add_course(edit self, laid: Course, timing: Schedule) {
     last = time_text(timing.last_arrival(corner.distance))
     @common["corner/{index}"] = "{corner.junction} {corner.distance} {first} {last}"
   }
+
+  for index, spot in laid.markers() { @common["marker/{index + 1}"] = spot_text(spot) }
 }
 
 // ## Values
@@ -52,6 +55,8 @@ fn length_text(meters: Int) -> Text {
   if meters > race_meters { return "{meters} over {meters - race_meters}" }
   "{meters} exact"
 }
+
+fn spot_text(spot: Spot) -> Text { "{spot.street.from} {spot.street.to} {spot.offset}" }
 
 fn half_text(meters: Int) -> Text {
   if meters % 2 == 0 { "{meters / 2}" } else { "{meters / 2}.5" }

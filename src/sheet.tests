@@ -50,3 +50,25 @@ test "a reroute has to pass the turnaround's base, unless that's removed first" 
 
 expect marathon_after(["TURNAROUND 2 mill mill"]) fails :goes_nowhere
 expect marathon_after(["TURNAROUND 2 pier lighthouse"]) fails :not_on_route("pier")
+
+// ## Markers
+
+test "a detour moves just the markers between it and the cone" {
+  before = marathon_after([]).common
+  after = marathon_after(["REROUTE 2 mill school bridge"]).common
+  expect before.get("marker/6") == "mill bridge 1000"
+    and after.get("marker/6") == "mill school 1000"
+  expect before.get("marker/10") == "bridge abbey 900"
+    and after.get("marker/10") == "bridge abbey 50"
+  expect after.get("marker/27") == "pier lighthouse 95"  // This is on the way back from the cone.
+  for km in 1..=42 {
+    expect (after.get("marker/{km}") != before.get("marker/{km}")) == (6 <= km <= 26)
+  }
+
+  expect after.get("marker/42") == "market plaza 1605" and not after.has("marker/43")
+}
+
+test "a course that's too short has no marker 42" {
+  common = marathon_after(["REROUTE 2 bridge quarry"]).common
+  expect common.has("marker/41") and not common.has("marker/42")
+}

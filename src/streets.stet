@@ -15,6 +15,9 @@ pub data Street { from: Junction, to: Junction, meters: StreetMeters, name: Text
 
 pub fn Street.reversed(self) -> Street { Street { ..self, from: @to, to: @from } }
 
+// A position on a street, `offset` meters from its `from` end.
+pub data Spot { street: Street, offset: Int } where 0 <= offset <= street.meters
+
 // A walk's stops are numbered from 0 at its start, so street `i` leads from stop `i` to the next.
 pub type Walk { pub readonly start: Junction, pub readonly streets: List<Street> = [] }
   // Each street begins where the one before it ends.
