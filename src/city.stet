@@ -2,7 +2,7 @@
 import graph
 import ./names { Name }
 import ./refusal { Refusal }
-import ./streets { Junction, Street, StreetMeters, Walk }
+import ./streets { Junction, Spot, Street, StreetMeters, Walk }
 
 const max_street_name_size = 200
 
@@ -79,8 +79,15 @@ pub fn City.check_junction(self, junction: Junction) {
   if not @listing.nodes.has(junction) { fail Refusal.no_junction(junction) }
 }
 
-pub fn City.street(self, from: Junction, to: Junction) -> Street? {
-  @street_leaving(from, try @listing.edges.get((from, to)))
+pub fn City.street(self, from: Junction, to: Junction) -> Street {
+  edge = @listing.edges.get((from, to)) else fail Refusal.no_street(from, to)
+  @street_leaving(from, edge)
+}
+
+pub fn City.spot(self, from: Junction, to: Junction, offset: Size) -> Spot {
+  street = @street(from, to)
+  if offset > street.meters { fail Refusal.past_street_end(from, to, street.meters) }
+  Spot { street, offset }
 }
 
 fn City.street_leaving(self, from: Junction, edge: Size) -> Street {

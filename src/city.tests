@@ -11,7 +11,7 @@ const map = """
 test "a street can be run in either direction" {
   expect parse(map).street("b", "c")
     == Street { from: "b", to: "c", meters: 200, name: "Second Street" }
-  expect parse(map).street("a", "d") is none
+  expect parse(map).street("a", "d") fails :no_street("a", "d")
 }
 
 test "neighbors are joined by their own street, and other waypoints by the shortest way" {

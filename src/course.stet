@@ -175,3 +175,22 @@ pub fn cone_on(spur: Walk, added_meters: Int) -> Cone {
 
   panic("a spur adds at most twice its length")
 }
+
+// Returns each distance at which runners pass a spot, in order.
+pub fn Course.passes(self, spot: Spot) -> List<Int> {
+  // Runners pass the end of a street even if they don't turn into it.
+  if spot.junction() is some(junction) {
+    return @corners().filter(corner => corner.junction == junction).map(corner => corner.distance)
+  }
+
+  @legs.flat_map(leg => leg.passes(spot))
+}
+
+fn Leg.passes(self, spot: Spot) -> List<Int> {
+  if @street.ends() != spot.street.ends() { return [] }
+  offset = if @street.from == spot.street.from { spot.offset } else { @street.meters - spot.offset }
+  outward = @start + offset
+  homeward = @end - offset
+  if not @turns_back or outward == homeward { return [outward] }
+  if outward < homeward { [outward, homeward] } else { [] }
+}

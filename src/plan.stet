@@ -2,16 +2,25 @@
 import server/saved_state
 import server/store
 import ./city { City }
+import ./names { Name }
 import ./refusal { Refusal }
 import ./route { Route }
 import ./schedule { Margins, Paces, Schedule, TimeOfDay }
-import ./streets { Junction, Visit }
+import ./streets { Junction, Spot, Visit }
+
+const max_stations = 200
+
+pub type Distance = Int where it > 0  // In meters from the start line.
+
+// A pinned station keeps its street position, and a floating one keeps its distance.
+pub type Station = pinned(Spot) | floating(Distance)
 
 pub type Plan {
   pub readonly revision: Int = 0,
   pub readonly schedule: Schedule = Schedule {},
   pub readonly route: Route? = none,
   route_changed_in: Int = 0,
+  pub readonly stations: store.Table<Name, Station> = store.Table(max_rows: max_stations),
 }
 
 pub fn Plan.new() -> Plan { Plan {} }
@@ -31,6 +40,9 @@ pub type Change =
   | set_paces(Paces)
   | set_margins(Margins)
   | edit_route(seen: Int, how: RouteEdit)  // `seen` is the revision that its author was looking at.
+  | edit_station(name: Name, how: StationEdit)
+
+pub type StationEdit = pin(from: Junction, to: Junction, offset: Size) | float(Distance) | remove
 
 pub type RouteEdit =
   | draw(waypoints: List<Junction>)
@@ -46,6 +58,12 @@ pub fn Plan.apply(edit self, change: Change, town: City) -> Int {
       and seen >= old @route_changed_in
       and @route_changed_in == @revision)
 
+  // **Pinned stations stay.** Only a change that names a station can move or remove it.
+  claim every name: Name {
+    @stations.get(name) == (old @stations).get(name)
+      or (change is :edit_station(edited, _) and edited == name)
+  }
+
   match change {
     :set_start(start) => @schedule.start = start
     :set_paces(paces) => @schedule.paces = paces
@@ -56,6 +74,7 @@ pub fn Plan.apply(edit self, change: Change, town: City) -> Int {
       @route = @edited_route(how, town)
       @route_changed_in = @revision + 1
     }
+    :edit_station(name, how) => @edit_station(name, how, town)
   }
 
   @revision += 1
@@ -79,3 +98,22 @@ fn Plan.edited_route(self, how: RouteEdit, town: City) -> Route {
 }
 
 fn Plan.drawn_route(self) -> Route { @route else fail Refusal.no_route }
+
+fn Plan.edit_station(edit self, name: Name, how: StationEdit, town: City) {
+  match how {
+    :pin(from, to, offset) => @put_station(name, :pinned(town.spot(from, to, offset)))
+    :float(distance) => @put_station(name, :floating(distance))
+    :remove => {
+      if not @stations.has(name) { fail Refusal.no_station(name) }
+      @stations.remove(name)
+    }
+  }
+}
+
+fn Plan.put_station(edit self, name: Name, take station: Station) {
+  if @stations.size() >= max_stations and not @stations.has(name) {
+    fail Refusal.too_many(max_stations, "stations")
+  }
+
+  @stations.put(name, station)
+}

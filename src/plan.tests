@@ -39,3 +39,16 @@ test "a reroute can't take the route past its limit" {
   laps = " bridge mill".repeat(120)  // This is 984 km.
   expect route_after("REROUTE 1 mill{laps}") fails :too_many(_, "meters")
 }
+
+// ## Water stations
+
+expect plan_after(["PIN water plaza mill 5"]) fails :no_street("plaza", "mill")
+expect plan_after(["PIN water plaza market 1801"]) fails :past_street_end(_, _, 1800)
+expect plan_after(["FLOAT water 5", "REMOVE water", "REMOVE water"]) fails :no_station("water")
+
+test "with 200 stations, one can be moved but not added" {
+  commands = List.filled_by(200, i => "FLOAT water-{i} 5")
+  full = commands.map(command => command[..])
+  expect plan_after(full + ["FLOAT water-7 6"]).stations.size() == 200
+  expect plan_after(full + ["FLOAT extra 6"]) fails :too_many(200, "stations")
+}

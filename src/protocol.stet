@@ -1,6 +1,6 @@
 // Reads a client's line as a change to the plan. README.md lists the commands.
 import ./names { Name }
-import ./plan { Change }
+import ./plan { Change, Distance }
 import ./refusal { Refusal }
 import ./schedule { Margin, Margins, Pace, Paces, TimeOfDay }
 import ./streets { Visit }
@@ -12,6 +12,9 @@ table usage(command: Str) -> Str? {
   "ROUTE"      => "ROUTE revision start [via...] finish"
   "REROUTE"    => "REROUTE revision from [via...] to"
   "TURNAROUND" => "TURNAROUND revision base [via...] end, or TURNAROUND revision OFF"
+  "PIN"        => "PIN station from to meters"
+  "FLOAT"      => "FLOAT station distance"
+  "REMOVE"     => "REMOVE station"
   else         => none
 }
 
@@ -40,6 +43,11 @@ pub fn parse(line: [u8]) -> Change {
     ["TURNAROUND", seen, base, _, ..] => {
       :edit_route(parse_number(seen), :set_turnaround(parse_visit(base), parse_names(words[3..])))
     }
+    ["PIN", name, from, to, offset] => {
+      :edit_station(parse_name(name), :pin(parse_name(from), parse_name(to), parse_number(offset)))
+    }
+    ["FLOAT", name, distance] => :edit_station(parse_name(name), :float(parse_distance(distance)))
+    ["REMOVE", name] => :edit_station(parse_name(name), :remove)
     [command, ..] => fail Refusal.usage(usage(command) else fail Refusal.unknown_command)
     [] => fail Refusal.unknown_command
   }
@@ -86,6 +94,10 @@ fn parse_paces(first: Str, second: Str) -> Paces {
 
 fn parse_margin(word: Str) -> Margin {
   Margin.of(parse_number(word)) else fail Refusal.bad_value("at most 1440 minutes")
+}
+
+fn parse_distance(word: Str) -> Distance {
+  Distance.of(parse_number(word)) else fail Refusal.bad_value("a distance of at least 1 m")
 }
 
 fn parse_number(word: Str) -> Size {

@@ -18,6 +18,9 @@ pub type Refusal =
   | backward
   | no_route
   | bypasses_turnaround(junction: Text)
+  | no_street(from: Text, to: Text)
+  | past_street_end(from: Text, to: Text, meters: Int)
+  | no_station(Text)
 
 // One word for programs, and then a sentence for people.
 pub fn Refusal.explain(self) -> Text {
@@ -42,5 +45,8 @@ pub fn Refusal.explain(self) -> Text {
     :no_route => "route draw a route first"
     :bypasses_turnaround(junction) =>
       "route the turnaround leaves from {junction}, so move it first"
+    :no_street(from, to) => "map no street joins {from} and {to}"
+    :past_street_end(from, to, meters) => "map that's past the {meters} m from {from} to {to}"
+    :no_station(name) => "missing there's no station called {name}"
   }
 }

@@ -1,6 +1,6 @@
 // Writes one revision of the plan out as the rows that clients mirror. README.md lists them.
 import ./course { Course, race_meters }
-import ./plan { Plan }
+import ./plan { Plan, Station }
 import ./route { Route }
 import ./rows { Rows }
 import ./schedule { Pace, Schedule, seconds_per_day }
@@ -11,10 +11,14 @@ pub data Sheet { revision: Int, common: Rows = Rows() }
 pub fn of(plan: Plan) -> Sheet {
   var sheet = Sheet { revision: plan.revision }
   sheet.add_schedule(plan.schedule)
-  if plan.route is some(drawn) {
-    laid = course.lay_out(drawn)
-    sheet.add_route(drawn, laid)
-    sheet.add_course(laid, plan.schedule)
+  laid = plan.route.map(drawn => course.lay_out(drawn))
+  if (plan.route, laid) is (some(drawn), some(run)) {
+    sheet.add_route(drawn, run)
+    sheet.add_course(run, plan.schedule)
+  }
+
+  for row in plan.stations.all() {
+    sheet.common["station/{row.key()}"] = station_text(row.value(), laid)
   }
 
   sheet
@@ -54,6 +58,20 @@ fn length_text(meters: Int) -> Text {
   if meters < race_meters { return "{meters} short {race_meters - meters}" }
   if meters > race_meters { return "{meters} over {meters - race_meters}" }
   "{meters} exact"
+}
+
+fn station_text(station: Station, laid: Course?) -> Text {
+  match station {
+    :pinned(spot) => {
+      distances = laid?.passes(spot) else []
+      if distances.is_empty() { return "pinned {spot_text(spot)} off-course" }
+      "pinned {spot_text(spot)} at {distances.map(distance => "{distance}").join(" ")}"
+    }
+    :floating(distance) => {
+      spot = laid?.spot_at(distance) else return "floating {distance} off-course"
+      "floating {distance} at {spot_text(spot)}"
+    }
+  }
 }
 
 fn spot_text(spot: Spot) -> Text { "{spot.street.from} {spot.street.to} {spot.offset}" }

@@ -72,3 +72,41 @@ test "a course that's too short has no marker 42" {
   common = marathon_after(["REROUTE 2 bridge quarry"]).common
   expect common.has("marker/41") and not common.has("marker/42")
 }
+
+// ## Water stations
+
+test "a pinned station keeps its place through a reroute, and a floating one its distance" {
+  (place, before, after) = each(
+    (
+      "PIN water abbey bridge 600",
+      "pinned abbey bridge 600 at 12100",
+      "pinned abbey bridge 600 at 12950",
+    ),
+    (
+      "PIN water mill bridge 10",
+      "pinned mill bridge 10 at 5010",
+      "pinned mill bridge 10 off-course",
+    ),
+    ("FLOAT water 5010", "floating 5010 at mill bridge 10", "floating 5010 at mill school 10"),
+  )
+  expect marathon_after([place]).common.get("station/water") == before
+  expect marathon_after([place, "REROUTE 2 mill school bridge"]).common.get("station/water")
+    == after
+}
+
+test "a station is shown with every pass that runners make" {
+  (place, passes) = each(
+    ("plaza market 900", "at 900 41295"),
+    ("pier lighthouse 797", "at 26297 26298"),
+    ("pier lighthouse 798", "off-course"),  // This is just past the cone.
+    ("school mill 2300", "at 5000"),  // This is a junction of the course, at a side street's end.
+  )
+  expect marathon_after(["PIN water {place}"]).common.get("station/water")
+    == "pinned {place} {passes}"
+}
+
+test "a floating station past the finish is off the course" {
+  common = marathon_after(["FLOAT last 42195", "FLOAT late 42196"]).common
+  expect common.get("station/last") == "floating 42195 at market plaza 1800"
+  expect common.get("station/late") == "floating 42196 off-course"
+}

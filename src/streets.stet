@@ -15,8 +15,17 @@ pub data Street { from: Junction, to: Junction, meters: StreetMeters, name: Text
 
 pub fn Street.reversed(self) -> Street { Street { ..self, from: @to, to: @from } }
 
+// These identify the street, whichever way it's run.
+pub fn Street.ends(self) -> (Junction, Junction) {
+  if @from < @to { (@from, @to) } else { (@to, @from) }
+}
+
 // A position on a street, `offset` meters from its `from` end.
-pub data Spot { street: Street, offset: Int } where 0 <= offset <= street.meters
+pub data Spot { street: Street, offset: Size } where offset <= street.meters
+
+pub fn Spot.junction(self) -> Junction? {
+  if @offset == 0 { @street.from } else if @offset == @street.meters { @street.to } else { none }
+}
 
 // A walk's stops are numbered from 0 at its start, so street `i` leads from stop `i` to the next.
 pub type Walk { pub readonly start: Junction, pub readonly streets: List<Street> = [] }
