@@ -3,6 +3,7 @@
 import ./plan { database }
 import ./rows
 import ./sheet { Sheet }
+import ./staff { Member }
 
 // Connections share each revision's sheet, so that it's only worked out once.
 pub shared port Sheets = SheetCache { get, put }
@@ -24,9 +25,9 @@ fn latest_sheet() -> Frozen<Sheet> {
   latest
 }
 
-pub type Mirror { sent: Frozen<Sheet> }
+pub type Mirror { member: Member, sent: Frozen<Sheet> }
 
-pub fn Mirror.new() -> Mirror { Mirror { sent: blank_sheet() } }
+pub fn Mirror.new(take member: Member) -> Mirror { Mirror { member, sent: blank_sheet() } }
 
 pub fn Mirror.revision(self) -> Int { @sent.revision }
 
@@ -35,5 +36,6 @@ pub fn Mirror.catch_up(edit self) -> Text {
   before = replace(edit @sent, latest_sheet())
   if before.revision == @sent.revision { return "" }
   common = rows.difference(before.common, @sent.common)
-  "{common.lines()}REV {@sent.revision}\n"
+  own = rows.difference(before.rows_for(@member), @sent.rows_for(@member))
+  "{common.lines()}{own.lines()}REV {@sent.revision}\n"
 }

@@ -27,5 +27,27 @@ pub fn Schedule.last_arrival(self, distance: Int) -> Int {
   @start + (distance * @paces.slowest).ceil_div(1000)
 }
 
+pub data Window { from: Int, until: Int }
+
+// When the course has to be closed between two distances.
+pub fn Schedule.window(self, near: Int, far: Int) -> Window {
+  require 0 <= near <= far
+
+  // **No runner meets traffic.** Whoever keeps a pace between the fastest and the slowest is in
+  // this part of the course only while it's closed, with both margins to spare.
+  claim every pace: Int, distance: Int {
+    if @paces.fastest <= pace <= @paces.slowest and near <= distance <= far {
+      arrival_ms = 1000 * @start + distance * pace
+      1000 * (result.from + 60 * @margins.before) <= arrival_ms
+        and arrival_ms <= 1000 * (result.until - 60 * @margins.after)
+    }
+  }
+
+  Window {
+    from: @first_arrival(near) - 60 * @margins.before,
+    until: @last_arrival(far) + 60 * @margins.after,
+  }
+}
+
 expect Schedule { start: 0 }.first_arrival(42_195) == 7_173
 expect Schedule { start: 0 }.last_arrival(42_195) == 22_786

@@ -1,12 +1,28 @@
 // Writes one revision of the plan out as the rows that clients mirror. README.md lists them.
+import ./closings
 import ./course { Course, race_meters }
 import ./plan { Plan, Station }
 import ./route { Route }
 import ./rows { Rows }
-import ./schedule { Pace, Schedule, seconds_per_day }
+import ./schedule { Pace, Schedule, Window, seconds_per_day }
+import ./staff { Member }
 import ./streets { Spot }
 
-pub data Sheet { revision: Int, common: Rows = Rows() }
+pub data Sheet {
+  revision: Int,
+  common: Rows = Rows(),  // Everyone gets these.
+  for_organizers: Rows = Rows(),
+}
+
+const no_rows: Rows = Rows()
+
+// The rows that a member gets besides the common ones.
+pub fn Sheet.rows_for(self, member: Member) -> read Rows {
+  match member.role {
+    :organizer => @for_organizers
+    :marshal => no_rows
+  }
+}
 
 pub fn of(plan: Plan) -> Sheet {
   var sheet = Sheet { revision: plan.revision }
@@ -15,6 +31,7 @@ pub fn of(plan: Plan) -> Sheet {
   if (plan.route, laid) is (some(drawn), some(run)) {
     sheet.add_route(drawn, run)
     sheet.add_course(run, plan.schedule)
+    sheet.add_closings(run, plan.schedule)
   }
 
   for row in plan.stations.all() {
@@ -52,6 +69,18 @@ fn Sheet.add_course(edit self, laid: Course, timing: Schedule) {
   for index, spot in laid.markers() { @common["marker/{index + 1}"] = spot_text(spot) }
 }
 
+fn Sheet.add_closings(edit self, laid: Course, timing: Schedule) {
+  street_names = Map.of(laid.legs, leg => (leg.street.ends(), leg.street.name))
+  for (first, second), windows in closings.of_streets(laid.legs, timing).windows {
+    name = street_names.get((first, second)) else panic("a closed street is on the course")
+    @for_organizers["street/{first}/{second}"] = "{windows_text(windows)} {name}"
+  }
+
+  for junction, windows in closings.of_junctions(laid.corners(), timing).windows {
+    @for_organizers["junction/{junction}"] = windows_text(windows)
+  }
+}
+
 // ## Values
 
 fn length_text(meters: Int) -> Text {
@@ -78,6 +107,10 @@ fn spot_text(spot: Spot) -> Text { "{spot.street.from} {spot.street.to} {spot.of
 
 fn half_text(meters: Int) -> Text {
   if meters % 2 == 0 { "{meters / 2}" } else { "{meters / 2}.5" }
+}
+
+fn windows_text(windows: [Window]) -> Text {
+  windows.map(window => "{time_text(window.from)}..{time_text(window.until)}").join(",")
 }
 
 // A time that isn't on race day ends with the number of days from it.

@@ -110,3 +110,22 @@ test "a floating station past the finish is off the course" {
   expect common.get("station/last") == "floating 42195 at market plaza 1800"
   expect common.get("station/late") == "floating 42196 off-course"
 }
+
+// ## Closings
+
+test "a street that's used twice is closed for both passes, and reopens if there's time between" {
+  closed = marathon_after([]).for_organizers
+  expect closed.get("street/market/plaza") == "08:45:00..09:26:12,10:39:27..15:29:46 High Street"
+  expect closed.get("junction/market") == "08:50:06..09:26:12,10:39:27..15:13:34"
+}
+
+test "passes that overlap make one closing" {
+  closed = marathon_after([]).for_organizers
+  expect closed.get("street/harbor/pier") == "09:53:51..13:24:40 Quay Street"
+  expect closed.get("junction/harbor") == "09:53:51..13:24:40"
+}
+
+test "the cone's street is closed, and nothing beyond it" {
+  closed = marathon_after([]).for_organizers
+  expect closed.has("street/lighthouse/pier") and not closed.has("junction/lighthouse")
+}

@@ -30,7 +30,7 @@ pub fn handle_connection(edit connection: listener.Connection, setup: Setup) {
   }
 
   connection.idle_timeout = forever  // A member may only listen. TCP keepalive drops a dead one.
-  var view = Mirror()
+  var view = Mirror(member)
   connection.send("{view.catch_up()}OK {member.name} {member.role}\n")
   loop {
     reply = respond(follow_until_line(edit connection, edit view), member, setup)
