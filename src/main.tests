@@ -3,8 +3,8 @@ import tasks
 import server/scenarios {
   power_loss, set_disk_fault, start, write_bytes, wait, checkpoint, send_sigterm,
 }
-import ./client { sign_in }
-import ./seaford { draw_loop }
+import ./client { Client, sign_in }
+import ./seaford { add_turnaround, draw_loop }
 
 with scenarios
 
@@ -20,6 +20,16 @@ const settings: [Str] = [
 
 fn with_server(scenario: fn()) {
   scenarios.run(main, settings: settings, files: [("seaford.map", seaford.map)], scenario)
+}
+
+// Returns Ann, who has planned the sample marathon up to revision 4.
+fn plan_marathon() -> Client {
+  var ann = sign_in("ann")
+  for command in [draw_loop, add_turnaround, "ASSIGN mia mill school bridge", "ASSIGN tom depot"] {
+    expect ann.ask(command).starts_with("OK")
+  }
+
+  ann
 }
 
 // ## Connections
@@ -93,6 +103,54 @@ test "when two organizers reroute at once, one is told to look again, and both s
   })
 }
 
+// ## Marshals
+
+fn closing_updates(marshal: Client) -> List<Text> {
+  marshal.updates.filter(line => line.contains(" junction/") or line.contains(" street/"))
+}
+
+test "each marshal gets the course, and the changed closing times of just their own junctions" {
+  with_server(() => {
+    var ann = plan_marathon(), mia = sign_in("mia"), tom = sign_in("tom")
+    expect closing_updates(tom) == ["SET junction/depot 10:18:29..14:06:58"]
+
+    expect ann.ask("REROUTE 4 mill school bridge") == "OK 5"
+    mia.listen()
+    tom.listen()
+    expect closing_updates(mia)
+      == ["SET junction/school 09:05:41..10:15:42", "SET junction/bridge 09:13:11..10:39:33"]
+    expect closing_updates(tom).is_empty()  // The cone has made up for the detour by then.
+    expect tom.rows.get("route") == ann.rows.get("route")
+
+    expect ann.ask("REROUTE 5 mill bridge") == "OK 6"
+    mia.listen()
+    expect closing_updates(mia)
+      == ["SET junction/school open", "SET junction/bridge 09:10:47..10:31:54"]
+  })
+}
+
+test "a marshal who is moved while connected follows their new junctions" {
+  with_server(() => {
+    var ann = plan_marathon(), tom = sign_in("tom")
+    expect ann.ask("ASSIGN tom farm farm") == "OK 5"
+    tom.listen()
+    expect tom.updates == ["DEL junction/depot", "SET post/tom farm", "SET junction/farm open"]
+
+    expect ann.ask("ASSIGN tom atlantis").starts_with("ERR map")
+    expect ann.ask(each("ASSIGN tim farm", "ASSIGN tim")).starts_with("ERR missing")
+  })
+}
+
+test "a marshal who has left the staff can be taken off their post" {
+  with_server(() => {
+    _ = plan_marathon()
+    send_sigterm()
+    start(["MARSHALS=mia:secret-token-of-mia"])
+    var bo = sign_in("bo")
+    expect bo.ask("ASSIGN tom") == "OK 5" and bo.updates == ["DEL post/tom"]
+  })
+}
+
 // ## Saving
 
 test "a confirmed change survives a power failure" {
@@ -117,5 +175,21 @@ test "nobody sees a change that couldn't be saved" {
     set_disk_fault(:ok)
     expect ann.ask("MARGINS 5 5") == "OK 1"
     expect ann.updates == ["SET margins 5 5"]
+  })
+}
+
+test "whatever fails, a reroute is saved whole or not at all, and sending it again does it once" {
+  set_time_limit(120s)
+  with_server(() => {
+    var ann = plan_marathon()
+    request = "REROUTE 4 plaza#2 market plaza#2"
+    reply = simulate(() => ann.ask(request))
+
+    var bo = sign_in("bo")
+    if reply == "OK 5" { expect bo.rows == ann.rows }
+    if reply.starts_with("ERR unsaved") { expect bo.revision == 4 }
+    was_saved = bo.revision == 5
+    expect bo.ask(request).starts_with(if was_saved { "ERR stale" } else { "OK 5" })
+    expect bo.revision == 5 and bo.rows.get("cone") == "harbor pier 197.5"
   })
 }

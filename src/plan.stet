@@ -9,11 +9,15 @@ import ./schedule { Margins, Paces, Schedule, TimeOfDay }
 import ./streets { Junction, Spot, Visit }
 
 const max_stations = 200
+const max_post_junctions = 200
 
 pub type Distance = Int where it > 0  // In meters from the start line.
 
 // A pinned station keeps its street position, and a floating one keeps its distance.
 pub type Station = pinned(Spot) | floating(Distance)
+
+// The junctions that one marshal looks after.
+pub data Post { junctions: List<Junction> }
 
 pub type Plan {
   pub readonly revision: Int = 0,
@@ -21,6 +25,7 @@ pub type Plan {
   pub readonly route: Route? = none,
   route_changed_in: Int = 0,
   pub readonly stations: store.Table<Name, Station> = store.Table(max_rows: max_stations),
+  pub readonly posts: store.Table<Name, Post> = store.Table(),
 }
 
 pub fn Plan.new() -> Plan { Plan {} }
@@ -41,6 +46,7 @@ pub type Change =
   | set_margins(Margins)
   | edit_route(seen: Int, how: RouteEdit)  // `seen` is the revision that its author was looking at.
   | edit_station(name: Name, how: StationEdit)
+  | assign(marshal: Name, junctions: List<Junction>)
 
 pub type StationEdit = pin(from: Junction, to: Junction, offset: Size) | float(Distance) | remove
 
@@ -75,6 +81,7 @@ pub fn Plan.apply(edit self, change: Change, town: City) -> Int {
       @route_changed_in = @revision + 1
     }
     :edit_station(name, how) => @edit_station(name, how, town)
+    :assign(marshal, junctions) => @assign(marshal, junctions, town)
   }
 
   @revision += 1
@@ -116,4 +123,16 @@ fn Plan.put_station(edit self, name: Name, take station: Station) {
   }
 
   @stations.put(name, station)
+}
+
+fn Plan.assign(edit self, marshal: Name, junctions: [Junction], town: City) {
+  if junctions.is_empty() {
+    @posts.remove(marshal)
+    return
+  }
+
+  if junctions.size > max_post_junctions { fail Refusal.too_many(max_post_junctions, "junctions") }
+  for junction in junctions { town.check_junction(junction) }
+
+  @posts.put(marshal, Post { junctions: Set.of(junctions).keys() })
 }

@@ -15,6 +15,7 @@ table usage(command: Str) -> Str? {
   "PIN"        => "PIN station from to meters"
   "FLOAT"      => "FLOAT station distance"
   "REMOVE"     => "REMOVE station"
+  "ASSIGN"     => "ASSIGN marshal [junction...]"
   else         => none
 }
 
@@ -48,6 +49,7 @@ pub fn parse(line: [u8]) -> Change {
     }
     ["FLOAT", name, distance] => :edit_station(parse_name(name), :float(parse_distance(distance)))
     ["REMOVE", name] => :edit_station(parse_name(name), :remove)
+    ["ASSIGN", marshal, ..] => :assign(parse_name(marshal), parse_names(words[2..]))
     [command, ..] => fail Refusal.usage(usage(command) else fail Refusal.unknown_command)
     [] => fail Refusal.unknown_command
   }

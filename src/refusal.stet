@@ -21,6 +21,7 @@ pub type Refusal =
   | no_street(from: Text, to: Text)
   | past_street_end(from: Text, to: Text, meters: Int)
   | no_station(Text)
+  | no_marshal(Text)
 
 // One word for programs, and then a sentence for people.
 pub fn Refusal.explain(self) -> Text {
@@ -48,5 +49,6 @@ pub fn Refusal.explain(self) -> Text {
     :no_street(from, to) => "map no street joins {from} and {to}"
     :past_street_end(from, to, meters) => "map that's past the {meters} m from {from} to {to}"
     :no_station(name) => "missing there's no station called {name}"
+    :no_marshal(name) => "missing there's no marshal called {name}"
   }
 }

@@ -6,12 +6,13 @@ import ./route { Route }
 import ./rows { Rows }
 import ./schedule { Pace, Schedule, Window, seconds_per_day }
 import ./staff { Member }
-import ./streets { Spot }
+import ./streets { Junction, Spot }
 
 pub data Sheet {
   revision: Int,
   common: Rows = Rows(),  // Everyone gets these.
   for_organizers: Rows = Rows(),
+  for_marshals: Map<Text, Rows> = Map(),
 }
 
 const no_rows: Rows = Rows()
@@ -20,7 +21,7 @@ const no_rows: Rows = Rows()
 pub fn Sheet.rows_for(self, member: Member) -> read Rows {
   match member.role {
     :organizer => @for_organizers
-    :marshal => no_rows
+    :marshal => @for_marshals.get(member.name) else no_rows
   }
 }
 
@@ -37,6 +38,8 @@ pub fn of(plan: Plan) -> Sheet {
   for row in plan.stations.all() {
     sheet.common["station/{row.key()}"] = station_text(row.value(), laid)
   }
+
+  for row in plan.posts.all() { sheet.add_post(row.key(), row.value().junctions) }
 
   sheet
 }
@@ -77,9 +80,26 @@ fn Sheet.add_closings(edit self, laid: Course, timing: Schedule) {
   }
 
   for junction, windows in closings.of_junctions(laid.corners(), timing).windows {
-    @for_organizers["junction/{junction}"] = windows_text(windows)
+    @for_organizers[junction_key(junction)] = windows_text(windows)
   }
 }
+
+// This comes after the closings. A junction that has none is shown as open, so that its marshal is
+// told when the course leaves it.
+fn Sheet.add_post(edit self, marshal: Str, junctions: [Junction]) {
+  var own = Rows()
+  own["post/{marshal}"] = junctions.join(" ")
+  for junction in junctions {
+    key = junction_key(junction)
+    own[key] = @for_organizers.get(key) else "open"
+  }
+
+  for key, value in own { @for_organizers[key] = value }
+
+  @for_marshals[marshal] = own
+}
+
+fn junction_key(junction: Junction) -> Text { "junction/{junction}" }
 
 // ## Values
 

@@ -32,6 +32,8 @@ pub fn from_env() -> Staff {
   Staff { organizers, marshals }
 }
 
+pub fn Staff.has_marshal(self, name: Str) -> Bool { @marshals.has(name) }
+
 pub fn Staff.sign_in(self, socket: net.Conn, token: Str) -> Member {
   if owner_of(token, @organizers, socket) is some(name) { return Member { name, role: :organizer } }
   name = owner_of(token, @marshals, socket) else fail Refusal.wrong_token

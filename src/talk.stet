@@ -86,6 +86,13 @@ fn respond(line: [u8], member: Member, setup: Setup) -> Reply {
 fn save_change(line: [u8], member: Member, setup: Setup) -> Int {
   change = protocol.parse(line)
   if member.role is not :organizer { fail Refusal.not_an_organizer }
+
+  // Someone who has left the staff can still be taken off their post.
+  if change is :assign(name, junctions) and not setup.team.has_marshal(name) {
+    ends_post = junctions.is_empty() and database.state().posts.has(name)
+    if not ends_post { fail Refusal.no_marshal(name) }
+  }
+
   database.change(rules.no_caller(), (plan, _) => plan.apply(change, setup.town))
 }
 
