@@ -113,6 +113,15 @@ pub fn City.trace(self, waypoints: [Junction]) -> Walk {
   walk
 }
 
+// Returns a walk that was traced on an earlier map, with this map's lengths and names.
+pub fn City.remeasure(self, earlier: Walk) -> Walk {
+  var walk = Walk(earlier.start)
+  for street in earlier.streets { walk.extend(@street(street.from, street.to)) }
+
+  walk.check_size()
+  walk
+}
+
 fn City.edges_between(self, from: Junction, to: Junction) -> List<Size> {
   if @listing.edges.get((from, to)) is some(edge) { return [edge] }
   way = @network.shortest_path(@listing.node(from), @listing.node(to), @costs)

@@ -6,11 +6,14 @@ import io
 import net
 import system
 import tasks
+import server/config
 import server/listener
+import server/rules
 import server/saved_state
-import ./city
+import ./city { City }
 import ./mirror { SheetCache, Sheets }
 import ./plan { database }
+import ./refusal { Refusal }
 import ./staff
 import ./talk { Setup }
 
@@ -26,7 +29,16 @@ fn main() {
   setup = Setup { team: staff.from_env(), town: city.parse(io.read_text(options.map.path())) }
   folder: Path = options.data?.path() else "data"
   with saved_state.Store = database.open_in(folder), Sheets = SheetCache {} {
+    fit_plan_to_map(setup.town)
     database.upkeep().run(() => serve(options.listen, setup))
+  }
+}
+
+fn fit_plan_to_map(town: City) {
+  database.change(rules.no_caller(), (plan, tx) => {
+    if not plan.remeasure(town) { tx.rollback() }
+  }) catch Refusal(reason) {
+    fail config.exit_error(2, "the saved course doesn't fit the map: {reason.explain()}")
   }
 }
 

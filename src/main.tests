@@ -1,7 +1,8 @@
 // These tests run the real main on a simulated network, disk and clock.
 import tasks
 import server/scenarios {
-  power_loss, set_disk_fault, start, write_bytes, wait, checkpoint, send_sigterm,
+  power_loss, set_disk_fault, start, write_bytes, write_file, run_command, wait, checkpoint,
+  send_sigterm,
 }
 import ./client { Client, sign_in }
 import ./seaford { add_turnaround, draw_loop }
@@ -191,5 +192,35 @@ test "whatever fails, a reroute is saved whole or not at all, and sending it aga
     was_saved = bo.revision == 5
     expect bo.ask(request).starts_with(if was_saved { "ERR stale" } else { "OK 5" })
     expect bo.revision == 5 and bo.rows.get("cone") == "harbor pier 197.5"
+  })
+}
+
+// ## A new map
+
+fn edit_map(from: Str, to: Str) {
+  write_file("seaford.map", seaford.map.utf8_lossy().replace(from, to))
+}
+
+test "a street that's remeasured moves the cone, but not a pinned station" {
+  with_server(() => {
+    var ann = plan_marathon()
+    expect ann.ask("PIN water bridge mill 100") == "OK 5"
+    edit_map("4100", "4111")
+    start([])
+
+    bo = sign_in("bo")
+    expect bo.revision == 6 and bo.rows.get("length") == "42195 exact"
+    expect bo.rows.get("cone") == "pier lighthouse 792"
+    expect bo.rows.get("station/water") == "pinned bridge mill 100 at 9011"
+  })
+}
+
+test "the server doesn't start with a map that would break the course" {
+  with_server(() => {
+    _ = plan_marathon()
+    send_sigterm()
+    edit_map("mill     bridge", "# mill bridge")
+    result = run_command("--listen 127.0.0.1:8090 --map seaford.map")
+    expect result.exit_code == 2 and result.stderr.contains("no street joins mill and bridge")
   })
 }

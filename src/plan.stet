@@ -40,6 +40,8 @@ pub Plan is saved_state.Stored {
   }
 }
 
+// ## Changes
+
 pub type Change =
   | set_start(TimeOfDay)
   | set_paces(Paces)
@@ -135,4 +137,36 @@ fn Plan.assign(edit self, marshal: Name, junctions: [Junction], town: City) {
   for junction in junctions { town.check_junction(junction) }
 
   @posts.put(marshal, Post { junctions: Set.of(junctions).keys() })
+}
+
+// ## A new map
+
+// Takes each street's length and name from the map, which may have been edited since the plan was
+// saved. Returns whether that made a new revision, and fails if a street that's in use has gone.
+pub fn Plan.remeasure(edit self, town: City) -> Bool {
+  var has_changed = false
+  measured = @route.map(drawn => remeasured_route(drawn, town))
+  if measured != @route {
+    @route = measured
+    @route_changed_in = @revision + 1
+    has_changed = true
+  }
+
+  for (name, station) in @stations.all().to_list() {
+    :pinned(spot) = station else continue
+    same_place = town.spot(spot.street.from, spot.street.to, spot.offset)
+    if same_place != spot {
+      @stations.put(name, :pinned(same_place))
+      has_changed = true
+    }
+  }
+
+  if has_changed { @revision += 1 }
+  has_changed
+}
+
+fn remeasured_route(drawn: Route, town: City) -> Route {
+  measured = Route(town.remeasure(drawn.walk))
+  turn = drawn.turnaround else return measured
+  measured.with_turnaround(turn.stop, town.remeasure(turn.spur))
 }
