@@ -104,6 +104,19 @@ test "when two organizers reroute at once, one is told to look again, and both s
   })
 }
 
+test "a client that stops reading holds nobody up, and then skips ahead to the saved course" {
+  with_server(() => {
+    var ann = plan_marathon(), mia = sign_in("mia")
+    expect ann.ask("ROUTE 4 mill{" bridge mill".repeat(100)}") == "OK 5"
+    for hour in 0..20 { expect ann.ask("START {hour}:00") == "OK {hour + 6}" }
+
+    mia.listen()
+    expect mia.updates.count(line => line.starts_with("SET start")) < 20
+    expect mia.revision == 25 and mia.rows == sign_in("mia", "another phone").rows
+    expect ann.rows == sign_in("bo").rows
+  })
+}
+
 // ## Marshals
 
 fn closing_updates(marshal: Client) -> List<Text> {

@@ -1,28 +1,45 @@
 // Keeps a client's copy of the course up to date. An update goes from whatever the client last got
 // to the latest revision, so a slow client skips ahead, and nothing piles up for it.
+import server/listener
 import ./plan { database }
 import ./rows
 import ./sheet { Sheet }
 import ./staff { Member }
 
-// Connections share each revision's sheet, so that it's only worked out once.
-pub shared port Sheets = SheetCache { get, put }
+// Connections share the latest sheet, and the latest update to its common rows, so that a change
+// isn't worked out or held in memory once for each of them.
+pub shared port Sheets = SheetCache { get_sheet, put_sheet, get_update, put_update }
 
-pub data SheetCache { latest: Frozen<Sheet> = blank_sheet() }
+pub data Update { from: Int, to: Int, lines: Text }
+pub data SheetCache { sheet: Frozen<Sheet> = blank_sheet(), update: Frozen<Update>? = none }
 
-fn SheetCache.get(self) -> Frozen<Sheet> { @latest }
-fn SheetCache.put(edit self, take latest: Frozen<Sheet>) { @latest = latest }
+fn SheetCache.get_sheet(self) -> Frozen<Sheet> { @sheet }
+fn SheetCache.put_sheet(edit self, take latest: Frozen<Sheet>) { @sheet = latest }
+fn SheetCache.get_update(self) -> Frozen<Update>? { @update }
+fn SheetCache.put_update(edit self, take update: Frozen<Update>) { @update = update }
 
 // It comes before every revision.
 fn blank_sheet() -> Frozen<Sheet> { Frozen.of(Sheet { revision: -1 }) }
 
 fn latest_sheet() -> Frozen<Sheet> {
   saved = database.state()
-  cached = Sheets.get()
+  cached = Sheets.get_sheet()
   if cached.revision == saved.revision { return cached }
   latest = Frozen.of(sheet.of(saved))
-  Sheets.put(latest)
+  Sheets.put_sheet(latest)
   latest
+}
+
+fn common_update(before: Sheet, after: Sheet) -> Frozen<Update> {
+  (from, to) = (before.revision, after.revision)
+  if Sheets.get_update() is some(cached) and cached.from == from and cached.to == to {
+    return cached
+  }
+
+  lines = rows.difference(before.common, after.common).lines()
+  update = Frozen.of(Update { from, to, lines })
+  Sheets.put_update(update)
+  update
 }
 
 pub type Mirror { member: Member, sent: Frozen<Sheet> }
@@ -31,11 +48,12 @@ pub fn Mirror.new(take member: Member) -> Mirror { Mirror { member, sent: blank_
 
 pub fn Mirror.revision(self) -> Int { @sent.revision }
 
-// Returns the lines to send, which are empty if the client is up to date.
-pub fn Mirror.catch_up(edit self) -> Text {
-  before = replace(edit @sent, latest_sheet())
-  if before.revision == @sent.revision { return "" }
-  common = rows.difference(before.common, @sent.common)
-  own = rows.difference(before.rows_for(@member), @sent.rows_for(@member))
-  "{common.lines()}{own.lines()}REV {@sent.revision}\n"
+pub fn Mirror.catch_up(edit self, edit connection: listener.Connection) {
+  latest = latest_sheet()
+  if latest.revision == @sent.revision { return }
+  common = common_update(@sent, latest)
+  own = rows.difference(@sent.rows_for(@member), latest.rows_for(@member)).lines()
+  @sent = latest
+  connection.send(common.lines)
+  connection.send("{own}REV {@sent.revision}\n")
 }

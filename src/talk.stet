@@ -15,6 +15,7 @@ const max_line_size = 128 << 10
 
 pub const options: listener.Options = listener.Options {
   files_per_connection: 0,
+  memory_per_connection: 256 << 10,
   request_read_timeout: 30s,
   shutdown_timeout: 4s,
 }
@@ -31,12 +32,14 @@ pub fn handle_connection(edit connection: listener.Connection, setup: Setup) {
 
   connection.idle_timeout = forever  // A member may only listen. TCP keepalive drops a dead one.
   var view = Mirror(member)
-  connection.send("{view.catch_up()}OK {member.name} {member.role}\n")
+  view.catch_up(edit connection)
+  connection.send("OK {member.name} {member.role}\n")
   loop {
     reply = respond(follow_until_line(edit connection, edit view), member, setup)
 
     // The update goes first, so that a client's mirror already has whatever a reply speaks of.
-    connection.send("{view.catch_up()}{reply.line}\n")
+    view.catch_up(edit connection)
+    connection.send("{reply.line}\n")
     if reply.is_last { return }
   }
 }
@@ -55,7 +58,7 @@ fn follow_until_line(edit connection: listener.Connection, edit view: Mirror) ->
       return line
     }
 
-    connection.send(view.catch_up())
+    view.catch_up(edit connection)
   }
 }
 
