@@ -1,0 +1,106 @@
+// Runs the built server on real sockets, with a city-sized map, 200 marshals and the largest course
+// that the limits allow. Then it kills the server, and checks that the course is still there.
+import exec
+import io
+import net
+import settings
+
+const marshal_count = 200
+const grid_size = 200
+
+// A grid of 100 m blocks, and apart from it one very short street.
+fn grid_map() -> Text {
+  var map = "a b 5 Short Street\n"
+  for x in 0..=grid_size {
+    for y in 0..=grid_size {
+      map.add("{x}-{y} {x + 1}-{y} 100 Street {y}\n{x}-{y} {x}-{y + 1} 100 Avenue {x}\n")
+    }
+  }
+
+  map
+}
+
+fn start_server(port: net.Port) -> exec.Child {
+  program = Env.get("PROGRAM") else panic("PROGRAM isn't set")
+  marshals = List.filled_by(marshal_count, i => "m{i}:secret-token-of-m{i}").join(",")
+  command = exec.any_program("env", [
+    "ORGANIZERS=ann:secret-token-of-ann",
+    "MARSHALS={marshals}",
+    copy Str(program),
+    "--listen=127.0.0.1:{port}",
+    "--map=grid.map",
+  ])
+  :started(server) = exec.start(command, exec.Start { output: :pipe, error: :inherit })
+    else panic("the server didn't start")
+  if Exec.stream(server, :output)?.next() is none { panic("the server didn't listen") }
+  server
+}
+
+fn read_through(client: net.Conn, ending: Str) -> Text {
+  var received = List<u8>()
+  while not received.ends_with(ending) {
+    chunk = client.next() else panic("the server hung up")
+    if chunk.contains("ERR ") { panic("the server refused a request") }
+    received.extend(chunk)
+  }
+
+  received.utf8_lossy()
+}
+
+fn sign_in(port: net.Port, name: Str) -> net.Conn {
+  client = net.connect("127.0.0.1", port)
+  client.add("HELLO secret-token-of-{name}\n".bytes)
+  client
+}
+
+// Returns all that arrives until the command is confirmed as that revision.
+fn change(client: net.Conn, command: Str, revision: Int) -> Text {
+  client.add("{command}\n".bytes)
+  read_through(client, "OK {revision}\n")
+}
+
+fn check_marshals_follow_a_reroute(port: net.Port, ann: net.Conn) {
+  var marshals = List<net.Conn>()
+  for i in 0..marshal_count {
+    marshals.push(sign_in(port, "m{i}"))
+    _ = change(ann, "ASSIGN m{i} {i}-0", i + 1)
+  }
+
+  _ = change(ann, "ROUTE 200 0-0 200-0 200-190", 201)
+  _ = change(ann, "TURNAROUND 201 200-100 150-100", 202)
+  update = change(ann, "REROUTE 202 1-0 1-1 2-1 2-0", 203)
+  if not update.contains("SET cone 186-100 185-100 97.5\n") { panic("the cone didn't slide") }
+
+  for i, marshal in marshals {
+    received = read_through(marshal, "REV 203\n")
+    own = received.count("SET junction/{i}-0 ")
+    if own == 0 or received.count("SET junction/") != own { panic("a marshal got the wrong times") }
+  }
+}
+
+// Runners pass each of 200 stations 6,000 times.
+fn plan_largest_course(ann: net.Conn) {
+  for i in 0..200 { _ = change(ann, "PIN water-{i} a b 2", 204 + i) }
+
+  laps = " b a".repeat(1000)
+  _ = change(ann, "ROUTE 403 a{laps}", 404)
+  _ = change(ann, "TURNAROUND 404 a#1{laps}", 405)
+}
+
+fn main() {
+  port = settings.port("PORT") else panic("PORT isn't set")
+  io.save("grid.map", grid_map())
+  server = start_server(port)
+  ann = sign_in(port, "ann")
+  check_marshals_follow_a_reroute(port, ann)
+  plan_largest_course(ann)
+
+  _ = exec.stop(server, :kill, 10s)
+  restarted = start_server(port)
+  rows = read_through(sign_in(port, "ann"), "REV 405\nOK ann organizer\n")
+  if not rows.contains("SET length 30000 short 12195\n") or rows.count("SET station/") != 200 {
+    panic("the course didn't survive the kill")
+  }
+
+  if exec.stop(restarted, :term, 10s) is not :exited(0) { panic("the server didn't stop cleanly") }
+}
