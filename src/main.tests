@@ -52,10 +52,10 @@ test "a marshal can't change anything" {
   })
 }
 
-test "a slip in a command keeps the connection, and a line that isn't a command closes it" {
+test "a blank line or a slip keeps the connection, and an unknown command closes it" {
   with_server(() => {
     _ = sign_in("ann")
-    reply = write_bytes("ann", "START\nEAT pears\nSTART 8:00\n", 1s)
+    reply = write_bytes("ann", "\r\nSTART\nEAT pears\nSTART 8:00\n", 1s)
     expect reply.bytes() == "ERR usage START hh:mm\nERR unknown that isn't a command\n"
     expect reply.is_closed()
   })

@@ -44,7 +44,7 @@ pub fn handle_connection(edit connection: listener.Connection, setup: Setup) {
   }
 }
 
-// Sends updates until the client's next line arrives, and returns that.
+// Sends updates until the client sends a line that isn't blank, and returns that.
 fn follow_until_line(edit connection: listener.Connection, edit view: Mirror) -> List<u8> {
   loop {
     revision = view.revision()
@@ -54,10 +54,8 @@ fn follow_until_line(edit connection: listener.Connection, edit view: Mirror) ->
     }
 
     connection.mark_idle()
-    if connection.read_line_or(max_line_size, news.key, () => news.is_due()) is some(line) {
-      return line
-    }
-
+    received = connection.read_line_or(max_line_size, news.key, () => news.is_due())
+    if received is some(line) and not line.trim().is_empty() { return line }
     view.catch_up(edit connection)
   }
 }
