@@ -12,3 +12,11 @@
 4. No runner meets traffic: a street or a junction is closed for every pass, from before the fastest runner until after the slowest.
 5. Everyone's mirror is the saved course, and a marshal gets every changed closing time of their own junctions, and of no others.
 6. A confirmed change is never lost, to a crash or to a colleague who rerouted without having seen it.
+
+## Other rules
+- A course that's short or over is accepted and shown as such, so that it can be mended in several steps.
+- There's one turnaround. If a reroute replaces the stretch that it leaves from, it moves to the new stretch's first visit to the same junction.
+- All runners start together and keep a steady pace. The fastest's times are rounded down to a second, and the slowest's up.
+- A street closes as a whole block, even if runners turn at a cone partway along it.
+- Stations, posts and the schedule take no revision, so the later of two changes to the same one wins.
+- The map and the tokens are read only at startup.
