@@ -65,6 +65,8 @@ pub fn Plan.apply(edit self, change: Change, town: City) -> Int {
     or (change is :edit_route(seen, _)
       and seen >= old @route_changed_in
       and @route_changed_in == @revision)
+  claim @route_changed_in
+    == if succeeds and change is :edit_route(_, _) { @revision } else { old @route_changed_in }
 
   // **Pinned stations stay.** Only a change that names a station can move or remove it.
   claim every name: Name {

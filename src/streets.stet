@@ -17,6 +17,8 @@ pub fn Street.reversed(self) -> Street { Street { ..self, from: @to, to: @from }
 
 // These identify the street, whichever way it's run.
 pub fn Street.ends(self) -> (Junction, Junction) {
+  claim result.0 <= result.1 and (result == (@from, @to) or result == (@to, @from))
+
   if @from < @to { (@from, @to) } else { (@to, @from) }
 }
 
