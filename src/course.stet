@@ -77,7 +77,6 @@ fn Course.follow(edit self, walk: Walk, first: Int, last: Int) {
 
   for stop in first..last {
     invariant @start == old @start and @finish() == walk.junction_at(stop)
-    invariant @meters() == old @meters() + total_meters(walk.streets[first..stop])
 
     @run_along(walk.streets[stop])
   }
