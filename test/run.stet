@@ -4,9 +4,11 @@ import exec
 import io
 import net
 import settings
+import tasks
 
 const marshal_count = 200
 const grid_size = 200
+const patience = 60s  // A server that's silent for this long fails the script.
 
 // A grid of 100 m blocks, and apart from it one very short street.
 fn grid_map() -> Text {
@@ -32,14 +34,16 @@ fn start_server(port: net.Port) -> exec.Child {
   ])
   :started(server) = exec.start(command, exec.Start { output: :pipe, error: :inherit })
     else panic("the server didn't start")
-  if Exec.stream(server, :output)?.next() is none { panic("the server didn't listen") }
+  first_output = tasks.limit_waits(patience, () => Exec.stream(server, :output)?.next())
+  if first_output is none { panic("the server didn't listen") }
   server
 }
 
+// Nothing may follow `ending` until the script's next request, or the two could arrive together.
 fn read_through(client: net.Conn, ending: Str) -> Text {
   var received = List<u8>()
   while not received.ends_with(ending) {
-    chunk = client.next() else panic("the server hung up")
+    chunk = tasks.limit_waits(patience, () => client.next()) else panic("the server hung up")
     if chunk.contains("ERR ") { panic("the server refused a request") }
     received.extend(chunk)
   }
@@ -47,10 +51,12 @@ fn read_through(client: net.Conn, ending: Str) -> Text {
   received.utf8_lossy()
 }
 
-fn sign_in(port: net.Port, name: Str) -> net.Conn {
+// Waits until the member is signed in. Returns their connection, and all that it has received.
+fn sign_in(port: net.Port, name: Str, role: Str) -> (net.Conn, Text) {
   client = net.connect("127.0.0.1", port)
   client.add("HELLO secret-token-of-{name}\n".bytes)
-  client
+  received = read_through(client, "OK {name} {role}\n")
+  (client, received)
 }
 
 // Returns all that arrives until the command is confirmed as that revision.
@@ -62,7 +68,9 @@ fn change(client: net.Conn, command: Str, revision: Int) -> Text {
 fn check_marshals_follow_a_reroute(port: net.Port, ann: net.Conn) {
   var marshals = List<net.Conn>()
   for i in 0..marshal_count {
-    marshals.push(sign_in(port, "m{i}"))
+    (marshal, first_rows) = sign_in(port, "m{i}", "marshal")
+    if first_rows.contains("SET junction/") { panic("a marshal with no post got closing times") }
+    marshals.push(marshal)
     _ = change(ann, "ASSIGN m{i} {i}-0", i + 1)
   }
 
@@ -91,14 +99,16 @@ fn main() {
   port = settings.port("PORT") else panic("PORT isn't set")
   io.save("grid.map", grid_map())
   server = start_server(port)
-  ann = sign_in(port, "ann")
+  (ann, _) = sign_in(port, "ann", "organizer")
   check_marshals_follow_a_reroute(port, ann)
   plan_largest_course(ann)
 
   _ = exec.stop(server, :kill, 10s)
   restarted = start_server(port)
-  rows = read_through(sign_in(port, "ann"), "REV 405\nOK ann organizer\n")
-  if not rows.contains("SET length 30000 short 12195\n") or rows.count("SET station/") != 200 {
+  (_, rows) = sign_in(port, "ann", "organizer")
+  if not rows.ends_with("REV 405\nOK ann organizer\n")
+      or not rows.contains("SET length 30000 short 12195\n")
+      or rows.count("SET station/") != 200 {
     panic("the course didn't survive the kill")
   }
 
