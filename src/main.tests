@@ -143,6 +143,19 @@ test "each marshal gets the course, and the changed closing times of just their 
   })
 }
 
+test "a marshal is sent new closing times when the start or the margins change" {
+  with_server(() => {
+    var ann = plan_marathon(), tom = sign_in("tom")
+    expect ann.ask("START 7:00") == "OK 5"
+    tom.listen()
+    expect closing_updates(tom) == ["SET junction/depot 08:18:29..12:06:58"]
+
+    expect ann.ask("MARGINS 20 30") == "OK 6"
+    tom.listen()
+    expect closing_updates(tom) == ["SET junction/depot 08:13:29..12:26:58"]
+  })
+}
+
 test "a marshal who is moved while connected follows their new junctions" {
   with_server(() => {
     var ann = plan_marathon(), tom = sign_in("tom")

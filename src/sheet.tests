@@ -129,3 +129,15 @@ test "the cone's street is closed, and nothing beyond it" {
   closed = marathon_after([]).for_organizers
   expect closed.has("street/lighthouse/pier") and not closed.has("junction/lighthouse")
 }
+
+test "closing times follow the start, the paces and each margin" {
+  (command, junction, street) = each(
+    ("START 7:30", "07:29:10..08:25:00", "07:20:06..08:25:00"),
+    ("PACES 3:00 12:00", "09:00:00..10:10:00", "08:50:24..10:10:00"),
+    ("MARGINS 40 10", "08:34:10..09:55:00", "08:25:06..09:55:00"),
+    ("MARGINS 15 0", "08:59:10..09:45:00", "08:50:06..09:45:00"),
+  )
+  closed = marathon_after([command]).for_organizers
+  expect closed.get("junction/mill") == junction  // This is 5 km in.
+  expect closed.get("street/market/mill") == "{street} Mill Road"
+}
