@@ -241,12 +241,65 @@ test "a street that's remeasured moves the cone, but not a pinned station" {
   })
 }
 
-test "the server doesn't start with a map that would break the course" {
+test "a spur that's remeasured moves the cone" {
   with_server(() => {
     _ = plan_marathon()
+    edit_map("1200  Quay Street", "1250  Fish Quay")
+    start([])
+
+    bo = sign_in("bo")
+    expect bo.revision == 5 and bo.rows.get("length") == "42195 exact"
+    expect bo.rows.get("cone") == "pier lighthouse 747.5"
+    expect bo.rows.get("street/harbor/pier")?.ends_with(" Fish Quay") == true
+  })
+}
+
+test "someone who last saw the route on the old map has to look at it again" {
+  with_server(() => {
+    _ = plan_marathon()
+    (from, to) = each(("4100", "4111"), ("1200", "1250"))  // One is on the spur.
+    edit_map(from, to)
+    start([])
+
+    var bo = sign_in("bo")
+    expect bo.ask("REROUTE 4 mill school bridge").starts_with("ERR stale")
+    expect bo.ask("REROUTE 5 mill school bridge") == "OK 6"
+  })
+}
+
+test "a new map that leaves the route alone doesn't make anyone look again" {
+  with_server(() => {
+    var ann = plan_marathon()
+    expect ann.ask("PIN water mill school 100") == "OK 5"
+    (from, to, revision) = each(("2300", "2400", 6), ("5900", "6000", 5))  // One has the pin.
+    edit_map(from, to)
+    start([])
+
+    var bo = sign_in("bo")
+    expect bo.revision == revision
+    expect bo.ask("REROUTE 2 mill school bridge") == "OK {revision + 1}"
+    expect bo.rows.get("station/water") == "pinned mill school 100 at 5100"
+  })
+}
+
+test "the server doesn't start with a map that would break the route, the spur or a pin" {
+  with_server(() => {
+    var ann = plan_marathon()
+    expect ann.ask("PIN water mill school 2000") == "OK 5"
     send_sigterm()
-    edit_map("mill     bridge", "# mill bridge")
+    (from, to, problem) = each(
+      ("mill     bridge", "# mill bridge", "no street joins mill and bridge"),
+      ("pier     lighthouse", "# pier lighthouse", "no street joins pier and lighthouse"),
+      ("mill     school", "# mill school", "no street joins mill and school"),
+      ("2300", "1999", "past the 1999 m from mill to school"),
+    )
+    edit_map(from, to)
     result = run_command("--listen 127.0.0.1:8090 --map seaford.map")
-    expect result.exit_code == 2 and result.stderr.contains("no street joins mill and bridge")
+    expect result.exit_code == 2 and result.stderr.contains(problem)
+
+    write_file("seaford.map", seaford.map.utf8_lossy())
+    start([])
+    bo = sign_in("bo")
+    expect bo.revision == 5 and bo.rows == ann.rows
   })
 }
