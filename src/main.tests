@@ -168,6 +168,53 @@ test "a marshal who is moved while connected follows their new junctions" {
   })
 }
 
+test "a marshal with no post gets no closing times, whether they had one or never did" {
+  with_server(() => {
+    var ann = sign_in("ann"), tom = sign_in("tom")
+    for command in [draw_loop, "ASSIGN mia mill"] { expect ann.ask(command).starts_with("OK") }
+
+    if each(false, true) {
+      expect ann.ask("ASSIGN tom mill depot") == "OK 3"
+      tom.listen()
+      expect ann.ask("ASSIGN tom") == "OK 4"
+    }
+
+    tom.listen()
+    expect tom.rows.get("length") == "38200 short 3995"
+    expect not tom.rows.any((key, _) => is_private(key))
+    expect sign_in("tom", "another phone").rows == tom.rows
+  })
+}
+
+fn is_private(key: Str) -> Bool {
+  ["junction/", "street/", "post/"].any(prefix => key.starts_with(prefix))
+}
+
+// Returns all that Tom is sent while Mia is given a post, and he tries to find out about it.
+fn sent_to_tom(own_post: Str, mias_post: Str) -> Text {
+  var sent = ""
+  with_server(() => {
+    var ann = sign_in("ann")
+    lines = ["HELLO secret-token-of-tom", "ASSIGN mia", "ASSIGN mia mill", "ASSIGN tim"]
+    commands = [draw_loop, "ASSIGN tom {own_post}", "ASSIGN mia {mias_post}", "START 8:00"]
+    for i, command in commands {
+      expect ann.ask(command).starts_with("OK")
+      sent.add(write_bytes("tom", "{lines[i]}\n", 1s).bytes().utf8_lossy())
+    }
+
+    sent.add(write_bytes("tom", "ASSIGN mia\n", 1s).bytes().utf8_lossy())
+  })
+
+  sent
+}
+
+test "nothing that a marshal is sent gives away another's post" {
+  own_post = each("", "mill depot")
+  sent = sent_to_tom(own_post, "")
+  expect sent.contains("REV 4\n") and sent.count("ERR denied") == 4
+  expect sent_to_tom(own_post, each("mill", "farm bridge")) == sent
+}
+
 test "a marshal who has left the staff can be taken off their post" {
   with_server(() => {
     _ = plan_marathon()
