@@ -4,20 +4,45 @@ import ./city
 import ./plan { Plan }
 import ./protocol
 import ./sheet
+import ./staff { Member }
 
 type Node = a | b | c | d | e
+type Station = water | gel
+type Marshal = mia | tom
 type Small = Int where 0 <= it <= 20
+type Unit = Int where 1 <= it <= 3_000
 
-type Step =
+type Bend =
   | reroute(first: Small, length: Small, via: Node, onward: Node)
   | turnaround(stop: Small, via: Node, end: Node)
 
+type Step =
+  | bend(Bend)
+  | draw([Node; 5])
+  | remove_turnaround(unseen: Small)
+  | pin(Station, from: Node, to: Node, along: Along)
+  | float(Station, distance: u16)
+  | remove(Station)
+  | assign(Marshal, junctions: [Node; 3], count: Small)
+  | set_start(u16)
+  | set_paces(u16, u16)
+  | set_margins(u16, u16)
+
+type Along = near_end | far_end | partway(u16)
+type Place = pinned(from: Node, to: Node, meters: Int) | floating(distance: Int)
+
 data Model {
   unit: Int,  // Each street's length is a multiple of this.
-  pin: Int,   // A station stands this far from a, toward b.
-  route: List<Node> = [:a, :b, :c, :d, :a],
+  revision: Int = 0,
+  route_revision: Int = 0,
+  route: List<Node> = [],
   base: Int = 0,
   spur: List<Node> = [],  // This begins with the base, and is empty if there's no turnaround.
+  stations: Map<Station, Place> = Map(),
+  posts: Map<Marshal, List<Node>> = Map(),
+  start: Int = 32_400,
+  paces: (Int, Int) = (170, 540),
+  margins: (Int, Int) = (15, 10),
 }
 
 // A straight run along a street. Positions are in half meters from `near`.
@@ -30,17 +55,82 @@ fn without_repeats(take nodes: List<Node>) -> List<Node> {
   nodes
 }
 
+fn spaced(nodes: [Node]) -> Text { nodes.map(node => "{node}").join(" ") }
+
+fn sixtieths(count: Int) -> Text { "{count / 60}:{(count % 60).zero_pad(2)}" }
+
 fn Model.visit(self, stop: Int) -> Text {
   "{@route[stop]}#{@route[..stop + 1].count(node => node == @route[stop])}"
 }
 
 // Returns the step's command, and whether it should be accepted.
-fn Model.take_step(edit self, step: Step, revision: Int) -> (Text, Bool) {
+fn Model.take_step(edit self, step: Step) -> (Text, Bool) {
+  (command, is_allowed) = @carry_out(step)
+  if is_allowed {
+    @revision += 1
+    if step is :bend(_) | :draw(_) | :remove_turnaround(_) { @route_revision = @revision }
+  }
+
+  (command, is_allowed)
+}
+
+fn Model.carry_out(edit self, step: Step) -> (Text, Bool) {
   match step {
+    :bend(how) => @bend(how)
+    :draw(nodes) => {
+      route = without_repeats(copy nodes[..])
+      if route.size > 1 { (@route, @base, @spur) = (route, 0, []) }
+      ("ROUTE {@revision} {spaced(nodes)}", route.size > 1)
+    }
+    :remove_turnaround(unseen) => {
+      seen = @revision - unseen % 2
+      if seen >= @route_revision { (@base, @spur) = (0, []) }
+      ("TURNAROUND {seen} OFF", seen >= @route_revision)
+    }
+    :pin(station, from, to, along) => {
+      length = @halves(from, to) / 2
+      meters = match along {
+        :near_end => 0
+        :far_end => length
+        :partway(pick) => 1 + Int(pick) % (length + 1)  // This may be a meter too far.
+      }
+
+      is_on_map = from != to and meters <= length
+      if is_on_map { @stations[station] = :pinned(from, to, meters) }
+      ("PIN {station} {from} {to} {meters}", is_on_map)
+    }
+    :float(station, distance) => {
+      if distance > 0 { @stations[station] = :floating(distance) }
+      ("FLOAT {station} {distance}", distance > 0)
+    }
+    :remove(station) => ("REMOVE {station}", @stations.swap_remove(station) is not none)
+    :assign(marshal, nodes, count) => {
+      junctions = nodes[..3 - count % 4]
+      @posts[marshal] = Set.of(junctions).keys()
+      ("ASSIGN {marshal} {spaced(junctions)}", true)
+    }
+    :set_start(pick) => {
+      @start = Int(pick) % 1440 * 60
+      ("START {sixtieths(@start / 60)}", true)
+    }
+    :set_paces(one, other) => {
+      (fastest, slowest) = (1 + Int(one) % 3599, 1 + Int(other) % 3599)
+      if fastest <= slowest { @paces = (fastest, slowest) }
+      ("PACES {sixtieths(fastest)} {sixtieths(slowest)}", fastest <= slowest)
+    }
+    :set_margins(before, after) => {
+      @margins = (Int(before) % 1441, Int(after) % 1441)
+      ("MARGINS {@margins.0} {@margins.1}", true)
+    }
+  }
+}
+
+fn Model.bend(edit self, how: Bend) -> (Text, Bool) {
+  match how {
     :reroute(pick, length, via, onward) => {
       first = pick % @route.size
       last = min(first + length % 4, @route.size - 1)
-      command = "REROUTE {revision} {@visit(first)} {via} {onward} {@visit(last)}"
+      command = "REROUTE {@revision} {@visit(first)} {via} {onward} {@visit(last)}"
       (command, @reroute(first, last, without_repeats([@route[first], via, onward, @route[last]])))
     }
     :turnaround(pick, via, end) => {
@@ -51,7 +141,7 @@ fn Model.take_step(edit self, step: Step, revision: Int) -> (Text, Bool) {
         @spur = spur
       }
 
-      ("TURNAROUND {revision} {@visit(stop)} {via} {end}", spur.size > 1)
+      ("TURNAROUND {@revision} {@visit(stop)} {via} {end}", spur.size > 1)
     }
   }
 }
@@ -80,7 +170,7 @@ fn Model.runs_along(self, nodes: [Node]) -> List<Run> {
 }
 
 // Carries the cone out half a meter at a time, until the course is long enough.
-fn Model.runs(self) -> List<Run> {
+fn Model.runs_to_cone(self) -> List<Run> {
   var halves = @runs_along(@route).sum(run => run.exit), out = List<Run>()
   for whole in @runs_along(@spur) {
     var run = Run { ..whole, exit: 0 }
@@ -92,6 +182,11 @@ fn Model.runs(self) -> List<Run> {
     if run.exit > 0 { out.push(run) }
   }
 
+  out
+}
+
+fn Model.runs(self) -> List<Run> {
+  out = @runs_to_cone()
   back = out.reversed().map(run => Run { ..run, enter: run.exit, exit: 0 })
   @runs_along(@route[..@base + 1]) + out + back + @runs_along(@route[@base..])
 }
@@ -101,30 +196,24 @@ fn Model.position(self, near: Node, far: Node, halves: Int) -> (Node, Node, Int)
   if Int(near) < Int(far) { (near, far, halves) } else { (far, near, @halves(near, far) - halves) }
 }
 
+// A run as the runner notes it, with the half meters that they've covered at each end.
+data Entry { low: Node, high: Node, enter: Int, exit: Int, start: Int, end: Int }
+
 // What a runner notes on the way. A closing is needed between two distances, in half meters.
 data Diary {
   halves: Int = 0,
+  entries: List<Entry> = [],
   corners: List<(Node, Int)> = [],
-  markers: List<(Node, Node, Int)> = [],
-  drinks: List<Int> = [],
   closings: List<(Text, Int, Int)> = [],
 }
 
 fn Model.run_race(self) -> Diary {
-  var diary = Diary { corners: [(:a, 0)], closings: [("junction/a", 0, 0)] }
+  var diary = Diary { corners: [(@route[0], 0)], closings: [("junction/{@route[0]}", 0, 0)] }
   for run in @runs() {
     (start, end) = (diary.halves, diary.halves + (run.exit - run.enter).abs())
     (low, high, enter) = @position(run.near, run.far, run.enter)
     (_, _, exit) = @position(run.near, run.far, run.exit)
-    for km in start / 2000 + 1..=end / 2000 {
-      diary.markers.push((low, high, enter + (exit - enter).sign() * (2000 * km - start)))
-    }
-
-    to_pin = (2 * @pin - enter) * (exit - enter).sign()
-    if (low, high) == (:a, :b) and 0 < to_pin <= end - start {
-      diary.drinks.push((start + to_pin) / 2)
-    }
-
+    diary.entries.push(Entry { low, high, enter, exit, start, end })
     diary.closings.push(("street/{low}/{high}", start, end))
     if exit == 0 or exit == @halves(low, high) {
       node = if exit == 0 { low } else { high }
@@ -138,20 +227,48 @@ fn Model.run_race(self) -> Diary {
   diary
 }
 
-// The race starts at 9:00, with paces of 2:50 and 4:01 and margins of 15 and 10 minutes.
-fn first_time(halves: Int) -> Int { 32_400 + halves * 170 / 2000 }
-fn last_time(halves: Int) -> Int { 32_400 + (halves * 241 + 1999) / 2000 }
+// Returns where the runner is after `meters`, as measured from each end of the street.
+fn Model.positions_after(self, diary: Diary, meters: Int) -> List<Text> {
+  entry = diary.entries.first_where(each => 2 * meters <= each.end) else return []
+  halves = entry.enter + (entry.exit - entry.enter).sign() * (2 * meters - entry.start)
+  rest = @halves(entry.low, entry.high) - halves
+  ["{entry.low} {entry.high} {halves / 2}", "{entry.high} {entry.low} {rest / 2}"]
+}
 
+// Returns each distance at which the runner passes a pin, in half meters.
+fn Model.drinks(self, diary: Diary, from: Node, to: Node, meters: Int) -> List<Int> {
+  (low, high, pin) = @position(from, to, 2 * meters)
+  if pin == 0 or pin == @halves(low, high) {
+    node = if pin == 0 { low } else { high }
+    return diary.corners.filter(corner => corner.0 == node).map(corner => corner.1)
+  }
+
+  diary.entries.filter_map(entry => {
+    to_pin = (pin - entry.enter) * (entry.exit - entry.enter).sign()
+    is_passed = (entry.low, entry.high) == (low, high) and 0 < to_pin <= entry.end - entry.start
+    if is_passed { entry.start + to_pin } else { none }
+  })
+}
+
+// ## Times
+
+fn Model.first_time(self, halves: Int) -> Int { @start + halves * @paces.0 / 2000 }
+fn Model.last_time(self, halves: Int) -> Int { @start + (halves * @paces.1 + 1999) / 2000 }
+
+// Nothing closes more than a day early.
 fn clock(time: Int) -> Text {
-  day = if time < 86_400 { "" } else { "+{time / 86_400}d" }
-  "{(time / 3600 % 24).zero_pad(2)}:{(time / 60 % 60).zero_pad(2)}:{(time % 60).zero_pad(2)}{day}"
+  day = if time < 0 { "-1d" } else if time < 86_400 { "" } else { "+{time / 86_400}d" }
+  later = time + 86_400
+  "{(later / 3600 % 24).zero_pad(2)}:{(later / 60 % 60).zero_pad(2)}:{(later % 60).zero_pad(2)}{day}"
 }
 
 // A place closes and opens at just those ends of its passes that no other pass covers.
-fn Diary.closed_times(self, key: Str) -> Text {
-  passes = @closings
-    .filter(closing => closing.0 == key)
-    .map(closing => (first_time(closing.1) - 900, last_time(closing.2) + 600))
+fn Model.closed_times(self, diary: Diary, key: Str) -> Text {
+  passes = diary.closings.filter(closing => closing.0 == key).map(((_, near, far)) => {
+    (@first_time(near) - 60 * @margins.0, @last_time(far) + 60 * @margins.1)
+  })
+
+  if passes.is_empty() { return "open" }
   closes =
     passes.map(pass => pass.0).filter(time => not passes.any(pass => pass.0 < time <= pass.1))
   opens = passes.map(pass => pass.1).filter(time => not passes.any(pass => pass.0 <= time < pass.1))
@@ -159,58 +276,130 @@ fn Diary.closed_times(self, key: Str) -> Text {
   List.filled_by(from.size, i => "{clock(from[i])}..{clock(until[i])}").join(",")
 }
 
-// ## Comparing
+// ## The rows that README.md lists
 
-fn expect_same(shown: sheet.Sheet, model: Model) {
-  diary = model.run_race()
-  expect shown.common.get("route") == model.route.map(node => "{node}").join(" ")
-  expect shown.common.get("length")?.starts_with("{diary.halves / 2} ") == true
+// Each row may have any one of its values, since a position can be measured from either end.
+fn Model.common_rows(self, diary: Diary) -> Map<Text, List<Text>> {
+  var rows = Map<Text, List<Text>>()
+  rows["start"] = [clock(@start)]
+  rows["paces"] = ["{sixtieths(@paces.0)} {sixtieths(@paces.1)}"]
+  rows["margins"] = ["{@margins.0} {@margins.1}"]
+  rows["route"] = [spaced(@route)]
+  if not @spur.is_empty() {
+    rows["turnaround"] = ["{@visit(@base)} {spaced(@spur[1..])}"]
+    run = @runs_to_cone().last() else Run { near: @spur[0], far: @spur[1], enter: 0, exit: 0 }
+    rows["cone"] = ["{run.near} {run.far} {F64(run.exit) / 2.0}"]
+  }
 
-  expect shown.common.count((key, _) => key.starts_with("corner/")) == diary.corners.size
+  meters = diary.halves / 2
+  gap = meters - 42_195
+  verdict = if gap == 0 { "exact" } else if gap < 0 { "short {-gap}" } else { "over {gap}" }
+  rows["length"] = ["{meters} {verdict}"]
   for i, (node, halves) in diary.corners {
-    times = "{clock(first_time(halves))} {clock(last_time(halves))}"
-    expect shown.common.get("corner/{i}") == "{node} {halves / 2} {times}"
+    times = "{clock(@first_time(halves))} {clock(@last_time(halves))}"
+    rows["corner/{i}"] = ["{node} {halves / 2} {times}"]
   }
 
-  expect shown.common.count((key, _) => key.starts_with("marker/")) == diary.markers.size
-  for i, (low, high, halves) in diary.markers {
-    marker = shown.common.get("marker/{i + 1}")
-    expect marker == "{low} {high} {halves / 2}"
-      or marker == "{high} {low} {(model.halves(low, high) - halves) / 2}"
-  }
+  for km in 1..=meters / 1000 { rows["marker/{km}"] = @positions_after(diary, 1000 * km) }
+  for station, place in @stations { rows["station/{station}"] = @station_values(diary, place) }
 
-  drinks = diary.drinks.map(meters => "{meters}").join(" ")
-  passes = if drinks == "" { "off-course" } else { "at {drinks}" }
-  expect shown.common.get("station/water") == "pinned a b {model.pin} {passes}"
+  rows
+}
 
-  expect Set.of(shown.for_organizers.keys()) == Set.of(diary.closings.map(closing => closing.0))
-  for key, value in shown.for_organizers {
-    expect value.trim_suffix(" Street") == diary.closed_times(key)
+fn Model.station_values(self, diary: Diary, place: Place) -> List<Text> {
+  match place {
+    :pinned(from, to, meters) => {
+      drinks = @drinks(diary, from, to, meters).map(halves => "{halves / 2}").join(" ")
+      ["pinned {from} {to} {meters} {if drinks == "" { "off-course" } else { "at {drinks}" }}"]
+    }
+    :floating(distance) => {
+      positions = @positions_after(diary, distance)
+      if positions.is_empty() { return ["floating {distance} off-course"] }
+      positions.map(position => "floating {distance} at {position}")
+    }
   }
 }
 
+fn Model.marshal_rows(self, diary: Diary, marshal: Marshal) -> Map<Text, Text> {
+  var rows = Map<Text, Text>()
+  post = @posts.get(marshal) else []
+  if not post.is_empty() { rows["post/{marshal}"] = spaced(post) }
+  for node in post {
+    rows["junction/{node}"] = @closed_times(diary, "junction/{node}")
+  }
+
+  rows
+}
+
+fn Model.organizer_rows(self, diary: Diary) -> Map<Text, Text> {
+  var rows = Map<Text, Text>()
+  for (key, _, _) in diary.closings { rows[key] = @closed_times(diary, key) }
+  for entry in diary.entries {
+    key = "street/{entry.low}/{entry.high}"
+    rows[key] = "{@closed_times(diary, key)} {street_name(entry.low, entry.high)}"
+  }
+
+  for marshal in Marshal.all {
+    for key, value in @marshal_rows(diary, marshal) { rows[key] = value }
+  }
+
+  rows
+}
+
+// ## Comparing
+
+fn expect_same(shown: sheet.Sheet, model: Model) {
+  expect shown.revision == model.revision
+  diary = model.run_race()
+  common = model.common_rows(diary)
+  expect Set.of(shown.common.keys()) == Set.of(common.keys())
+  for key, value in shown.common { expect common.get(key)?.has(value) == true }
+
+  expect shown.rows_for(Member { name: "ann", role: :organizer }) == model.organizer_rows(diary)
+  for marshal in Marshal.all {
+    member = Member { name: "{marshal}", role: :marshal }
+    expect shown.rows_for(member) == model.marshal_rows(diary, marshal)
+  }
+}
+
+fn street_name(low: Node, high: Node) -> Text { "Street {low}{high}" }
+
 fn Model.map(self) -> Text {
   var map = ""
-  for i, one in Node.all {
-    for other in Node.all[..i] { map.add("{one} {other} {@halves(one, other) / 2} Street\n") }
+  for i, high in Node.all {
+    for low in Node.all[..i] {
+      map.add("{high} {low} {@halves(low, high) / 2} {street_name(low, high)}\n")
+    }
   }
 
   map
 }
 
-type Unit = Int where 1 <= it <= 3_000
+// The slowest pace is one that lets streets reopen between passes.
+const opening: List<Step> = [:draw([:a, :b, :c, :d, :a]), :set_paces(169, 240)]
 
-test "the sheet agrees with a runner's diary" (unit: Unit, pin: u16, steps: [Step; 6]) {
-  var model = Model { unit, pin: 1 + Int(pin) % (2 * unit - 1) }, planned = Plan()
+fn expect_agreement(unit: Unit, steps: [Step]) {
+  var model = Model { unit }, planned = Plan()
   town = city.parse(model.map())
-  for command in ["ROUTE 0 a b c d a", "PIN water a b {model.pin}", "PACES 2:50 4:01"] {
-    _ = planned.apply(protocol.parse(command), town)
-  }
-
-  for step in steps {
-    (command, is_allowed) = model.take_step(step, planned.revision)
+  for step in opening + steps {
+    (command, is_allowed) = model.take_step(step)
     was_accepted = (planned.apply(protocol.parse(command), town) > 0) catch _ { false }
     expect was_accepted == is_allowed
     expect_same(sheet.of(planned), model)
   }
+}
+
+test "the sheet agrees with a runner's diary, as the route bends" (
+  unit: Unit,
+  pin: u16,
+  bends: [Bend; 6],
+) {
+  expect_agreement(unit, [:pin(:water, :a, :b, :partway(pin))] + bends.map(bend => :bend(bend)))
+}
+
+test "the sheet agrees with a runner's diary, after every kind of command" (
+  unit: Unit,
+  rounds: [(Bend, Step, Step); 4],
+) {
+  expect_agreement(unit, rounds.flat_map(((bend, first, second)) => [:bend(bend), first, second]))
 }
