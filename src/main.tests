@@ -5,6 +5,7 @@ import server/scenarios {
   send_sigterm,
 }
 import ./client { Client, sign_in }
+import ./model { Marshal, Model, Step, Unit }
 import ./seaford { add_turnaround, draw_loop }
 
 with scenarios
@@ -114,6 +115,46 @@ test "a client that stops reading holds nobody up, and then skips ahead to the s
     expect mia.updates.count(line => line.starts_with("SET start")) < 20
     expect mia.revision == 25 and mia.rows == sign_in("mia", "another phone").rows
     expect ann.rows == sign_in("bo").rows
+  })
+}
+
+type Event = nothing | listen(Marshal) | reconnect(Marshal) | lose_power
+
+test "every mirror agrees with the model, through commands, new connections and power failures" (
+  unit: Unit,
+  rounds: [(Step, Event); 8],
+) {
+  set_time_limit(120s)
+  var expected = Model { unit }
+  scenarios.run(main, settings: settings, files: [("seaford.map", expected.map())], () => {
+    var ann = sign_in("ann"), marshals = Marshal.all.map(name => sign_in("{name}"))
+    for i, (step, event) in model.opening.map(step => (step, Event.nothing)) + rounds {
+      (command, is_allowed) = expected.take_step(step)
+      expect ann.ask(command).starts_with(if is_allowed { "OK " } else { "ERR " })
+      match event {
+        :nothing => {}
+        :listen(name) => marshals[Int(name)].listen()
+        :reconnect(name) => marshals[Int(name)] = sign_in("{name}", "{name} {i}")
+        :lose_power => {
+          power_loss()
+          start([])
+          ann = sign_in("ann", "ann {i}")
+          marshals = Marshal.all.map(name => sign_in("{name}", "{name} {i}"))
+        }
+      }
+
+      expect ann.revision == expected.revision
+      expected.expect_rows(ann.rows)
+      if event is :listen(name) | :reconnect(name) {
+        expected.expect_rows(marshals[Int(name)].rows, name)
+      }
+    }
+
+    for name in Marshal.all {
+      marshals[Int(name)].listen()
+      expect marshals[Int(name)].revision == expected.revision
+      expected.expect_rows(marshals[Int(name)].rows, name)
+    }
   })
 }
 

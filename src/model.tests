@@ -6,17 +6,17 @@ import ./protocol
 import ./sheet
 import ./staff { Member }
 
-type Node = a | b | c | d | e
-type Station = water | gel
-type Marshal = mia | tom
-type Small = Int where 0 <= it <= 20
-type Unit = Int where 1 <= it <= 3_000
+pub type Node = a | b | c | d | e
+pub type Station = water | gel
+pub type Marshal = mia | tom
+pub type Small = Int where 0 <= it <= 20
+pub type Unit = Int where 1 <= it <= 3_000
 
-type Bend =
+pub type Bend =
   | reroute(first: Small, length: Small, via: Node, onward: Node)
   | turnaround(stop: Small, via: Node, end: Node)
 
-type Step =
+pub type Step =
   | bend(Bend)
   | draw([Node; 5])
   | remove_turnaround(unseen: Small)
@@ -28,10 +28,10 @@ type Step =
   | set_paces(u16, u16)
   | set_margins(u16, u16)
 
-type Along = near_end | far_end | partway(u16)
-type Place = pinned(from: Node, to: Node, meters: Int) | floating(distance: Int)
+pub type Along = near_end | far_end | partway(u16)
+pub type Place = pinned(from: Node, to: Node, meters: Int) | floating(distance: Int)
 
-data Model {
+pub data Model {
   unit: Int,  // Each street's length is a multiple of this.
   revision: Int = 0,
   route_revision: Int = 0,
@@ -64,7 +64,7 @@ fn Model.visit(self, stop: Int) -> Text {
 }
 
 // Returns the step's command, and whether it should be accepted.
-fn Model.take_step(edit self, step: Step) -> (Text, Bool) {
+pub fn Model.take_step(edit self, step: Step) -> (Text, Bool) {
   (command, is_allowed) = @carry_out(step)
   if is_allowed {
     @revision += 1
@@ -348,23 +348,35 @@ fn Model.organizer_rows(self, diary: Diary) -> Map<Text, Text> {
 
 // ## Comparing
 
+// Checks all the rows that an organizer has, or else that marshal.
+pub fn Model.expect_rows(self, shown: Map<Text, Text>, marshal: Marshal? = none) {
+  diary = @run_race()
+  var expected = @common_rows(diary)
+  own = if marshal is some(name) { @marshal_rows(diary, name) } else { @organizer_rows(diary) }
+  for key, value in own { expected[key] = [value] }
+
+  expect Set.of(shown.keys()) == Set.of(expected.keys())
+  for key, value in shown { expect expected.get(key)?.has(value) == true }
+}
+
+fn rows_sent(shown: sheet.Sheet, member: Member) -> Map<Text, Text> {
+  var rows = copy shown.common
+  for key, value in shown.rows_for(member) { expect rows.put(key, value) is none }
+
+  rows
+}
+
 fn expect_same(shown: sheet.Sheet, model: Model) {
   expect shown.revision == model.revision
-  diary = model.run_race()
-  common = model.common_rows(diary)
-  expect Set.of(shown.common.keys()) == Set.of(common.keys())
-  for key, value in shown.common { expect common.get(key)?.has(value) == true }
-
-  expect shown.rows_for(Member { name: "ann", role: :organizer }) == model.organizer_rows(diary)
+  model.expect_rows(rows_sent(shown, Member { name: "ann", role: :organizer }))
   for marshal in Marshal.all {
-    member = Member { name: "{marshal}", role: :marshal }
-    expect shown.rows_for(member) == model.marshal_rows(diary, marshal)
+    model.expect_rows(rows_sent(shown, Member { name: "{marshal}", role: :marshal }), marshal)
   }
 }
 
 fn street_name(low: Node, high: Node) -> Text { "Street {low}{high}" }
 
-fn Model.map(self) -> Text {
+pub fn Model.map(self) -> Text {
   var map = ""
   for i, high in Node.all {
     for low in Node.all[..i] {
@@ -376,7 +388,7 @@ fn Model.map(self) -> Text {
 }
 
 // The slowest pace is one that lets streets reopen between passes.
-const opening: List<Step> = [:draw([:a, :b, :c, :d, :a]), :set_paces(169, 240)]
+pub const opening: List<Step> = [:draw([:a, :b, :c, :d, :a]), :set_paces(169, 240)]
 
 fn expect_agreement(unit: Unit, steps: [Step]) {
   var model = Model { unit }, planned = Plan()
