@@ -45,9 +45,41 @@ spec fn longest_meters(drawn: Route) -> Int {
 
 spec fn total_meters(run: [Street]) -> Int { run.sum(street => street.meters) }
 
+// Whether the legs run the whole of each of these streets, in order, and nothing else.
+spec fn runs_along(legs: [Leg], run: [Street]) -> Bool {
+  legs.size == run.size and every i in 0..run.size { legs[i].runs(run[i]) }
+}
+
+spec fn Leg.runs(self, street: Street) -> Bool { @street == street and not @turns_back }
+
+// Whether the legs go out along the first streets of a spur, and come back by the same ones. If
+// there's an odd number of them, the middle one turns back partway along the next street.
+spec fn runs_out_and_back(legs: [Leg], spur: [Street]) -> Bool {
+  whole = legs.size / 2
+  legs.size <= 2 * spur.size
+    and (every i in 0..whole {
+      legs[i].runs(spur[i]) and legs[legs.size - 1 - i].runs(spur[i].reversed())
+    })
+    and (legs.size % 2 == 0 or (legs[whole].street == spur[whole] and legs[whole].turns_back))
+}
+
+spec fn Course.follows(self, drawn: Route) -> Bool {
+  run = drawn.walk.streets
+  turn = drawn.turnaround else return runs_along(@legs, run)
+  rejoins = turn.stop + @legs.size - run.size
+  @legs.size >= run.size
+    and runs_along(@legs[..turn.stop], run[..turn.stop])
+    and runs_out_and_back(@legs[turn.stop..rejoins], turn.spur.streets)
+    and runs_along(@legs[rejoins..], run[turn.stop..])
+}
+
 // Slides the turnaround to where it makes up the race distance, or comes nearest to that.
 pub fn lay_out(drawn: Route) -> Course {
   claim result.start == drawn.walk.start and result.finish() == drawn.walk.finish()
+
+  // **The streets that were drawn.** Runners take each one in order, and only leave the route at
+  // the turnaround's stop, to go out along its spur and back.
+  claim result.follows(drawn)
 
   // **The race distance.** A course is only short with the cone all the way out, and only over with
   // it all the way in.
@@ -74,9 +106,13 @@ fn Course.follow(edit self, walk: Walk, first: Int, last: Int) {
   proved require 0 <= first <= last <= walk.streets.size and @finish() == walk.junction_at(first)
   claim @start == old @start and @finish() == walk.junction_at(last)
   claim @meters() == old @meters() + total_meters(walk.streets[first..last])
+  claim (old @legs).is_prefix_of(@legs)
+  claim runs_along(@legs[old @legs.size..], walk.streets[first..last])
 
   for stop in first..last {
     invariant @start == old @start and @finish() == walk.junction_at(stop)
+    invariant (old @legs).is_prefix_of(@legs)
+    invariant runs_along(@legs[old @legs.size..], walk.streets[first..stop])
 
     @run_along(walk.streets[stop])
   }
@@ -87,6 +123,8 @@ fn Course.run_out_and_back(edit self, spur: Walk, stop: Int, wanted: Int) {
   proved require 0 <= stop <= spur.streets.size and @finish() == spur.junction_at(stop)
   claim @start == old @start and @finish() == old @finish()
   claim @meters() == old @meters() + min(max(wanted, 0), 2 * total_meters(spur.streets[stop..]))
+  claim (old @legs).is_prefix_of(@legs)
+  claim runs_out_and_back(@legs[old @legs.size..], spur.streets[stop..])
   claim terminates
 
   if wanted <= 0 or stop == spur.streets.size { return }
@@ -157,6 +195,13 @@ pub fn Course.markers(self) -> List<Spot> {
 pub data Corner { junction: Junction, distance: Int }
 
 pub fn Course.corners(self) -> List<Corner> {
+  // Both ends of every leg are listed, in order, and nothing else.
+  claim result.size == @legs.size + 1 and result[0] == Corner { junction: @start, distance: 0 }
+  claim every i, leg in @legs {
+    result[i] == Corner { junction: leg.street.from, distance: leg.start }
+      and result[i + 1] == Corner { junction: leg.exit(), distance: leg.end }
+  }
+
   first: List<Corner> = [Corner { junction: @start, distance: 0 }]
   first + @legs.map(leg => Corner { junction: leg.exit(), distance: leg.end })
 }
