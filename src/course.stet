@@ -1,5 +1,5 @@
 // The course as it's run: every street in order, with its distances from the start line.
-import ./route { Route }
+import ./route { Route, Turnaround }
 import ./streets { Junction, Spot, Street, Walk }
 
 pub const race_meters = 42_195
@@ -63,7 +63,7 @@ spec fn runs_out_and_back(legs: [Leg], spur: [Street]) -> Bool {
     and (legs.size % 2 == 0 or (legs[whole].street == spur[whole] and legs[whole].turns_back))
 }
 
-spec fn Course.follows(self, drawn: Route) -> Bool {
+pub spec fn Course.follows(self, drawn: Route) -> Bool {
   run = drawn.walk.streets
   turn = drawn.turnaround else return runs_along(@legs, run)
   rejoins = turn.stop + @legs.size - run.size
@@ -209,15 +209,81 @@ pub fn Course.corners(self) -> List<Corner> {
 // Where runners turn. It may be at either end of its street, and then no leg turns back.
 pub data Cone { street: Street, half_meters: Int }
 
+// Whether the cone stands at the farthest point that runners reach on the spur, which is its base
+// if they don't go onto it.
+pub spec fn Course.turns_at(self, cone: Cone, drawn: Route) -> Bool {
+  turn = drawn.turnaround else return false
+  added = @legs.size - drawn.walk.streets.size
+  if added <= 0 {
+    return cone.street == turn.spur.streets.first() and cone.half_meters == 0
+  }
+
+  farthest = @legs[turn.stop + (added - 1) / 2]
+  run = farthest.end - farthest.start
+  cone.street == farthest.street
+    and cone.half_meters == if farthest.turns_back { run } else { 2 * run }
+}
+
+pub fn Course.cone(self, drawn: Route) -> Cone? {
+  proved require @follows(drawn)
+
+  // **The cone is where runners turn.**
+  claim (result is none) == (drawn.turnaround is none)
+  claim if result is some(cone) { @turns_at(cone, drawn) }
+
+  turn = try drawn.turnaround
+  proof spur_adds_twice_the_way_out(self, drawn, turn)
+  cone_on(turn.spur, @meters() - drawn.walk.meters())
+}
+
 // Finds the cone from how many meters the spur adds to the course.
-pub fn cone_on(spur: Walk, added_meters: Int) -> Cone {
+fn cone_on(spur: Walk, added_meters: Int) -> Cone {
+  claim every i, street in spur.streets {
+    rest = added_meters - 2 * total_meters(spur.streets[..i])
+    if (i == 0 or rest > 0) and rest <= 2 * street.meters {
+      result.street == street and result.half_meters == rest
+    }
+  }
+
   var half_meters = added_meters
-  for street in spur.streets {
+  for at, street in spur.streets {
+    invariant half_meters == added_meters - 2 * total_meters(spur.streets[..at])
+    invariant every i in 0..at { added_meters > 2 * total_meters(spur.streets[..i + 1]) }
+
     if half_meters <= 2 * street.meters { return Cone { street, half_meters } }
     half_meters -= 2 * street.meters
   }
 
   panic("a spur adds at most twice its length")
+}
+
+spec fn Course.meters_before(self, leg: Int) -> Int { @legs.get(leg - 1)?.end else 0 }
+
+proof fn spur_adds_twice_the_way_out(laid: Course, drawn: Route, turn: Turnaround) {
+  require drawn.turnaround == turn and laid.follows(drawn)
+
+  spec (run, spur) = (drawn.walk.streets, turn.spur.streets)
+  spec added = laid.legs.size - run.size
+  spec (middle, rejoins) = (turn.stop + added / 2, turn.stop + added)
+  claim laid.meters() - total_meters(run)
+    == 2 * total_meters(spur[..added / 2])
+      + laid.meters_before(middle + added % 2)
+      - laid.meters_before(middle)
+
+  // These add up the legs before the spur, out along it, back along it and after it.
+  prove every i in 0..=turn.stop { laid.meters_before(i) == total_meters(run[..i]) }
+  prove every i in 0..=added / 2 {
+    laid.meters_before(turn.stop + i) == laid.meters_before(turn.stop) + total_meters(spur[..i])
+  }
+
+  prove every i in 0..=added / 2 {
+    laid.meters_before(rejoins - i) == laid.meters_before(rejoins) - total_meters(spur[..i])
+  }
+
+  prove every i in 0..=run.size - turn.stop {
+    laid.meters_before(rejoins + i)
+      == laid.meters_before(rejoins) + total_meters(run[turn.stop..turn.stop + i])
+  }
 }
 
 // Returns each distance at which runners pass a spot, in order.

@@ -1,6 +1,8 @@
 // Writes one revision of the plan out as the rows that clients mirror. README.md lists them.
+import server/store
 import ./closings
-import ./course { Course, race_meters }
+import ./course { Cone, Corner, Course, race_meters }
+import ./names { Name }
 import ./plan { Plan, Station }
 import ./route { Route }
 import ./rows { Rows }
@@ -26,51 +28,112 @@ pub fn Sheet.rows_for(self, member: Member) -> read Rows {
 }
 
 pub fn of(plan: Plan) -> Sheet {
-  var sheet = Sheet { revision: plan.revision }
-  sheet.add_schedule(plan.schedule)
+  claim result.revision == plan.revision
+
+  // **The rows show the course that was laid out,** with its cone, length, corners and markers.
+  claim if plan.route is some(drawn) {
+    laid = course.lay_out(drawn)
+    shows_cone(result.common, laid, drawn) and shows_course(result.common, laid, plan.schedule)
+  }
+
   laid = plan.route.map(drawn => course.lay_out(drawn))
+  var sheet = Sheet { revision: plan.revision, common: schedule_rows(plan.schedule) }
   if (plan.route, laid) is (some(drawn), some(run)) {
-    sheet.add_route(drawn, run)
-    sheet.add_course(run, plan.schedule)
+    add_route(edit sheet.common, drawn, run)
+    add_course(edit sheet.common, run, plan.schedule)
     sheet.add_closings(run, plan.schedule)
   }
 
-  for row in plan.stations.all() {
-    sheet.common["station/{row.key()}"] = station_text(row.value(), laid)
-  }
-
+  add_stations(edit sheet.common, plan.stations, laid)
   for row in plan.posts.all() { sheet.add_post(row.key(), row.value().junctions) }
 
   sheet
 }
 
-fn Sheet.add_schedule(edit self, timing: Schedule) {
-  @common["start"] = time_text(timing.start)
-  @common["paces"] = "{pace_text(timing.paces.fastest)} {pace_text(timing.paces.slowest)}"
-  @common["margins"] = "{timing.margins.before} {timing.margins.after}"
+// ## What everyone gets
+
+spec fn shows_cone(common: Rows, laid: Course, drawn: Route) -> Bool {
+  if drawn.turnaround is none { return not common.has("cone") }
+  any cone: Cone {
+    laid.turns_at(cone, drawn) and common.get("cone") == cone_text(cone)
+  }
 }
 
-fn Sheet.add_route(edit self, drawn: Route, laid: Course) {
+spec fn shows_course(common: Rows, laid: Course, timing: Schedule) -> Bool {
+  common.get("length") == length_text(laid.meters())
+    and (every i, corner in laid.corners() {
+      common.get("corner/{i}") == corner_text(corner, timing)
+    })
+    and every i, spot in laid.markers() { common.get("marker/{i + 1}") == spot_text(spot) }
+}
+
+spec fn differ_only_under(prefix: Str, before: Rows, after: Rows) -> Bool {
+  every key: Text { key.starts_with(prefix) or after.get(key) == before.get(key) }
+}
+
+fn schedule_rows(timing: Schedule) -> Rows {
+  var common = Rows()
+  common["start"] = time_text(timing.start)
+  common["paces"] = "{pace_text(timing.paces.fastest)} {pace_text(timing.paces.slowest)}"
+  common["margins"] = "{timing.margins.before} {timing.margins.after}"
+  common
+}
+
+fn add_route(edit common: Rows, drawn: Route, laid: Course) {
+  proved require laid.follows(drawn) and not common.has("cone")
+  claim shows_cone(common, laid, drawn)
+
   junctions = drawn.walk.junctions()
-  @common["route"] = junctions.join(" ")
+  common["route"] = junctions.join(" ")
   turn = drawn.turnaround else return
   base = turn.spur.start
   visit = junctions[..turn.stop + 1].count(junction => junction == base)
-  @common["turnaround"] = "{base}#{visit} {turn.spur.junctions()[1..].join(" ")}"
-  cone = course.cone_on(turn.spur, laid.meters() - drawn.walk.meters())
-  @common["cone"] = "{cone.street.from} {cone.street.to} {half_text(cone.half_meters)}"
+  common["turnaround"] = "{base}#{visit} {turn.spur.junctions()[1..].join(" ")}"
+  if laid.cone(drawn) is some(cone) { common["cone"] = cone_text(cone) }
 }
 
-fn Sheet.add_course(edit self, laid: Course, timing: Schedule) {
-  @common["length"] = length_text(laid.meters())
-  for index, corner in laid.corners() {
-    first = time_text(timing.first_arrival(corner.distance))
-    last = time_text(timing.last_arrival(corner.distance))
-    @common["corner/{index}"] = "{corner.junction} {corner.distance} {first} {last}"
+fn add_course(edit common: Rows, laid: Course, timing: Schedule) {
+  claim shows_course(common, laid, timing)
+  claim common.get("cone") == (old common).get("cone")
+
+  common["length"] = length_text(laid.meters())
+  add_corners(edit common, laid.corners(), timing)
+  add_markers(edit common, laid.markers())
+}
+
+fn add_corners(edit common: Rows, corners: [Corner], timing: Schedule) {
+  claim every i, corner in corners { common.get("corner/{i}") == corner_text(corner, timing) }
+  claim differ_only_under("corner/", old common, common)
+
+  for index, corner in corners {
+    invariant every i in 0..index { common.get("corner/{i}") == corner_text(corners[i], timing) }
+    invariant differ_only_under("corner/", old common, common)
+
+    common["corner/{index}"] = corner_text(corner, timing)
   }
-
-  for index, spot in laid.markers() { @common["marker/{index + 1}"] = spot_text(spot) }
 }
+
+fn add_markers(edit common: Rows, markers: [Spot]) {
+  claim every i, spot in markers { common.get("marker/{i + 1}") == spot_text(spot) }
+  claim differ_only_under("marker/", old common, common)
+
+  for index, spot in markers {
+    invariant every i in 0..index { common.get("marker/{i + 1}") == spot_text(markers[i]) }
+    invariant differ_only_under("marker/", old common, common)
+
+    common["marker/{index + 1}"] = spot_text(spot)
+  }
+}
+
+fn add_stations(edit common: Rows, stations: store.Table<Name, Station>, laid: Course?) {
+  claim differ_only_under("station/", old common, common)
+
+  for row in stations.all() {
+    common["station/{row.key()}"] = station_text(row.value(), laid)
+  }
+}
+
+// ## Closings and posts
 
 fn Sheet.add_closings(edit self, laid: Course, timing: Schedule) {
   street_names = Map.of(laid.legs, leg => (leg.street.ends(), leg.street.name))
@@ -124,6 +187,16 @@ fn station_text(station: Station, laid: Course?) -> Text {
 }
 
 fn spot_text(spot: Spot) -> Text { "{spot.street.from} {spot.street.to} {spot.offset}" }
+
+fn corner_text(corner: Corner, timing: Schedule) -> Text {
+  first = time_text(timing.first_arrival(corner.distance))
+  last = time_text(timing.last_arrival(corner.distance))
+  "{corner.junction} {corner.distance} {first} {last}"
+}
+
+fn cone_text(cone: Cone) -> Text {
+  "{cone.street.from} {cone.street.to} {half_text(cone.half_meters)}"
+}
 
 fn half_text(meters: Int) -> Text {
   if meters % 2 == 0 { "{meters / 2}" } else { "{meters / 2}.5" }
