@@ -12,14 +12,18 @@ spec fn covers(windows: [Window], needed: Window) -> Bool {
   any window in windows { window.from <= needed.from and needed.until <= window.until }
 }
 
-spec fn Closings.is_closed(self, place: Place, during: Window) -> Bool {
-  @windows.get(place) is some(windows) and covers(windows, during)
+pub spec fn protect(windows: [Window], timing: Schedule, near: Int, far: Int) -> Bool {
+  any window in windows { timing.protects(window, near, far) }
+}
+
+spec fn Closings.protects(self, place: Place, timing: Schedule, near: Int, far: Int) -> Bool {
+  @windows.get(place) is some(windows) and protect(windows, timing, near, far)
 }
 
 pub fn of_streets(legs: [Leg], timing: Schedule) -> Closings<(Junction, Junction)> {
   // **A street is closed for every pass,** in either direction.
   claim every leg in legs {
-    result.is_closed(leg.street.ends(), timing.window(leg.start, leg.end))
+    result.protects(leg.street.ends(), timing, leg.start, leg.end)
   }
 
   var closings = Closings<(Junction, Junction)> {}
@@ -32,7 +36,7 @@ pub fn of_streets(legs: [Leg], timing: Schedule) -> Closings<(Junction, Junction
 
 pub fn of_junctions(corners: [Corner], timing: Schedule) -> Closings<Junction> {
   claim every corner in corners {
-    result.is_closed(corner.junction, timing.window(corner.distance, corner.distance))
+    result.protects(corner.junction, timing, corner.distance, corner.distance)
   }
 
   var closings = Closings<Junction> {}
@@ -44,9 +48,11 @@ pub fn of_junctions(corners: [Corner], timing: Schedule) -> Closings<Junction> {
 }
 
 fn Closings.close(edit self, place: Place, added: Window) {
-  claim @is_closed(place, added)
-  claim every other: Place, window: Window {
-    if (old self).is_closed(other, window) { @is_closed(other, window) }
+  claim every other: Place, timing: Schedule, near: Int, far: Int {
+    if (old self).protects(other, timing, near, far)
+        or (other == place and timing.protects(added, near, far)) {
+      @protects(other, timing, near, far)
+    }
   }
 
   add_window(edit @windows.get_or_insert(place, []), added)

@@ -20,28 +20,37 @@ pub data Schedule {
 
 // Both arrivals are rounded away from the runners in between, to a whole second.
 pub fn Schedule.first_arrival(self, distance: Int) -> Int {
+  claim 0 <= 1000 * @start + distance * @paces.fastest - 1000 * result < 1000
+
   @start + (distance * @paces.fastest).floor_div(1000)
 }
 
 pub fn Schedule.last_arrival(self, distance: Int) -> Int {
+  claim 0 <= 1000 * result - (1000 * @start + distance * @paces.slowest) < 1000
+
   @start + (distance * @paces.slowest).ceil_div(1000)
 }
 
 pub data Window { from: Int, until: Int }
 
+// Whoever keeps a pace between the fastest and the slowest is between these two distances only
+// while the course is `closed` there, with both margins to spare.
+pub spec fn Schedule.protects(self, closed: Window, near: Int, far: Int) -> Bool {
+  every pace: Int, distance: Int {
+    if @paces.fastest <= pace <= @paces.slowest and near <= distance <= far {
+      arrival_ms = 1000 * @start + distance * pace
+      1000 * (closed.from + 60 * @margins.before) <= arrival_ms
+        and arrival_ms <= 1000 * (closed.until - 60 * @margins.after)
+    }
+  }
+}
+
 // When the course has to be closed between two distances.
 pub fn Schedule.window(self, near: Int, far: Int) -> Window {
   require 0 <= near <= far
 
-  // **No runner meets traffic.** Whoever keeps a pace between the fastest and the slowest is in
-  // this part of the course only while it's closed, with both margins to spare.
-  claim every pace: Int, distance: Int {
-    if @paces.fastest <= pace <= @paces.slowest and near <= distance <= far {
-      arrival_ms = 1000 * @start + distance * pace
-      1000 * (result.from + 60 * @margins.before) <= arrival_ms
-        and arrival_ms <= 1000 * (result.until - 60 * @margins.after)
-    }
-  }
+  // **No runner meets traffic.**
+  claim @protects(result, near, far)
 
   Window {
     from: @first_arrival(near) - 60 * @margins.before,

@@ -1,9 +1,9 @@
 // Writes one revision of the plan out as the rows that clients mirror. README.md lists them.
 import server/store
 import ./closings
-import ./course { Cone, Corner, Course, race_meters }
+import ./course { Cone, Corner, Course, Leg, race_meters }
 import ./names { Name }
-import ./plan { Plan, Station }
+import ./plan { Plan, Post, Station }
 import ./route { Route }
 import ./rows { Rows }
 import ./schedule { Pace, Schedule, Window, seconds_per_day }
@@ -36,18 +36,21 @@ pub fn of(plan: Plan) -> Sheet {
     shows_cone(result.common, laid, drawn) and shows_course(result.common, laid, plan.schedule)
   }
 
-  laid = plan.route.map(drawn => course.lay_out(drawn))
-  var sheet = Sheet { revision: plan.revision, common: schedule_rows(plan.schedule) }
-  if (plan.route, laid) is (some(drawn), some(run)) {
-    add_route(edit sheet.common, drawn, run)
-    add_course(edit sheet.common, run, plan.schedule)
-    sheet.add_closings(run, plan.schedule)
+  // **No runner meets traffic.** The closing times that organizers are sent cover every pass along
+  // a street and through a junction, by the plan's own start, paces and margins.
+  claim if plan.route is some(drawn) {
+    closes_course(result.for_organizers, course.lay_out(drawn), plan.schedule)
   }
 
-  add_stations(edit sheet.common, plan.stations, laid)
-  for row in plan.posts.all() { sheet.add_post(row.key(), row.value().junctions) }
-
-  sheet
+  laid = plan.route.map(drawn => course.lay_out(drawn))
+  closed = closing_rows(laid, plan.schedule)
+  for_marshals = marshal_rows(plan.posts, closed)
+  Sheet {
+    revision: plan.revision,
+    common: common_rows(plan.schedule, plan.route, laid, plan.stations),
+    for_organizers: with_posts(closed, for_marshals),
+    for_marshals,
+  }
 }
 
 // ## What everyone gets
@@ -69,6 +72,27 @@ spec fn shows_course(common: Rows, laid: Course, timing: Schedule) -> Bool {
 
 spec fn differ_only_under(prefix: Str, before: Rows, after: Rows) -> Bool {
   every key: Text { key.starts_with(prefix) or after.get(key) == before.get(key) }
+}
+
+fn common_rows(
+  timing: Schedule,
+  route: Route?,
+  laid: Course?,
+  stations: store.Table<Name, Station>,
+) -> Rows {
+  proved require if (route, laid) is (some(drawn), some(run)) { run.follows(drawn) }
+  claim if (route, laid) is (some(drawn), some(run)) {
+    shows_cone(result, run, drawn) and shows_course(result, run, timing)
+  }
+
+  var common = schedule_rows(timing)
+  if (route, laid) is (some(drawn), some(run)) {
+    add_route(edit common, drawn, run)
+    add_course(edit common, run, timing)
+  }
+
+  add_stations(edit common, stations, laid)
+  common
 }
 
 fn schedule_rows(timing: Schedule) -> Rows {
@@ -133,33 +157,120 @@ fn add_stations(edit common: Rows, stations: store.Table<Name, Station>, laid: C
   }
 }
 
-// ## Closings and posts
+// ## Closings
 
-fn Sheet.add_closings(edit self, laid: Course, timing: Schedule) {
-  street_names = Map.of(laid.legs, leg => (leg.street.ends(), leg.street.name))
-  for (first, second), windows in closings.of_streets(laid.legs, timing).windows {
-    name = street_names.get((first, second)) else panic("a closed street is on the course")
-    @for_organizers["street/{first}/{second}"] = "{windows_text(windows)} {name}"
-  }
-
-  for junction, windows in closings.of_junctions(laid.corners(), timing).windows {
-    @for_organizers[junction_key(junction)] = windows_text(windows)
+spec fn closes_junction(shown: Rows, corner: Corner, timing: Schedule) -> Bool {
+  any windows: List<Window> {
+    shown.get("junction/{corner.junction}") == windows_text(windows)
+      and closings.protect(windows, timing, corner.distance, corner.distance)
   }
 }
 
-// This comes after the closings. A junction that has none is shown as open, so that its marshal is
-// told when the course leaves it.
-fn Sheet.add_post(edit self, marshal: Str, junctions: [Junction]) {
-  var own = Rows()
-  own["post/{marshal}"] = junctions.join(" ")
-  for junction in junctions {
-    key = junction_key(junction)
-    own[key] = @for_organizers.get(key) else "open"
+spec fn closes_street(shown: Rows, leg: Leg, timing: Schedule) -> Bool {
+  (first, second) = leg.street.ends()
+  any windows: List<Window>, name: Text {
+    shown.get("street/{first}/{second}") == street_text(windows, name)
+      and closings.protect(windows, timing, leg.start, leg.end)
+  }
+}
+
+spec fn closes_course(shown: Rows, laid: Course, timing: Schedule) -> Bool {
+  (every leg in laid.legs { closes_street(shown, leg, timing) })
+    and every corner in laid.corners() { closes_junction(shown, corner, timing) }
+}
+
+fn closing_rows(laid: Course?, timing: Schedule) -> Rows {
+  claim if laid is some(run) { closes_course(result, run, timing) }
+
+  var closed = Rows()
+  run = laid else return closed
+  add_street_closings(edit closed, run, timing)
+  add_junction_closings(edit closed, run.corners(), timing)
+  closed
+}
+
+fn add_street_closings(edit shown: Rows, laid: Course, timing: Schedule) {
+  claim every leg in laid.legs { closes_street(shown, leg, timing) }
+  claim differ_only_under("street/", old shown, shown)
+
+  names = Map.of(laid.legs, leg => (leg.street.ends(), leg.street.name))
+  closed = closings.of_streets(laid.legs, timing).windows
+  for ends, windows in closed {
+    invariant differ_only_under("street/", old shown, shown)
+    invariant every done, times in closed {
+      _rest.has(done)
+        or (names.get(done) is some(name)
+          and shown.get("street/{done.0}/{done.1}") == street_text(times, name))
+    }
+
+    name = names.get(ends) else panic("a closed street is on the course")
+    prove every other, _ in closed {
+      other == ends or "street/{other.0}/{other.1}" != "street/{ends.0}/{ends.1}"
+    } by {
+      street_keys_differ(other, ends)
+    }
+
+    shown["street/{ends.0}/{ends.1}"] = street_text(windows, name)
+  }
+}
+
+proof fn street_keys_differ(one: (Junction, Junction), other: (Junction, Junction)) {
+  claim one == other or "street/{one.0}/{one.1}" != "street/{other.0}/{other.1}"
+
+  prove "street/{one.0}/{one.1}".bytes[7 + one.0.size] == '/'
+  prove "street/{other.0}/{other.1}".bytes[7 + other.0.size] == '/'
+}
+
+fn add_junction_closings(edit shown: Rows, corners: [Corner], timing: Schedule) {
+  claim every corner in corners { closes_junction(shown, corner, timing) }
+  claim differ_only_under("junction/", old shown, shown)
+
+  closed = closings.of_junctions(corners, timing).windows
+  for junction, windows in closed {
+    invariant differ_only_under("junction/", old shown, shown)
+    invariant every done, times in closed {
+      _rest.has(done) or shown.get("junction/{done}") == windows_text(times)
+    }
+
+    shown[junction_key(junction)] = windows_text(windows)
+  }
+}
+
+// ## Posts
+
+fn marshal_rows(posts: store.Table<Name, Post>, closed: Rows) -> Map<Text, Rows> {
+  var for_marshals = Map<Text, Rows>()
+  for row in posts.all() {
+    for_marshals[row.key()] = post_rows(row.key(), row.value(), closed)
   }
 
-  for key, value in own { @for_organizers[key] = value }
+  for_marshals
+}
 
-  @for_marshals[marshal] = own
+// A junction that has no closing is shown as open, so that its marshal is told when the course
+// leaves it.
+fn post_rows(marshal: Str, post: Post, closed: Rows) -> Rows {
+  var own = Rows()
+  own["post/{marshal}"] = post.junctions.join(" ")
+  for junction in post.junctions {
+    key = junction_key(junction)
+    own[key] = closed.get(key) else "open"
+  }
+
+  own
+}
+
+// Organizers get every marshal's rows too.
+fn with_posts(take closed: Rows, for_marshals: Map<Text, Rows>) -> Rows {
+  claim every key, value in old closed { result.get(key) == value }
+
+  for _, own in for_marshals {
+    for key, value in own {
+      if not closed.has(key) { closed[key] = value }
+    }
+  }
+
+  closed
 }
 
 fn junction_key(junction: Junction) -> Text { "junction/{junction}" }
@@ -201,6 +312,8 @@ fn cone_text(cone: Cone) -> Text {
 fn half_text(meters: Int) -> Text {
   if meters % 2 == 0 { "{meters / 2}" } else { "{meters / 2}.5" }
 }
+
+fn street_text(windows: [Window], name: Str) -> Text { "{windows_text(windows)} {name}" }
 
 fn windows_text(windows: [Window]) -> Text {
   windows.map(window => "{time_text(window.from)}..{time_text(window.until)}").join(",")
