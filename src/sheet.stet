@@ -21,6 +21,8 @@ const no_rows: Rows = Rows()
 
 // The rows that a member gets besides the common ones.
 pub fn Sheet.rows_for(self, member: Member) -> read Rows {
+  claim if member.role is :organizer { identical(result, @for_organizers) }
+
   match member.role {
     :organizer => @for_organizers
     :marshal => @for_marshals.get(member.name) else no_rows
@@ -41,6 +43,20 @@ pub fn of(plan: Plan) -> Sheet {
   claim if plan.route is some(drawn) {
     closes_course(result.for_organizers, course.lay_out(drawn), plan.schedule)
   }
+
+  // **A marshal gets the organizers' closing times for their own junctions, and for no others.**
+  // They get nobody else's post, and the common rows have no closing or post at all.
+  claim every member: Member {
+    own = result.rows_for(member)
+    post = post_of(plan.posts, member.name)
+    if member.role is :marshal {
+      has_own_junctions(own, post)
+        and has_times_of(own, result.for_organizers)
+        and has_only_own(own, member.name, post)
+    }
+  }
+
+  claim is_public(result.common)
 
   laid = plan.route.map(drawn => course.lay_out(drawn))
   closed = closing_rows(laid, plan.schedule)
@@ -74,6 +90,12 @@ spec fn differ_only_under(prefix: Str, before: Rows, after: Rows) -> Bool {
   every key: Text { key.starts_with(prefix) or after.get(key) == before.get(key) }
 }
 
+spec fn is_public(common: Rows) -> Bool {
+  every key, _ in common {
+    not (key.starts_with("junction/") or key.starts_with("street/") or key.starts_with("post/"))
+  }
+}
+
 fn common_rows(
   timing: Schedule,
   route: Route?,
@@ -84,6 +106,8 @@ fn common_rows(
   claim if (route, laid) is (some(drawn), some(run)) {
     shows_cone(result, run, drawn) and shows_course(result, run, timing)
   }
+
+  claim is_public(result)
 
   var common = schedule_rows(timing)
   if (route, laid) is (some(drawn), some(run)) {
@@ -106,6 +130,7 @@ fn schedule_rows(timing: Schedule) -> Rows {
 fn add_route(edit common: Rows, drawn: Route, laid: Course) {
   proved require laid.follows(drawn) and not common.has("cone")
   claim shows_cone(common, laid, drawn)
+  claim if is_public(old common) { is_public(common) }
 
   junctions = drawn.walk.junctions()
   common["route"] = junctions.join(" ")
@@ -119,6 +144,7 @@ fn add_route(edit common: Rows, drawn: Route, laid: Course) {
 fn add_course(edit common: Rows, laid: Course, timing: Schedule) {
   claim shows_course(common, laid, timing)
   claim common.get("cone") == (old common).get("cone")
+  claim if is_public(old common) { is_public(common) }
 
   common["length"] = length_text(laid.meters())
   add_corners(edit common, laid.corners(), timing)
@@ -238,7 +264,38 @@ fn add_junction_closings(edit shown: Rows, corners: [Corner], timing: Schedule) 
 
 // ## Posts
 
+spec fn post_of(posts: store.Table<Name, Post>, marshal: Text) -> Post? {
+  posts.row(try Name.of(marshal))
+}
+
+spec fn has_own_junctions(own: Rows, post: Post?) -> Bool {
+  held = post else return true
+  every junction in held.junctions { own.has("junction/{junction}") }
+}
+
+spec fn has_only_own(own: Rows, marshal: Str, post: Post?) -> Bool {
+  held = post else return own.is_empty()
+  every key, value in own {
+    (key == "post/{marshal}" and value == post_text(held))
+      or any junction in held.junctions { key == "junction/{junction}" }
+  }
+}
+
+// Whether each junction in `own` has the times that `closed` gives it, and is open if there are
+// none.
+spec fn has_times_of(own: Rows, closed: Rows) -> Bool {
+  every key, value in own {
+    key.starts_with("post/") or value == (closed.get(key) else "open")
+  }
+}
+
 fn marshal_rows(posts: store.Table<Name, Post>, closed: Rows) -> Map<Text, Rows> {
+  claim every marshal: Text { result.has(marshal) == (post_of(posts, marshal) is not none) }
+  claim every marshal, own in result {
+    post = post_of(posts, marshal)
+    has_own_junctions(own, post) and has_only_own(own, marshal, post) and has_times_of(own, closed)
+  }
+
   var for_marshals = Map<Text, Rows>()
   for row in posts.all() {
     for_marshals[row.key()] = post_rows(row.key(), row.value(), closed)
@@ -250,8 +307,11 @@ fn marshal_rows(posts: store.Table<Name, Post>, closed: Rows) -> Map<Text, Rows>
 // A junction that has no closing is shown as open, so that its marshal is told when the course
 // leaves it.
 fn post_rows(marshal: Str, post: Post, closed: Rows) -> Rows {
+  claim has_own_junctions(result, post) and has_only_own(result, marshal, post)
+  claim has_times_of(result, closed)
+
   var own = Rows()
-  own["post/{marshal}"] = post.junctions.join(" ")
+  own["post/{marshal}"] = post_text(post)
   for junction in post.junctions {
     key = junction_key(junction)
     own[key] = closed.get(key) else "open"
@@ -262,7 +322,9 @@ fn post_rows(marshal: Str, post: Post, closed: Rows) -> Rows {
 
 // Organizers get every marshal's rows too.
 fn with_posts(take closed: Rows, for_marshals: Map<Text, Rows>) -> Rows {
+  proved require every _, own in for_marshals { has_times_of(own, closed) }
   claim every key, value in old closed { result.get(key) == value }
+  claim has_times_of(result, old closed)
 
   for _, own in for_marshals {
     for key, value in own {
@@ -312,6 +374,8 @@ fn cone_text(cone: Cone) -> Text {
 fn half_text(meters: Int) -> Text {
   if meters % 2 == 0 { "{meters / 2}" } else { "{meters / 2}.5" }
 }
+
+fn post_text(post: Post) -> Text { post.junctions.join(" ") }
 
 fn street_text(windows: [Window], name: Str) -> Text { "{windows_text(windows)} {name}" }
 
