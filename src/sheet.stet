@@ -50,7 +50,7 @@ pub fn of(plan: Plan) -> Sheet {
     own = result.rows_for(member)
     post = post_of(plan.posts, member.name)
     if member.role is :marshal {
-      has_own_junctions(own, post)
+      has_all_own(own, member.name, post)
         and has_times_of(own, result.for_organizers)
         and has_only_own(own, member.name, post)
     }
@@ -58,7 +58,16 @@ pub fn of(plan: Plan) -> Sheet {
 
   claim is_public(result.common)
 
-  laid = plan.route.map(drawn => course.lay_out(drawn))
+  // These leave the posts out, which `other_posts_are_hidden` relies on.
+  claim identical(
+    result.common,
+    common_rows(plan.schedule, plan.route, laid_out(plan.route), plan.stations),
+  )
+  claim every _, own in result.for_marshals {
+    has_times_of(own, closing_rows(laid_out(plan.route), plan.schedule))
+  }
+
+  laid = laid_out(plan.route)
   closed = closing_rows(laid, plan.schedule)
   for_marshals = marshal_rows(plan.posts, closed)
   Sheet {
@@ -66,6 +75,21 @@ pub fn of(plan: Plan) -> Sheet {
     common: common_rows(plan.schedule, plan.route, laid, plan.stations),
     for_organizers: with_posts(closed, for_marshals),
     for_marshals,
+  }
+}
+
+fn laid_out(route: Route?) -> Course? { route.map(drawn => course.lay_out(drawn)) }
+
+// Other marshals' posts make no difference to a marshal's rows, so no count or value gives one
+// away.
+pub proof fn other_posts_are_hidden(one: Plan, other: Plan, member: Member) {
+  require member.role is :marshal
+  require one.schedule == other.schedule and identical(one.route, other.route)
+  require identical(one.stations, other.stations)
+  require post_of(one.posts, member.name) == post_of(other.posts, member.name)
+
+  claim if of(one) returns first and of(other) returns second {
+    identical(first.common, second.common) and first.rows_for(member) == second.rows_for(member)
   }
 }
 
@@ -268,9 +292,9 @@ spec fn post_of(posts: store.Table<Name, Post>, marshal: Text) -> Post? {
   posts.row(try Name.of(marshal))
 }
 
-spec fn has_own_junctions(own: Rows, post: Post?) -> Bool {
+spec fn has_all_own(own: Rows, marshal: Str, post: Post?) -> Bool {
   held = post else return true
-  every junction in held.junctions { own.has("junction/{junction}") }
+  own.has("post/{marshal}") and every junction in held.junctions { own.has("junction/{junction}") }
 }
 
 spec fn has_only_own(own: Rows, marshal: Str, post: Post?) -> Bool {
@@ -293,7 +317,9 @@ fn marshal_rows(posts: store.Table<Name, Post>, closed: Rows) -> Map<Text, Rows>
   claim every marshal: Text { result.has(marshal) == (post_of(posts, marshal) is not none) }
   claim every marshal, own in result {
     post = post_of(posts, marshal)
-    has_own_junctions(own, post) and has_only_own(own, marshal, post) and has_times_of(own, closed)
+    has_all_own(own, marshal, post)
+      and has_only_own(own, marshal, post)
+      and has_times_of(own, closed)
   }
 
   var for_marshals = Map<Text, Rows>()
@@ -307,7 +333,7 @@ fn marshal_rows(posts: store.Table<Name, Post>, closed: Rows) -> Map<Text, Rows>
 // A junction that has no closing is shown as open, so that its marshal is told when the course
 // leaves it.
 fn post_rows(marshal: Str, post: Post, closed: Rows) -> Rows {
-  claim has_own_junctions(result, post) and has_only_own(result, marshal, post)
+  claim has_all_own(result, marshal, post) and has_only_own(result, marshal, post)
   claim has_times_of(result, closed)
 
   var own = Rows()
