@@ -9,11 +9,16 @@ const max_street_name_size = 200
 pub type City { listing: Listing, network: graph.Network, costs: List<u32> }
 
 // A junction's number is its node in the network, and a street's position is its edge.
-data Listing {
+type Listing {
   nodes: Map<Junction, Size> = Map(),
   streets: List<Street> = [],
   edges: Map<(Junction, Junction), Size> = Map(),
 }
+  // Each pair of junctions is listed with a street that joins them.
+  claim every ends, edge in @edges {
+    @streets.get(edge) is some(street)
+      and (ends == (street.from, street.to) or ends == (street.to, street.from))
+  }
 
 // ## Reading a map
 
@@ -61,11 +66,12 @@ fn parse_street(line: Str, line_number: Int) -> Street {
 }
 
 fn Listing.add(edit self, street: Street) {
-  for (from, to) in [(street.from, street.to), (street.to, street.from)] {
-    if not @nodes.has(from) { @nodes[from] = @nodes.size }
-    @edges[(from, to)] = @streets.size
+  for junction in [street.from, street.to] {
+    if not @nodes.has(junction) { @nodes[junction] = @nodes.size }
   }
 
+  @edges[(street.from, street.to)] = @streets.size
+  @edges[(street.to, street.from)] = @streets.size
   @streets.push(street)
 }
 
@@ -79,7 +85,22 @@ pub fn City.check_junction(self, junction: Junction) {
   if not @listing.nodes.has(junction) { fail Refusal.no_junction(junction) }
 }
 
+// Whether the map has this street, with this length and name.
+pub spec fn City.has(self, street: Street) -> Bool {
+  edge = @listing.edges.get((street.from, street.to)) else return false
+  @listing.streets.get(edge) is some(listed) and (street == listed or street == listed.reversed())
+}
+
+// Whether `measured` passes the same junctions as `earlier`, along this map's streets.
+pub spec fn City.measures(self, earlier: Walk, measured: Walk) -> Bool {
+  measured.start == earlier.start
+    and measured.streets.size == earlier.streets.size
+    and every i, street in measured.streets { street.to == earlier.streets[i].to and @has(street) }
+}
+
 pub fn City.street(self, from: Junction, to: Junction) -> Street {
+  claim if succeeds { result.from == from and result.to == to and @has(result) }
+
   edge = @listing.edges.get((from, to)) else fail Refusal.no_street(from, to)
   @street_leaving(from, edge)
 }
@@ -115,6 +136,8 @@ pub fn City.trace(self, waypoints: [Junction]) -> Walk {
 
 // Returns a walk that was traced on an earlier map, with this map's lengths and names.
 pub fn City.remeasure(self, earlier: Walk) -> Walk {
+  claim if succeeds { @measures(earlier, result) }
+
   var walk = Walk(earlier.start)
   for street in earlier.streets { walk.extend(@street(street.from, street.to)) }
 

@@ -2,6 +2,7 @@
 //
 // A server where organizers plan one marathon's course together. README.md has the protocol.
 import cli
+import error
 import io
 import net
 import system
@@ -34,11 +35,20 @@ fn main() {
   }
 }
 
+// A change that saves nothing has to fail, for the plan's rules to be proved of it.
+type NothingToSave {}
+
 fn fit_plan_to_map(town: City) {
-  database.change(rules.no_caller(), (plan, tx) => {
-    if not plan.remeasure(town) { tx.rollback() }
-  }) catch Refusal(reason) {
-    fail config.exit_error(2, "the saved course doesn't fit the map: {reason.explain()}")
+  database.change(rules.no_caller(), (plan, _) => {
+    if not plan.remeasure(town) { fail NothingToSave {} }
+  }) catch e {
+    match e {
+      NothingToSave(_) => {}
+      Refusal(reason) => {
+        fail config.exit_error(2, "the saved course doesn't fit the map: {reason.explain()}")
+      }
+      error.Error(failure) => fail failure
+    }
   }
 }
 

@@ -36,7 +36,15 @@ pub const database = saved_state.Database<Plan>.new()
 
 pub Plan is saved_state.Stored {
   fn rules(before: Plan, after: Plan, edit tx: saved_state.Tx) {
-    tx.guard_rule("each change is the next revision", after.revision - 1 == before.revision)
+    is_next = after.revision - 1 == before.revision
+    kept_is_next = tx.keeps_rule("each change is the next revision", is_next)
+    proved require kept_is_next
+
+    // `apply` refuses anyone who hasn't seen the revision that's noted here.
+    is_noted = after.route_changed_in == after.revision
+      or (after.route == before.route and after.route_changed_in == before.route_changed_in)
+    kept_is_noted = tx.keeps_rule("a change to the route makes earlier revisions stale", is_noted)
+    proved require kept_is_noted
   }
 }
 
@@ -146,6 +154,28 @@ fn Plan.assign(edit self, marshal: Name, junctions: [Junction], town: City) {
 // Takes each street's length and name from the map, which may have been edited since the plan was
 // saved. Returns whether that made a new revision, and fails if a street that's in use has gone.
 pub fn Plan.remeasure(edit self, town: City) -> Bool {
+  // **The route and its spur** keep their junctions, and take on this map's lengths and names.
+  claim if succeeds {
+    match (old @route, @route) {
+      (some(earlier), some(measured)) => measures_route(town, earlier, measured)
+      (earlier, measured) => earlier is none and measured is none
+    }
+  }
+
+  // **Pinned stations stay** as far along the same street, and floating ones keep their distance.
+  claim if succeeds {
+    every name: Name {
+      keeps_place(town, (old @stations).row(name), @stations.row(name))
+    }
+  }
+
+  // Whoever saw the route before it changed has to look again, and nobody else.
+  claim if succeeds {
+    @revision == old @revision + (if result { 1 } else { 0 })
+      and @route_changed_in == if @route == old @route { old @route_changed_in } else { @revision }
+      and (result or @route == old @route)
+  }
+
   var has_changed = false
   measured = @route.map(drawn => remeasured_route(drawn, town))
   if measured != @route {
@@ -154,7 +184,17 @@ pub fn Plan.remeasure(edit self, town: City) -> Bool {
     has_changed = true
   }
 
-  for (name, station) in @stations.all().to_list() {
+  stations = @stations.all().to_list()
+  for at, (name, station) in stations {
+    invariant every i in 0..at {
+      keeps_place(town, stations[i].1, @stations.row(stations[i].0))
+    }
+
+    invariant every other: Name {
+      @stations.row(other) == (old @stations).row(other)
+        or any i in 0..at { stations[i].0 == other }
+    }
+
     :pinned(spot) = station else continue
     same_place = town.spot(spot.street.from, spot.street.to, spot.offset)
     if same_place != spot {
@@ -167,7 +207,23 @@ pub fn Plan.remeasure(edit self, town: City) -> Bool {
   has_changed
 }
 
+spec fn measures_route(town: City, earlier: Route, measured: Route) -> Bool {
+  town.measures(earlier.walk, measured.walk) and match (earlier.turnaround, measured.turnaround) {
+    (some(was), some(now)) => now.stop == was.stop and town.measures(was.spur, now.spur)
+    (was, now) => was is none and now is none
+  }
+}
+
+spec fn keeps_place(town: City, earlier: Station?, measured: Station?) -> Bool {
+  some(:pinned(was)) = earlier else return measured == earlier
+  measured is some(:pinned(now))
+    and (now.street.from, now.street.to, now.offset) == (was.street.from, was.street.to, was.offset)
+    and town.has(now.street)
+}
+
 fn remeasured_route(drawn: Route, town: City) -> Route {
+  claim if succeeds { measures_route(town, drawn, result) }
+
   measured = Route(town.remeasure(drawn.walk))
   turn = drawn.turnaround else return measured
   measured.with_turnaround(turn.stop, town.remeasure(turn.spur))

@@ -52,3 +52,26 @@ test "with 200 stations, one can be moved but not added" {
   expect plan_after(full + ["FLOAT water-7 6"]).stations.size() == 200
   expect plan_after(full + ["FLOAT extra 6"]) fails :too_many(200, "stations")
 }
+
+// ## Rules on what's saved
+
+fn may_save(before: Plan, after: Plan) -> Bool {
+  var tx = saved_state.fake_tx("", Moment.epoch())
+  saved_state.run_rules(before, after, edit tx)
+  tx.broken_rule is none
+}
+
+test "only the next revision can be saved" {
+  revision = each(0, 1, 2)
+  expect may_save(Plan(), Plan { revision }) == (revision == 1)
+}
+
+test "a new route can't be saved unless earlier revisions become stale" {
+  before = plan_after([draw_loop])
+  rerouted = plan_after([draw_loop, "REROUTE 1 mill school bridge"])
+  expect may_save(before, rerouted)
+  expect not may_save(before, Plan { ..rerouted, route_changed_in: 1 })
+
+  forgetful = Plan { ..plan_after([draw_loop]), revision: 2, route_changed_in: 0 }
+  expect not may_save(before, forgetful)
+}
