@@ -19,6 +19,9 @@ type Listing {
     @streets.get(edge) is some(street)
       and (ends == (street.from, street.to) or ends == (street.to, street.from))
   }
+  claim every edge, street in @streets {
+    @edges.get((street.from, street.to)) == edge and @edges.get((street.to, street.from)) == edge
+  }
 
 // ## Reading a map
 
@@ -66,6 +69,8 @@ fn parse_street(line: Str, line_number: Int) -> Street {
 }
 
 fn Listing.add(edit self, street: Street) {
+  proved require not @edges.has((street.from, street.to))
+
   for junction in [street.from, street.to] {
     if not @nodes.has(junction) { @nodes[junction] = @nodes.size }
   }
@@ -116,14 +121,32 @@ fn City.street_leaving(self, from: Junction, edge: Size) -> Street {
   if street.from == from { street } else { street.reversed() }
 }
 
+spec fn City.are_neighbors(self, junctions: [Junction]) -> Bool {
+  every i in 1..junctions.size { @listing.edges.has((junctions[i - 1], junctions[i])) }
+}
+
 // Goes from each waypoint to the next by the street that joins them, or else by the shortest way.
 pub fn City.trace(self, waypoints: [Junction]) -> Walk {
   require not waypoints.is_empty()
+  claim if succeeds {
+    result.start == waypoints[0] and every street in result.streets { @has(street) }
+  }
+
+  // Waypoints that are all neighbors are the whole walk. Finding a longer way is only tested.
+  claim if succeeds and @are_neighbors(waypoints) {
+    result.streets.size == waypoints.size - 1
+      and every i, street in result.streets { street.to == waypoints[i + 1] }
+  }
 
   for waypoint in waypoints { @check_junction(waypoint) }
 
   var walk = Walk(waypoints[0])
-  for waypoint in waypoints[1..] {
+  for at, waypoint in waypoints[1..] {
+    invariant walk.start == waypoints[0] and every street in walk.streets { @has(street) }
+    invariant if @are_neighbors(waypoints) {
+      walk.streets.size == at and every i, street in walk.streets { street.to == waypoints[i + 1] }
+    }
+
     for edge in @edges_between(walk.finish(), waypoint) {
       walk.extend(@street_leaving(walk.finish(), edge))
     }

@@ -24,6 +24,9 @@ data Options is cli.Cli {
   data: cli.File?,      // the folder that holds the plan (data by default)
 }
 
+// The plan is only changed by an organizer's command, or to fit the map.
+claim never uses saved_state.Database.change except [talk.save_change, fit_plan_to_map]
+
 fn main() {
   system.private_file_modes()
   options = cli.read<Options>("course-table")

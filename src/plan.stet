@@ -76,6 +76,15 @@ pub fn Plan.apply(edit self, change: Change, town: City) -> Int {
   claim @route_changed_in
     == if succeeds and change is :edit_route(_, _) { @revision } else { old @route_changed_in }
 
+  // An edit to the route that's confirmed is made, and one that's up to date isn't called stale.
+  claim if succeeds and change is :edit_route(_, how) {
+    @route == (old self).edited_route(how, town)
+  }
+
+  claim if change is :edit_route(seen, how) and old @route_changed_in <= seen <= old @revision {
+    if (old self).edited_route(how, town) succeeds { succeeds }
+  }
+
   // **Pinned stations stay.** Only a change that names a station can move or remove it.
   claim every name: Name {
     @stations.get(name) == (old @stations).get(name)
@@ -101,6 +110,33 @@ pub fn Plan.apply(edit self, change: Change, town: City) -> Int {
 }
 
 fn Plan.edited_route(self, how: RouteEdit, town: City) -> Route {
+  // A new route is the walk through its waypoints, with no turnaround.
+  claim if succeeds and how is :draw(waypoints) {
+    result.walk == town.trace(waypoints) and result.turnaround is none
+  }
+
+  // **A reroute changes only the stretch that it names,** to the walk through its waypoints.
+  claim if succeeds and how is :reroute(from, via, to) {
+    @route is some(drawn)
+      and result.turnaround?.spur == drawn.turnaround?.spur
+      and result.walk.streets
+        == drawn.walk.streets[..drawn.walk.stop_of(from)]
+          + town.trace([from.junction] + via + [to.junction]).streets
+          + drawn.walk.streets[drawn.walk.stop_of(to)..]
+  }
+
+  // Setting or removing the turnaround leaves the rest of the route alone.
+  claim if succeeds and how is :set_turnaround(base, onward) {
+    result.walk == @route?.walk
+      and result.turnaround is some(turn)
+      and turn.stop == result.walk.stop_of(base)
+      and turn.spur == town.trace([base.junction] + onward)
+  }
+
+  claim if succeeds and how is :remove_turnaround {
+    result.walk == @route?.walk and result.turnaround is none
+  }
+
   match how {
     :draw(waypoints) => Route(town.trace(waypoints))
     :reroute(from, via, to) => {

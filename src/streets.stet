@@ -78,13 +78,34 @@ pub fn Walk.spliced(self, first: Int, last: Int, stretch: Walk) -> Walk {
 // A stop as people name it. `number` counts from 1, and is only needed if there are several visits.
 pub data Visit { junction: Junction, number: Size? = none }
 
+spec fn Walk.visits_before(self, stop: Int, junction: Junction) -> Int {
+  range_list(0, stop)
+    .count(i => (if i == 0 { some(@start) } else { @streets.get(i - 1)?.to }) == junction)
+}
+
 pub fn Walk.stop_of(self, visit: Visit) -> Int {
   claim if succeeds {
     0 <= result <= @streets.size and @junction_at(result) == visit.junction
   }
 
+  // It's the visit with that number, or else the only one.
+  claim if succeeds {
+    if visit.number is some(number) {
+      @visits_before(result, visit.junction) == number - 1
+    } else {
+      @visits_before(@streets.size + 1, visit.junction) == 1
+    }
+  }
+
   var stops = List<Int>()
   for stop in 0..@streets.size + 1 {
+    invariant stops.size == @visits_before(stop, visit.junction)
+    invariant every i, found in stops {
+      0 <= found < stop
+        and @junction_at(found) == visit.junction
+        and @visits_before(found, visit.junction) == i
+    }
+
     if @junction_at(stop) == visit.junction { stops.push(stop) }
   }
 

@@ -3,6 +3,7 @@ import error
 import net
 import server/listener
 import server/rules
+import server/saved_state
 import ./city { City }
 import ./mirror { Mirror }
 import ./plan { database }
@@ -63,6 +64,9 @@ fn follow_until_line(edit connection: listener.Connection, edit view: Mirror) ->
 data Reply { line: Text, is_last: Bool = false }
 
 fn respond(line: [u8], member: Member, setup: Setup) -> Reply {
+  // **Only a change that the store has saved is confirmed.**
+  claim if result.line.starts_with("OK") { saved_state.Database.change returned _ }
+
   revision = save_change(line, member, setup) catch e {
     return match e {
       // After an unknown command, the client may be speaking another protocol.
@@ -85,6 +89,10 @@ fn respond(line: [u8], member: Member, setup: Setup) -> Reply {
 }
 
 fn save_change(line: [u8], member: Member, setup: Setup) -> Int {
+  // A marshal's command doesn't change the plan, or even read it, so no refusal can give it away.
+  claim before saved_state.Database.change(_, _, _) { member.role is :organizer }
+  claim before saved_state.Database.state(_) { member.role is :organizer }
+
   change = protocol.parse(line)
   if member.role is not :organizer { fail Refusal.not_an_organizer }
 
