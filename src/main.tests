@@ -53,6 +53,51 @@ test "a marshal can't change anything" {
   })
 }
 
+test "a marshal who has an organizer's name is still only a marshal" {
+  with_server(() => {
+    _ = plan_marathon()
+    send_sigterm()
+    start(["MARSHALS=ann:secret-token-of-a-namesake"])
+    var namesake = Client { connection: "namesake" }
+    expect namesake.ask("HELLO secret-token-of-a-namesake") == "OK ann marshal"
+    expect not namesake.rows.any((key, _) => is_private(key))
+    expect namesake.ask("START 8:00").starts_with("ERR denied")
+  })
+}
+
+test "the server doesn't start if a marshal's token would sign an organizer in" {
+  with_server(() => {
+    send_sigterm()
+    since = checkpoint()
+    start(["MARSHALS=mia:secret-token-of-ann"])
+    expect since.exit_codes() == [2]
+  })
+}
+
+test "a refusal begins with the word that README.md gives it, and changes nothing" {
+  with_server(() => {
+    var ann = plan_marathon()
+    for (command, word) in [
+      ("FLOAT water 0", "value"),
+      ("ROUTE 5 plaza mill", "value"),
+      ("ROUTE 1 plaza mill", "stale"),
+      ("ROUTE 4 plaza atlantis", "map"),
+      ("ROUTE 4 plaza plaza", "route"),
+      ("REROUTE 4 market mill", "route"),
+      ("REROUTE 4 mill school", "route"),
+      ("REROUTE 4 bridge mill", "route"),
+      ("REROUTE 4 quarry mill depot", "route"),
+      ("REMOVE water", "missing"),
+      ("ASSIGN mia{" mill".repeat(201)}", "limit"),
+    ] {
+      expect ann.ask(command).starts_with("ERR {word} ") and ann.updates.is_empty()
+    }
+
+    expect sign_in("bo").rows == ann.rows
+    expect ann.ask("ASSIGN mia{" mill".repeat(200)}") == "OK 5"
+  })
+}
+
 test "a blank line or a slip keeps the connection, and an unknown command closes it" {
   with_server(() => {
     _ = sign_in("ann")
