@@ -19,6 +19,7 @@ type Listing {
     @streets.get(edge) is some(street)
       and (ends == (street.from, street.to) or ends == (street.to, street.from))
   }
+  // Each street is listed under its own ends, both ways round.
   claim every edge, street in @streets {
     @edges.get((street.from, street.to)) == edge and @edges.get((street.to, street.from)) == edge
   }
