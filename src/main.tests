@@ -338,6 +338,16 @@ test "nobody sees a change that couldn't be saved" {
   })
 }
 
+test "a change whose sync fails is neither confirmed nor mirrored" {
+  with_server(() => {
+    var ann = sign_in("ann"), mia = sign_in("mia")
+    set_disk_fault(:error)
+    expect ann.ask("START 8:00").starts_with("ERR unsure")
+    mia.listen()
+    expect ann.updates.is_empty() and mia.updates.is_empty()
+  })
+}
+
 test "whatever fails, a reroute is saved whole or not at all, and sending it again does it once" {
   set_time_limit(120s)
   with_server(() => {
