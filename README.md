@@ -83,14 +83,33 @@ The course is a table of rows. An update is some `SET key value` and `DEL key` l
 A position is `from to meters`. Closing times are `from..until`, with commas between several. A time on another day ends like `+1d` or `-1d`.
 
 ## What's proved
+The proofs run from a command that has been read to the rows that each person is due. They cover calls that return, so they don't rule out a panic, and they assume that the store and its tables work. They stop at a row's wording: a row is proved to be written from the right times, position or length, and that the text spells those correctly is only tested.
+
+**The route**
 - The course is continuous: each street begins at the junction and the distance where the last one ended.
-- A reroute that's accepted keeps the start, the finish, the spur, and every street outside its stretch. Which visit a name like `market#2` picks, and which reroutes are accepted, are only tested.
-- The course is 42,195 m, unless it's short with the cone all the way out, or over with the cone all the way in.
-- Each whole kilometer has a marker, where a runner completes it.
-- Only a command that names a station can move its pin or remove it, and no command changes the route unless it cites the route's last change or a later revision. These two assume that the store's tables work.
-- Each street and junction is closed for every pass that it's given, and a pass lasts long enough for any steady pace between the fastest and the slowest, with both margins. Listing the junctions' passes, and closing for no longer than that, are only tested.
-- The difference between two tables turns the first into the second, and sets no row that's unchanged. Picking those tables, and the caches that share them, are only tested.
+- Runners take each street that was drawn, in order. They only leave the route at the turnaround, to go out along its spur and back the same way.
+- What's drawn uses only the map's streets, and if each waypoint is the last one's neighbor, just the streets between them. Finding the shortest way is only tested.
+- A reroute that's accepted keeps the start, the finish, the spur, and every street outside the stretch that it names, where `market#2` is the second visit. Setting or removing the turnaround leaves the rest of the route alone. Which edits are accepted, and which visit to its junction the turnaround follows after a reroute, are only tested.
+- The course is 42,195 m, unless it's short with the cone all the way out, or over with the cone all the way in. The `length` row is that length, and the `cone` row is where runners turn.
+- Each whole kilometer has a `marker` row, where a runner completes it. Each pass through a junction has a `corner` row, with its distance and the times of the fastest and the slowest.
+- Only a command that names a station can move its pin or remove it. The stations' rows are only tested.
 
-That each saved change is the next revision is checked on every change.
+**Closings**
+- The organizers' rows close each street and junction for every pass, for long enough that any steady pace between the fastest and the slowest has both margins, by the saved start, paces and margins. Closing for no longer than that, and closing nothing else, are only tested.
+- A marshal's rows have the organizers' closing times for each of their own junctions, and for no other place. A marshal with no post has none, and the rows that everyone gets have no closing or post.
+- Other marshals' posts make no difference to a marshal's rows. The revision still shows that something changed.
 
-The rest is only tested. That includes the text of the rows, that the course follows the streets that were drawn, the cone's position, the stations' distances, who may see and do what, edits at the same moment, changes to the map, and surviving crashes and disk faults. Random edits are also compared with a plain model of a runner.
+**Changes**
+- A command only reaches the saved plan if it's an organizer's, and is only answered `OK` once the store has taken the change. Signing in as the right person is only tested.
+- No command changes the route unless it cites the route's last change or a later revision, and one that does isn't refused as stale.
+- On a new map, the route and the spur keep their junctions and take on its lengths and names, and each station keeps its place or its distance. When a map is refused is only tested.
+- Each saved change is the next revision, and one that changes the route, as a new map may, makes earlier revisions stale.
+- The difference between two tables turns the first into the second, and sets no row that's unchanged. Picking each client's tables, the caches that share them, and sending the lines are only tested.
+
+### What's checked as it runs
+The two rules about each saved change are checked on every change, as well as proved. That a reroute's new stretch ends at the junction that it names is checked on every call.
+
+### What's only tested
+Everything else, including reading commands and maps, saving the schedule and the posts as they were given, edits at the same moment, and surviving crashes and disk faults.
+
+Random commands of every kind are compared, row for row, with a plain model of a runner. That's done on the rows themselves, and on the mirrors of an organizer and two marshals through new connections and power failures. test/run.stet runs the built server with 200 marshals and the largest course, and kills it.
