@@ -2,7 +2,7 @@
 import tasks
 import server/scenarios {
   power_loss, set_disk_fault, start, write_bytes, write_file, run_command, wait, checkpoint,
-  send_sigterm,
+  send_sigterm, close,
 }
 import ./client { Client, sign_in }
 import ./model { Marshal, Model, Step, Unit }
@@ -354,12 +354,28 @@ test "whatever fails, a reroute is saved whole or not at all, and sending it aga
     var ann = plan_marathon()
     request = "REROUTE 4 plaza#2 market plaza#2"
     reply = simulate(() => ann.ask(request))
+    wait(30s)  // If Ann's connection broke, her change may still be on its way to the disk.
 
     var bo = sign_in("bo")
     if reply == "OK 5" { expect bo.rows == ann.rows }
     if reply.starts_with("ERR unsaved") { expect bo.revision == 4 }
     was_saved = bo.revision == 5
     expect bo.ask(request).starts_with(if was_saved { "ERR stale" } else { "OK 5" })
+    expect bo.revision == 5 and bo.rows.get("cone") == "harbor pier 197.5"
+  })
+}
+
+test "a reroute that's sent again while it's still being saved is done once" {
+  with_server(() => {
+    _ = plan_marathon()
+    request = "REROUTE 4 plaza#2 market plaza#2"
+    set_disk_fault(:slow(2s))
+    _ = write_bytes("ann", "{request}\n", 100ms)
+    close("ann")
+
+    var bo = sign_in("bo")
+    expect bo.revision == 4
+    expect bo.ask(request).starts_with("ERR stale")
     expect bo.revision == 5 and bo.rows.get("cone") == "harbor pier 197.5"
   })
 }
