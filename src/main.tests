@@ -400,6 +400,17 @@ test "a street that's remeasured moves the cone, but not a pinned station" {
   })
 }
 
+test "a station that's pinned at a street's far junction stays there on a new map" {
+  with_server(() => {
+    var ann = plan_marathon()
+    expect ann.ask("PIN water school mill 2300") == "OK 5"
+    meters = each("2310", "2290")
+    edit_map("2300", meters)
+    start([])
+    expect sign_in("bo").rows.get("station/water") == "pinned school mill {meters} at 5000"
+  })
+}
+
 test "a spur that's remeasured moves the cone" {
   with_server(() => {
     _ = plan_marathon()
