@@ -198,7 +198,8 @@ pub fn Plan.remeasure(edit self, town: City) -> Bool {
     }
   }
 
-  // **Pinned stations stay** as far along the same street, and floating ones keep their distance.
+  // **Pinned stations stay** at the same junction, or else as far along the same street. Floating
+  // ones keep their distance.
   claim if succeeds {
     every name: Name {
       keeps_place(town, (old @stations).row(name), @stations.row(name))
@@ -253,8 +254,10 @@ spec fn measures_route(town: City, earlier: Route, measured: Route) -> Bool {
 spec fn keeps_place(town: City, earlier: Station?, measured: Station?) -> Bool {
   some(:pinned(was)) = earlier else return measured == earlier
   measured is some(:pinned(now))
-    and (now.street.from, now.street.to, now.offset) == (was.street.from, was.street.to, was.offset)
+    and (now.street.from, now.street.to) == (was.street.from, was.street.to)
     and town.has(now.street)
+    and now.junction() == was.junction()
+    and (was.junction() is not none or now.offset == was.offset)
 }
 
 fn remeasured_route(drawn: Route, town: City) -> Route {
