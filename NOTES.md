@@ -19,6 +19,6 @@
 - All runners start together and keep a steady pace. The fastest's times are rounded down to a second, and the slowest's up.
 - A street closes as a whole block, even if runners turn at a cone partway along it.
 - Stations, posts and the schedule take no revision, so the later of two changes to the same one wins.
-- On a new map, a pin keeps its meters from the end that it was measured from, even if it stood at the far junction.
+- On a new map, a pin at a junction stays there. Any other keeps its meters from the end that it was measured from, and its street has to stay longer than that.
 - A new map that changes a length or a name on the route or the spur makes earlier revisions stale. One that only changes other streets doesn't.
 - The map and the tokens are read only at startup.

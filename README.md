@@ -102,7 +102,7 @@ The proofs run from a command that has been read to the rows that each person is
 **Changes**
 - A command only reaches the saved plan if it's an organizer's, and is only answered `OK` once the store has taken the change. Signing in as the right person is only tested.
 - No command changes the route unless it cites the route's last change or a later revision, and one that does isn't refused as stale.
-- On a new map, the route and the spur keep their junctions and take on its lengths and names, and each station keeps its place or its distance. When a map is refused is only tested.
+- On a new map, the route and the spur keep their junctions and take on its lengths and names. A pin at a junction stays at it, and any other station keeps its meters along its street or the course. When a map is refused is only tested.
 - Each saved change is the next revision, and one that changes the route, as a new map may, makes earlier revisions stale.
 - The difference between two tables turns the first into the second, and sets no row that's unchanged. Picking each client's tables, the caches that share them, and sending the lines are only tested.
 

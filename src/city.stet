@@ -169,6 +169,18 @@ pub fn City.remeasure(self, earlier: Walk) -> Walk {
   walk
 }
 
+// Returns a spot from an earlier map, at the same junction or else as far along the same street.
+pub fn City.remeasure_spot(self, earlier: Spot) -> Spot {
+  street = @street(earlier.street.from, earlier.street.to)
+  offset = earlier.offset
+  if offset == earlier.street.meters { return Spot { street, offset: street.meters } }
+  if offset >= street.meters {
+    fail Refusal.too_short_for_pin(street.from, street.to, offset)
+  }
+
+  Spot { street, offset }
+}
+
 fn City.edges_between(self, from: Junction, to: Junction) -> List<Size> {
   if @listing.edges.get((from, to)) is some(edge) { return [edge] }
   way = @network.shortest_path(@listing.node(from), @listing.node(to), @costs)

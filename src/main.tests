@@ -461,7 +461,8 @@ test "the server doesn't start with a map that would break the route, the spur o
       ("mill     bridge", "# mill bridge", "no street joins mill and bridge"),
       ("pier     lighthouse", "# pier lighthouse", "no street joins pier and lighthouse"),
       ("mill     school", "# mill school", "no street joins mill and school"),
-      ("2300", "1999", "past the 1999 m from mill to school"),
+      ("2300", "1999", "from mill to school is too short for its pin at 2000 m"),
+      ("2300", "2000", "from mill to school is too short for its pin at 2000 m"),
     )
     edit_map(from, to)
     result = run_command("--listen 127.0.0.1:8090 --map seaford.map")

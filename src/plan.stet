@@ -233,7 +233,7 @@ pub fn Plan.remeasure(edit self, town: City) -> Bool {
     }
 
     :pinned(spot) = station else continue
-    same_place = town.spot(spot.street.from, spot.street.to, spot.offset)
+    same_place = town.remeasure_spot(spot)
     if same_place != spot {
       @stations.put(name, :pinned(same_place))
       has_changed = true

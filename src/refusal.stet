@@ -20,6 +20,7 @@ pub type Refusal =
   | bypasses_turnaround(junction: Text)
   | no_street(from: Text, to: Text)
   | past_street_end(from: Text, to: Text, meters: Int)
+  | too_short_for_pin(from: Text, to: Text, offset: Int)
   | no_station(Text)
   | no_marshal(Text)
 
@@ -48,6 +49,8 @@ pub fn Refusal.explain(self) -> Text {
       "route the turnaround leaves from {junction}, so move it first"
     :no_street(from, to) => "map no street joins {from} and {to}"
     :past_street_end(from, to, meters) => "map that's past the {meters} m from {from} to {to}"
+    :too_short_for_pin(from, to, offset) =>
+      "map the street from {from} to {to} is too short for its pin at {offset} m"
     :no_station(name) => "missing there's no station called {name}"
     :no_marshal(name) => "missing there's no marshal called {name}"
   }
