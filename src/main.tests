@@ -474,3 +474,22 @@ test "the server doesn't start with a map that would break the route, the spur o
     expect bo.revision == 5 and bo.rows == ann.rows
   })
 }
+
+test "the server doesn't start with a map that has lost a marshal's junction" {
+  with_server(() => {
+    _ = plan_marathon()
+    send_sigterm()
+    edit_map("school", "academy")
+    since = checkpoint()
+    start([])
+    expect since.exit_codes() == [2] and since.was_logged("mia is posted at school")
+
+    write_file("seaford.map", seaford.map)
+    start([])
+    var bo = sign_in("bo")
+    expect bo.ask("ASSIGN mia mill") == "OK 5"
+    edit_map("school", "academy")
+    start([])
+    expect sign_in("mia").rows.get("post/mia") == "mill"
+  })
+}
