@@ -87,8 +87,10 @@ fn Listing.node(self, junction: Junction) -> Size {
 
 // ## Finding the way
 
+pub fn City.has_junction(self, junction: Junction) -> Bool { @listing.nodes.has(junction) }
+
 pub fn City.check_junction(self, junction: Junction) {
-  if not @listing.nodes.has(junction) { fail Refusal.no_junction(junction) }
+  if not @has_junction(junction) { fail Refusal.no_junction(junction) }
 }
 
 // Whether the map has this street, with this length and name.

@@ -19,6 +19,15 @@ pub type Station = pinned(Spot) | floating(Distance)
 // The junctions that one marshal looks after.
 pub data Post { junctions: List<Junction> }
 
+// A junction that isn't on the map would be shown to its marshal as open, wherever the course went.
+spec fn posts_are_on(town: City, posts: store.Table<Name, Post>) -> Bool {
+  every marshal: Name {
+    if posts.row(marshal) is some(post) {
+      every junction in post.junctions { town.has_junction(junction) }
+    }
+  }
+}
+
 pub type Plan {
   pub readonly revision: Int = 0,
   pub readonly schedule: Schedule = Schedule {},
@@ -90,6 +99,8 @@ pub fn Plan.apply(edit self, change: Change, town: City) -> Int {
     @stations.get(name) == (old @stations).get(name)
       or (change is :edit_station(edited, _) and edited == name)
   }
+
+  claim if posts_are_on(town, old @posts) { posts_are_on(town, @posts) }
 
   match change {
     :set_start(start) => @schedule.start = start
@@ -205,6 +216,8 @@ pub fn Plan.remeasure(edit self, town: City) -> Bool {
       keeps_place(town, (old @stations).row(name), @stations.row(name))
     }
   }
+
+  claim if succeeds { posts_are_on(town, @posts) }
 
   // Whoever saw the route before it changed has to look again, and nobody else.
   claim if succeeds {
