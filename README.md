@@ -37,7 +37,7 @@ Connect with `nc 127.0.0.1 9000`, and type the lines marked `>`. This shows only
 ## The map
 Each line of the map file is a street: two junctions, its length in whole meters (up to 100,000), and its name. Runners can take it either way. The names of junctions, stations and people have up to 40 of `a-z`, `0-9` and `-`.
 
-To change the map, edit it and restart. The course takes on the new lengths. If a street that the route, the turnaround or a pin uses has gone, or is now too short for its pin, the server says which and doesn't start, so move off it first.
+To change the map, edit it and restart. The course takes on the new lengths. If a street that the route, the turnaround or a pin uses has gone, or is now too short for its pin, or if a marshal's junction has gone, the server says which and doesn't start. So move off it first, on the old map.
 
 ## The protocol
 Both sides send lines of words. A client begins with `HELLO token`. Each command then gets `OK revision` once it's on disk, or `ERR word explanation`. Only organizers may give commands.
@@ -103,6 +103,7 @@ The proofs run from a command that has been read to the rows that each person is
 - A command only reaches the saved plan if it's an organizer's, and is only answered `OK` once the store has taken the change. Signing in as the right person is only tested.
 - No command changes the route unless it cites the route's last change or a later revision, and one that does isn't refused as stale.
 - On a new map, the route and the spur keep their junctions and take on its lengths and names. A pin at a junction stays at it, and any other station keeps its meters along its street or the course. When a map is refused is only tested.
+- Neither a command nor a new map leaves a marshal posted at a junction that isn't on the map.
 - Each saved change is the next revision, and one that changes the route, as a new map may, makes earlier revisions stale.
 - The difference between two tables turns the first into the second, and sets no row that's unchanged. Picking each client's tables, the caches that share them, and sending the lines are only tested.
 

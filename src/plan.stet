@@ -199,7 +199,8 @@ fn Plan.assign(edit self, marshal: Name, junctions: [Junction], town: City) {
 // ## A new map
 
 // Takes each street's length and name from the map, which may have been edited since the plan was
-// saved. Returns whether that made a new revision, and fails if a street that's in use has gone.
+// saved. Returns whether that made a new revision, and fails if a street or a junction that's in
+// use has gone.
 pub fn Plan.remeasure(edit self, town: City) -> Bool {
   // **The route and its spur** keep their junctions, and take on this map's lengths and names.
   claim if succeeds {
@@ -253,8 +254,19 @@ pub fn Plan.remeasure(edit self, town: City) -> Bool {
     }
   }
 
+  check_posts(@posts, town)
   if has_changed { @revision += 1 }
   has_changed
+}
+
+fn check_posts(posts: store.Table<Name, Post>, town: City) {
+  claim succeeds == posts_are_on(town, posts)
+
+  for (marshal, post) in posts.all().to_list() {
+    if post.junctions.first_where(junction => not town.has_junction(junction)) is some(gone) {
+      fail Refusal.post_off_map(marshal, gone)
+    }
+  }
 }
 
 spec fn measures_route(town: City, earlier: Route, measured: Route) -> Bool {

@@ -21,6 +21,7 @@ pub type Refusal =
   | no_street(from: Text, to: Text)
   | past_street_end(from: Text, to: Text, meters: Int)
   | too_short_for_pin(from: Text, to: Text, offset: Int)
+  | post_off_map(marshal: Text, junction: Text)
   | no_station(Text)
   | no_marshal(Text)
 
@@ -51,6 +52,7 @@ pub fn Refusal.explain(self) -> Text {
     :past_street_end(from, to, meters) => "map that's past the {meters} m from {from} to {to}"
     :too_short_for_pin(from, to, offset) =>
       "map the street from {from} to {to} is too short for its pin at {offset} m"
+    :post_off_map(marshal, junction) => "map {marshal} is posted at {junction}, which has gone"
     :no_station(name) => "missing there's no station called {name}"
     :no_marshal(name) => "missing there's no marshal called {name}"
   }
