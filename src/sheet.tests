@@ -40,6 +40,17 @@ test "a turnaround stays at its own visit when a reroute adds an earlier one" {
   expect common.get("turnaround") == "harbor#2 pier lighthouse"
 }
 
+test "a turnaround stays in its own lap when several laps are rerouted, or else goes to the last" {
+  (lap_count, turnaround) =
+    each((4, "bridge#3 abbey"), (3, "bridge#3 abbey"), (2, "bridge#2 abbey"))
+  common = sheet_after([
+    "ROUTE 0 market mill{" bridge school mill".repeat(3)} market",
+    "TURNAROUND 1 bridge#3 abbey",
+    "REROUTE 2 market#1 mill{" school bridge mill".repeat(lap_count)} market#2",
+  ]).common
+  expect common.get("turnaround") == turnaround
+}
+
 test "a reroute has to pass the turnaround's base, unless that's removed first" {
   expect marathon_after(["REROUTE 2 quarry harbor depot"]).common == marathon_after([]).common
   expect marathon_after(["REROUTE 2 quarry mill depot"]) fails :bypasses_turnaround("harbor")
