@@ -40,6 +40,13 @@ pub fn Route.rerouted(self, first: Int, last: Int, stretch: Walk) -> Route {
 
   claim if succeeds { result.turnaround?.spur == @turnaround?.spur }
 
+  // The turnaround doesn't move if runners still come to it by the same streets.
+  claim if succeeds and @turnaround is some(turn) and first < turn.stop < last {
+    if @walk.streets[first..turn.stop].is_prefix_of(stretch.streets) {
+      result.turnaround?.stop == turn.stop
+    }
+  }
+
   if first > last { fail Refusal.backward }
   walk = @walk.spliced(first, last, stretch)
   walk.check_size()
