@@ -15,7 +15,7 @@
 
 ## Other rules
 - A course that's short or over is accepted and shown as such, so that it can be mended in several steps.
-- There's one turnaround. If a reroute replaces the stretch that it leaves from, it moves to the new stretch's first visit to the same junction.
+- There's one turnaround. If a reroute replaces the stretch that it leaves from, it stays at the same junction: at the new stretch's second visit if it was at the old one's second, and at the last if there are now fewer.
 - All runners start together and keep a steady pace. The fastest's times are rounded down to a second, and the slowest's up.
 - A street closes as a whole block, even if runners turn at a cone partway along it.
 - Stations, posts and the schedule take no revision, so the later of two changes to the same one wins.

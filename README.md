@@ -89,7 +89,7 @@ The proofs run from a command that has been read to the rows that each person is
 - The course is continuous: each street begins at the junction and the distance where the last one ended.
 - Runners take each street that was drawn, in order. They only leave the route at the turnaround, to go out along its spur and back the same way.
 - What's drawn uses only the map's streets, and if each waypoint is the last one's neighbor, just the streets between them. Finding the shortest way is only tested.
-- A reroute that's accepted keeps the start, the finish, the spur, and every street outside the stretch that it names, where `market#2` is the second visit. Setting or removing the turnaround leaves the rest of the route alone. Which edits are accepted, and which visit to its junction the turnaround follows after a reroute, are only tested.
+- A reroute that's accepted keeps the start, the finish, the spur, and every street outside the stretch that it names, where `market#2` is the second visit. Setting or removing the turnaround leaves the rest of the route alone. A turnaround inside the stretch stays put if runners still come to it by the same streets. Which visit to its junction it follows otherwise, and which edits are accepted, are only tested.
 - The course is 42,195 m, unless it's short with the cone all the way out, or over with the cone all the way in. The `length` row is that length, and the `cone` row is where runners turn.
 - Each whole kilometer has a `marker` row, where a runner completes it. Each pass through a junction has a `corner` row, with its distance and the times of the fastest and the slowest.
 - Only a command that names a station can move its pin or remove it. The stations' rows are only tested.

@@ -150,7 +150,13 @@ fn Model.reroute(edit self, first: Int, last: Int, stretch: [Node]) -> Bool {
   route = @route[..first] + stretch + @route[last + 1..]
   if route.size == 1 { return false }
   if first < @base < last {
-    @base = first + (stretch.find(@spur[0]) else return false)
+    if not stretch.has(@spur[0]) { return false }
+    var visits_left = @route[first..@base + 1].count(node => node == @spur[0])
+    for i, node in stretch {
+      if node == @spur[0] and visits_left > 0 {
+        (@base, visits_left) = (first + i, visits_left - 1)
+      }
+    }
   } else if first < @base {
     @base += route.size - @route.size
   }

@@ -58,8 +58,12 @@ pub fn Route.rerouted(self, first: Int, last: Int, stretch: Walk) -> Route {
   } else if turn.stop >= last {
     turn.stop - last + first + stretch.streets.size
   } else {
+    // If the stretch passes the base on several laps, the turnaround keeps its own, or takes the
+    // last.
     base = turn.spur.start
-    first + (stretch.junctions().find(base) else fail Refusal.bypasses_turnaround(base))
+    lap = @walk.streets[first..turn.stop].count(street => street.from == base)
+    stops = stretch.stops_at(base)
+    first + (stops.get(lap) else stops.last() else fail Refusal.bypasses_turnaround(base))
   }
 
   route.with_turnaround(stop, turn.spur)

@@ -83,6 +83,34 @@ spec fn Walk.visits_before(self, stop: Int, junction: Junction) -> Int {
     .count(i => (if i == 0 { some(@start) } else { @streets.get(i - 1)?.to }) == junction)
 }
 
+pub fn Walk.stops_at(self, junction: Junction) -> List<Int> {
+  claim every stop in 0..@streets.size + 1 {
+    if @junction_at(stop) == junction {
+      result.get(@streets[..stop].count(street => street.from == junction)) == stop
+    }
+  }
+
+  var stops = List<Int>()
+  for stop in 0..@streets.size + 1 {
+    invariant stops.size == @visits_before(stop, junction)
+    invariant every i, found in stops {
+      0 <= found < stop and @junction_at(found) == junction and @visits_before(found, junction) == i
+    }
+
+    invariant stop > @streets.size
+      or stops.size == @streets[..stop].count(street => street.from == junction)
+    invariant every done in 0..stop {
+      if @junction_at(done) == junction {
+        stops.get(@streets[..done].count(street => street.from == junction)) == done
+      }
+    }
+
+    if @junction_at(stop) == junction { stops.push(stop) }
+  }
+
+  stops
+}
+
 pub fn Walk.stop_of(self, visit: Visit) -> Int {
   claim if succeeds {
     0 <= result <= @streets.size and @junction_at(result) == visit.junction
@@ -97,18 +125,7 @@ pub fn Walk.stop_of(self, visit: Visit) -> Int {
     }
   }
 
-  var stops = List<Int>()
-  for stop in 0..@streets.size + 1 {
-    invariant stops.size == @visits_before(stop, visit.junction)
-    invariant every i, found in stops {
-      0 <= found < stop
-        and @junction_at(found) == visit.junction
-        and @visits_before(found, visit.junction) == i
-    }
-
-    if @junction_at(stop) == visit.junction { stops.push(stop) }
-  }
-
+  stops = @stops_at(visit.junction)
   if visit.number is some(number) {
     return stops.get(number - 1) else fail Refusal.not_on_route("{visit.junction}#{number}")
   }
