@@ -8,7 +8,8 @@ import tasks
 
 const marshal_count = 200
 const grid_size = 200
-const patience = 60s  // A server that's silent for this long fails the script.
+const max_open_files = 512  // The server has room for fewer connections than this.
+const patience = 60s        // A server that's silent for this long fails the script.
 
 // A grid of 100 m blocks, and apart from it one very short street.
 fn grid_map() -> Text {
@@ -28,6 +29,9 @@ fn start_server(port: net.Port) -> exec.Child {
   command = exec.any_program("env", [
     "ORGANIZERS=ann:secret-token-of-ann",
     "MARSHALS={marshals}",
+    "sh",
+    "-c",
+    "ulimit -n {max_open_files} && exec \"$0\" \"$@\"",
     copy Str(program),
     "--listen=127.0.0.1:{port}",
     "--map=grid.map",
@@ -45,6 +49,7 @@ fn read_through(client: net.Conn, ending: Str) -> Text {
   while not received.ends_with(ending) {
     chunk = tasks.limit_waits(patience, () => client.next()) else panic("the server hung up")
     if chunk.contains("ERR ") { panic("the server refused a request") }
+    if chunk.contains("BYE ") { panic("the server turned a client away") }
     received.extend(chunk)
   }
 
@@ -86,6 +91,26 @@ fn check_marshals_follow_a_reroute(port: net.Port, ann: net.Conn) {
   }
 }
 
+fn check_one_marshal_shuts_nobody_out(port: net.Port) {
+  var held = List<net.Conn>()
+  for _ in 0..max_open_files {
+    client = net.connect("127.0.0.1", port)
+    client.add("HELLO secret-token-of-m0\n".bytes)
+    answer = tasks.limit_waits(patience, () => client.next()) else panic("the server hung up")
+    if not answer.starts_with("SET ") { break }
+    held.push(client)
+  }
+
+  held.push(sign_in(port, "ann", "organizer").0)
+  held.push(sign_in(port, "m1", "marshal").0)
+
+  // The server has let go of a connection once it closes its own side.
+  for client in held {
+    Net.shutdown(client)
+    while tasks.limit_waits(patience, () => client.next()) is not none {}
+  }
+}
+
 // Runners pass each of 200 stations 6,000 times.
 fn plan_largest_course(ann: net.Conn) {
   for i in 0..200 { _ = change(ann, "PIN water-{i} a b 2", 204 + i) }
@@ -100,6 +125,7 @@ fn main() {
   io.save("grid.map", grid_map())
   server = start_server(port)
   (ann, _) = sign_in(port, "ann", "organizer")
+  check_one_marshal_shuts_nobody_out(port)
   check_marshals_follow_a_reroute(port, ann)
   plan_largest_course(ann)
 
