@@ -107,6 +107,28 @@ test "a blank line or a slip keeps the connection, and an unknown command closes
   })
 }
 
+test "each person may have 32 connections, and gets one back however it ends" {
+  with_server(() => {
+    name = each("ann", "mia")
+    hello = "HELLO secret-token-of-{name}\n"
+    replies = tasks.map_index(33, i => write_bytes("phone {i}", hello, 1s))
+    expect replies.count(reply => reply.bytes().contains("OK {name} ")) == 32
+    expect replies.count(reply => reply.bytes().starts_with("ERR limit") and reply.is_closed()) == 1
+    for other in ["bo", "tom"] { _ = sign_in(other) }
+
+    phone = if replies[0].is_closed() { "phone 1" } else { "phone 0" }
+    if each(none, "EAT pears\n", "STA", "x".repeat(130 << 10)) is some(last_words) {
+      _ = write_bytes(phone, last_words, 40s)
+    } else {
+      close(phone)
+    }
+
+    wait(1s)
+    _ = sign_in(name, "new phone")
+    expect write_bytes("one too many", hello, 1s).bytes().starts_with("ERR limit")
+  })
+}
+
 test "a shutdown tells a listening client, and doesn't wait for it" {
   with_server(() => {
     _ = sign_in("mia")
