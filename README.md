@@ -61,7 +61,7 @@ Both sides send lines of words. A client begins with `HELLO token`. Each command
 - `revision` is the latest that you've seen. If the route or the turnaround has changed since, you get `ERR stale`. So it's also safe to send such a command again when no reply came.
 - A refused command changes nothing, except that after `ERR unsure` it may have been saved. The other words are `usage`, `value`, `denied`, `map`, `route`, `missing`, `limit`, `unsaved` and `unknown`.
 - The server hangs up after a refused `HELLO`, after `ERR unknown`, and after `BYE reason`.
-- A route and a spur may each have 2,000 streets and 1,000 km. There may be 200 stations, 200 junctions for each marshal, and 128 KB in a command.
+- A route and a spur may each have 2,000 streets and 1,000 km. There may be 200 stations, 200 junctions for each marshal, 32 connections for each person, and 128 KB in a command.
 
 ### The mirror
 The course is a table of rows. An update is some `SET key value` and `DEL key` lines, and then `REV revision`, at which point the client has that whole revision. The first update has every row, and later ones only what changed. They come unasked, and before the `OK` of the command that caused them. A slow client skips revisions.

@@ -4,6 +4,7 @@ import net
 import server/listener
 import server/rules
 import server/saved_state
+import server/slots
 import ./city { City }
 import ./mirror { Mirror }
 import ./plan { database }
@@ -13,6 +14,9 @@ import ./staff { Member, Staff }
 
 const max_hello_size = 1 << 10
 const max_line_size = 128 << 10
+
+// A member's connections may be silent forever, so without this one member could fill the server.
+const member_limit = slots.Limit { name: "a member's connections", max_per_key: 32 }
 
 pub const options: listener.Options = listener.Options {
   files_per_connection: 0,
@@ -31,6 +35,17 @@ pub fn handle_connection(edit connection: listener.Connection, setup: Setup) {
     return connection.send("ERR {reason.explain()}\n")
   }
 
+  served = slots.try_run(member_limit, "{member.role} {member.name}", () => {
+    serve_member(edit connection, member, setup)
+  })
+
+  if served is none {
+    reason = Refusal.too_many(member_limit.max_per_key, "connections for each person")
+    connection.send("ERR {reason.explain()}\n")
+  }
+}
+
+fn serve_member(edit connection: listener.Connection, member: Member, setup: Setup) {
   connection.idle_timeout = forever  // A member may only listen. TCP keepalive drops a dead one.
   var view = Mirror(member)
   view.catch_up(edit connection)
