@@ -1,4 +1,6 @@
 // These tests run the real main on a simulated network, disk and clock.
+import fake_net
+import net
 import tasks
 import server/scenarios {
   power_loss, set_disk_fault, start, write_bytes, write_file, run_command, wait, checkpoint,
@@ -42,6 +44,34 @@ test "a client has to begin with a known token" {
     reply = write_bytes("stranger", "{first_line}\nSTART 8:00\n", 1s)
     expect reply.bytes().starts_with("ERR denied") and reply.is_closed()
     expect sign_in("ann").revision == 0
+  })
+}
+
+// Returns the reply. Wrong tokens are only counted at a public address, and if they're short.
+fn hello_from_outside(token: Str) -> Text {
+  fake_net.at(fake_net.nth_address(1))  // The odd ones are public.
+  socket = net.connect("127.0.0.1", scenarios.port)
+  socket.add("HELLO {token}\n".bytes)
+  Net.shutdown(socket)
+  var received = List<u8>()
+  while socket.next() is some(chunk) { received.extend(chunk) }
+
+  received.utf8_lossy().lines().last() else panic("no reply came")
+}
+
+test "an address is locked out after 30 wrong tokens, and right ones don't count" {
+  with_server(() => {
+    start(["ORGANIZERS=ann:short-ann", "MARSHALS=mia:short-mia"])
+    name = each("ann", "mia")
+    for _ in 0..40 {
+      expect hello_from_outside("short-{name}").starts_with("OK {name} ")
+    }
+
+    for _ in 0..30 {
+      expect hello_from_outside("guess") == "ERR denied nobody has that token"
+    }
+
+    expect hello_from_outside("short-{name}").contains("too many wrong tokens")
   })
 }
 
