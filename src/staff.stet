@@ -1,6 +1,7 @@
 // Who may sign in. Names and tokens come from the environment when the server starts.
 import net
 import settings
+import server/auth
 import server/auth_throttle
 import server/config
 import ./names
@@ -34,16 +35,20 @@ pub fn from_env() -> Staff {
 
 pub fn Staff.has_marshal(self, name: Str) -> Bool { @marshals.has(name) }
 
+// Both lists are searched in one try, so that a marshal's token doesn't count as a wrong guess.
 pub fn Staff.sign_in(self, socket: net.Conn, token: Str) -> Member {
-  if owner_of(token, @organizers, socket) is some(name) { return Member { name, role: :organizer } }
-  name = owner_of(token, @marshals, socket) else fail Refusal.wrong_token
-  Member { name, role: :marshal }
-}
-
-fn owner_of(token: Str, tokens: config.Tokens, socket: net.Conn) -> Text? {
-  match auth_throttle.verify_token_text(socket, token, tokens) {
-    :valid(name) => name
-    :invalid => none
+  origin = auth_throttle.from_conn(socket).unless_long_token_text(token)
+  match auth_throttle.attempt(origin, () => @owner_of(token)) {
+    :valid(member) => member
+    :invalid => fail Refusal.wrong_token
     :try_later => fail Refusal.too_many_tries
   }
+}
+
+fn Staff.owner_of(self, token: Str) -> Member? {
+  if auth.verify_token_text(token, @organizers) is some(owner) {
+    return Member { name: owner.id, role: :organizer }
+  }
+
+  auth.verify_token_text(token, @marshals).map(owner => Member { name: owner.id, role: :marshal })
 }
