@@ -104,6 +104,15 @@ test "the server doesn't start if a marshal's token would sign an organizer in" 
   })
 }
 
+test "a slip in a list of tokens stops the server, and doesn't put a token in the log" {
+  with_server(() => {
+    send_sigterm()
+    since = checkpoint()
+    start(["ORGANIZERS=Secret-Token-Of-Sam:sam"])
+    expect since.exit_codes() == [2] and not since.was_logged("Secret-Token")
+  })
+}
+
 test "a refusal begins with the word that README.md gives it, and changes nothing" {
   with_server(() => {
     var ann = plan_marathon()
