@@ -108,8 +108,11 @@ test "a slip in a list of tokens stops the server, and doesn't put a token in th
   with_server(() => {
     send_sigterm()
     since = checkpoint()
-    start(["ORGANIZERS=Secret-Token-Of-Sam:sam"])
+    variable = each("ORGANIZERS", "MARSHALS")
+    slip = each("*:sam", "*", ":*", "sam=*", "Sam:*", "sam: *", "sam:*,sue:*", "sam=*;sue:*2")
+    start(["{variable}={slip.replace("*", "Secret-Token-Of-Sam")}"])
     expect since.exit_codes() == [2] and not since.was_logged("Secret-Token")
+    expect since.was_logged(variable)
   })
 }
 
