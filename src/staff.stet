@@ -13,24 +13,24 @@ pub data Member { name: Text, role: Role }
 pub type Staff { organizers: config.Tokens, marshals: config.Tokens }
 
 pub fn from_env() -> Staff {
-  organizers = config.tokens_from_env("ORGANIZERS")
-  marshals = if settings.has("MARSHALS") {
-    config.tokens_from_env("MARSHALS")
-  } else {
-    config.empty_tokens()
-  }
-
+  organizers = read_tokens("ORGANIZERS")
+  marshals = if settings.has("MARSHALS") { read_tokens("MARSHALS") } else { config.empty_tokens() }
   if organizers.overlaps(marshals) {
     fail config.exit_error(2, "an organizer and a marshal have the same token")
   }
 
-  for name in organizers.names() + marshals.names() {
-    if not names.is_name(name) {
-      fail config.exit_error(2, "{name} isn't {names.description}")
-    }
+  Staff { organizers, marshals }
+}
+
+fn read_tokens(variable: Literal) -> config.Tokens {
+  tokens = config.tokens_from_env(variable)
+
+  // A bad name isn't shown, since it may be a token that was put first.
+  if not tokens.names().all(name => names.is_name(name)) {
+    fail config.exit_error(2, "each entry of {variable} has to begin with {names.description}")
   }
 
-  Staff { organizers, marshals }
+  tokens
 }
 
 pub fn Staff.has_marshal(self, name: Str) -> Bool { @marshals.has(name) }
