@@ -388,6 +388,19 @@ test "a confirmed change survives a power failure" {
   })
 }
 
+test "commands that are sent together are each confirmed before the next is saved" {
+  with_server(() => {
+    set_disk_fault(:slow(1s))
+    var received =
+      write_bytes("ann", "HELLO secret-token-of-ann\n{"START 8:00\n".repeat(20)}", 200ms).bytes()
+    var bo = sign_in("bo")
+    wait(each(3s, 10s))
+    bo.listen()
+    received.append(write_bytes("ann", "", 200ms).bytes())
+    expect 1 < bo.revision < 20 and received.contains("OK {bo.revision - 1}\n")
+  })
+}
+
 test "nobody sees a change that couldn't be saved" {
   with_server(() => {
     var ann = sign_in("ann"), mia = sign_in("mia")
