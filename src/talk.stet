@@ -51,7 +51,9 @@ fn serve_member(edit connection: listener.Connection, member: Member, setup: Set
   view.catch_up(edit connection)
   connection.send("OK {member.name} {member.role}\n")
   loop {
-    reply = respond(follow_until_line(edit connection, edit view), member, setup)
+    line = follow_until_line(edit connection, edit view)
+    connection.flush()  // Otherwise earlier replies would wait for this line's change to be saved.
+    reply = respond(line, member, setup)
 
     // The update goes first, so that a client's mirror already has whatever a reply speaks of.
     view.catch_up(edit connection)
