@@ -102,6 +102,7 @@ The proofs run from a command that has been read to the rows that each person is
 **Changes**
 - A command only reaches the saved plan if it's an organizer's, and is only answered `OK` once the store has taken the change. Signing in as the right person is only tested.
 - No command changes the route unless it cites the route's last change or a later revision, and one that does isn't refused as stale.
+- A confirmed change to a station, a post or the schedule is made as it was given. No other command, and no new map, changes a marshal's junctions or the schedule.
 - On a new map, the route and the spur keep their junctions and take on its lengths and names. A pin at a junction stays at it, and any other station keeps its meters along its street or the course. When a map is refused is only tested.
 - Neither a command nor a new map leaves a marshal posted at a junction that isn't on the map.
 - Each saved change is the next revision, and one that changes the route, as a new map may, makes earlier revisions stale.
@@ -111,6 +112,6 @@ The proofs run from a command that has been read to the rows that each person is
 The two rules about each saved change are checked on every change, as well as proved. That a reroute's new stretch ends at the junction that it names is checked on every call.
 
 ### What's only tested
-Everything else, including reading commands and maps, saving the schedule and the posts as they were given, edits at the same moment, and surviving crashes and disk faults.
+Everything else, including reading commands and maps, edits at the same moment, and surviving crashes and disk faults.
 
 Random commands of every kind are compared, row for row, with a plain model of a runner. That's done on the rows themselves, and on the mirrors of an organizer and two marshals through new connections and power failures. test/run.stet runs the built server with 200 marshals and the largest course, and kills it.

@@ -100,6 +100,34 @@ pub fn Plan.apply(edit self, change: Change, town: City) -> Int {
       or (change is :edit_station(edited, _) and edited == name)
   }
 
+  // A confirmed change to a station, a post or the schedule is made as it was given, and no other
+  // change touches a post or the schedule.
+  claim if succeeds and change is :edit_station(name, how) {
+    match how {
+      :pin(from, to, offset) => @stations.row(name) is some(:pinned(spot))
+        and (spot.street.from, spot.street.to, spot.offset) == (from, to, offset)
+        and town.has(spot.street)
+      :float(distance) => @stations.row(name) == some(:floating(distance))
+      :remove => @stations.row(name) is none
+    }
+  }
+
+  claim every marshal: Name, junction: Junction {
+    (@posts.row(marshal)?.junctions.has(junction) else false)
+      == if succeeds and change is :assign(assigned, junctions) and assigned == marshal {
+        junctions.has(junction)
+      } else {
+        (old @posts).row(marshal)?.junctions.has(junction) else false
+      }
+  }
+
+  claim @schedule == match change {
+    :set_start(start) => Schedule { ..old @schedule, start }
+    :set_paces(paces) => Schedule { ..old @schedule, paces }
+    :set_margins(margins) => Schedule { ..old @schedule, margins }
+    else => old @schedule
+  }
+
   claim if posts_are_on(town, old @posts) { posts_are_on(town, @posts) }
 
   match change {
@@ -218,6 +246,7 @@ pub fn Plan.remeasure(edit self, town: City) -> Bool {
     }
   }
 
+  claim @schedule == old @schedule and identical(@posts, old @posts)
   claim if succeeds { posts_are_on(town, @posts) }
 
   // Whoever saw the route before it changed has to look again, and nobody else.
