@@ -92,7 +92,8 @@ The proofs run from a command that has been read to the rows that each person is
 - A reroute that's accepted keeps the start, the finish, the spur, and every street outside the stretch that it names, where `market#2` is the second visit. Setting or removing the turnaround leaves the rest of the route alone. A turnaround inside the stretch stays put if runners still come to it by the same streets. Which visit to its junction it follows otherwise, and which edits are accepted, are only tested.
 - The course is 42,195 m, unless it's short with the cone all the way out, or over with the cone all the way in. The `length` row is that length, and the `cone` row is where runners turn.
 - Each whole kilometer has a `marker` row, where a runner completes it. Each pass through a junction has a `corner` row, with its distance and the times of the fastest and the slowest.
-- Only a command that names a station can move its pin or remove it. The stations' rows are only tested.
+- Only a command that names a station can move its pin or remove it.
+- Each station has a row, which is written from the saved station and the current course. Finding a floating station's place is proved, and so is finding every pass by a pin. That the row shows those, in order and with no others, is only tested.
 
 **Closings**
 - The organizers' rows close each street and junction for every pass, for long enough that any steady pace between the fastest and the slowest has both margins, by the saved start, paces and margins. Closing for no longer than that, and closing nothing else, are only tested.

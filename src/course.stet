@@ -288,6 +288,20 @@ proof fn spur_adds_twice_the_way_out(laid: Course, drawn: Route, turn: Turnaroun
 
 // Returns each distance at which runners pass a spot, in order.
 pub fn Course.passes(self, spot: Spot) -> List<Int> {
+  claim if spot.junction() is some(junction) {
+    every distance: Int {
+      result.has(distance) == @corners().has(Corner { junction, distance })
+    }
+  }
+
+  // No pass is missed partway along a street, in either direction. A map can't have a loop.
+  spec turned = Spot { street: spot.street.reversed(), offset: spot.street.meters - spot.offset }
+  claim if spot.junction() is none and spot.street.from != spot.street.to {
+    every distance: Int {
+      if @is_at(distance, spot) or @is_at(distance, turned) { result.has(distance) }
+    }
+  }
+
   // Runners pass the end of a street even if they don't turn into it.
   if spot.junction() is some(junction) {
     return @corners().filter(corner => corner.junction == junction).map(corner => corner.distance)

@@ -38,6 +38,8 @@ pub fn of(plan: Plan) -> Sheet {
     shows_cone(result.common, laid, drawn) and shows_course(result.common, laid, plan.schedule)
   }
 
+  claim shows_stations(result.common, plan.stations, laid_out(plan.route))
+
   // **No runner meets traffic.** The closing times that organizers are sent cover every pass along
   // a street and through a junction, by the plan's own start, paces and margins.
   claim if plan.route is some(drawn) {
@@ -110,6 +112,14 @@ spec fn shows_course(common: Rows, laid: Course, timing: Schedule) -> Bool {
     and every i, spot in laid.markers() { common.get("marker/{i + 1}") == spot_text(spot) }
 }
 
+spec fn shows_stations(common: Rows, stations: store.Table<Name, Station>, laid: Course?) -> Bool {
+  every name: Name {
+    if stations.row(name) is some(station) {
+      common.get("station/{name}") == station_text(station, laid)
+    }
+  }
+}
+
 spec fn differ_only_under(prefix: Str, before: Rows, after: Rows) -> Bool {
   every key: Text { key.starts_with(prefix) or after.get(key) == before.get(key) }
 }
@@ -131,6 +141,7 @@ fn common_rows(
     shows_cone(result, run, drawn) and shows_course(result, run, timing)
   }
 
+  claim shows_stations(result, stations, laid)
   claim is_public(result)
 
   var common = schedule_rows(timing)
@@ -198,6 +209,7 @@ fn add_markers(edit common: Rows, markers: [Spot]) {
 }
 
 fn add_stations(edit common: Rows, stations: store.Table<Name, Station>, laid: Course?) {
+  claim shows_stations(common, stations, laid)
   claim differ_only_under("station/", old common, common)
 
   for row in stations.all() {
