@@ -115,4 +115,4 @@ The two rules about each saved change are checked on every change, as well as pr
 ### What's only tested
 Everything else, including reading commands and maps, edits at the same moment, and surviving crashes and disk faults.
 
-Random commands of every kind are compared, row for row, with a plain model of a runner. That's done on the rows themselves, and on the mirrors of an organizer and two marshals through new connections and power failures. test/run.stet runs the built server with 200 marshals and the largest course, and kills it.
+Random commands of every kind are compared, row for row, with a plain model of a runner. That's done on the rows themselves, and on the mirrors of an organizer and two marshals through new connections and power failures. Walks through random towns are compared with a table of their shortest ways. test/run.stet runs the built server with 200 marshals and the largest course, and kills it.

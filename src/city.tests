@@ -19,6 +19,59 @@ test "neighbors are joined by their own street, and other waypoints by the short
   expect parse(map).trace(["a", "d", "b"]).junctions() == ["a", "b", "c", "d", "c", "b"]
 }
 
+type Node = Int where 0 <= it < 6
+
+// Returns a random town's map, and the meters that a walk should take between two waypoints.
+fn random_town(blocks: [(Node, Node, StreetMeters)]) -> (Text, Map<(Int, Int), Int>) {
+  var text = "", direct = Map<(Int, Int), Int>(), shortest = Map<(Int, Int), Int>()
+  for node in 0..6 {
+    text.add("{node} yard-{node} 1 Dead End\n")
+    shortest[(node, node)] = 0
+  }
+
+  for (from, to, meters) in blocks {
+    if shortest.has((from, to)) { continue }
+    text.add("{from} {to} {meters} Street\n")
+    for ends in [(from, to), (to, from)] {
+      direct[ends] = meters
+      shortest[ends] = meters
+    }
+  }
+
+  for via in 0..6 {
+    for from in 0..6 {
+      for to in 0..6 {
+        (some(there), some(onward)) =
+          (shortest.get((from, via)), shortest.get((via, to))) else continue
+        shortest[(from, to)] = min(there + onward, shortest.get((from, to)) else Int.max_value())
+      }
+    }
+  }
+
+  for ends, meters in direct { shortest[ends] = meters }
+
+  (text, shortest)
+}
+
+test "in any town, a walk reaches each waypoint in turn, and goes no further than it has to" (
+  blocks: [(Node, Node, StreetMeters); 9],
+  start: Node,
+  via: Node,
+  finish: Node,
+) {
+  (text, meters) = random_town(blocks)
+  waypoints = [start, via, finish].map(node => Name("{node}"))
+  (some(first), some(second)) = (meters.get((start, via)), meters.get((via, finish))) else {
+    expect parse(text).trace(waypoints) fails :no_way(_, _)
+    return
+  }
+
+  walk = parse(text).trace(waypoints)
+  expect walk.finish() == waypoints[2] and walk.meters() == first + second
+  expect walk.stops_at(waypoints[1])
+    .any(stop => walk.streets[..stop].sum(street => street.meters) == first)
+}
+
 expect parse(map).trace(["a", "z"]) fails :no_junction("z")
 expect parse(map).trace(["a", "x"]) fails :no_way("a", "x")
 
