@@ -201,11 +201,7 @@ fn add_markers(edit common: Rows, markers: [Spot]) {
   claim every i, spot in markers { common.get("marker/{i + 1}") == spot_text(spot) }
   claim differ_only_under("marker/", old common, common)
 
-  for index, spot in markers {
-    invariant every i in 0..index { common.get("marker/{i + 1}") == spot_text(markers[i]) }
-
-    common["marker/{index + 1}"] = spot_text(spot)
-  }
+  for index, spot in markers { common["marker/{index + 1}"] = spot_text(spot) }
 }
 
 fn add_stations(edit common: Rows, stations: store.Table<Name, Station>, laid: Course?) {

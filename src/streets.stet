@@ -99,11 +99,6 @@ pub fn Walk.stops_at(self, junction: Junction) -> List<Int> {
 
     invariant stop > @streets.size
       or stops.size == @streets[..stop].count(street => street.from == junction)
-    invariant every done in 0..stop {
-      if @junction_at(done) == junction {
-        stops.get(@streets[..done].count(street => street.from == junction)) == done
-      }
-    }
 
     if @junction_at(stop) == junction { stops.push(stop) }
   }
