@@ -1,9 +1,10 @@
 # Notes
 
 ## Open questions
-- **May a street reopen between two passes?** Today it does, if the margins leave a gap between them. Longer margins close the gap.
+- **May a street reopen between two passes?** Today it does, if the margins leave a gap between them, even one of seconds. It could instead stay closed throughout, or unless the gap is worth reopening for.
 - **Do planners, traffic staff and volunteer leads have different rights?** Today they're all organizers, who may change anything. Marshals only read.
 - **What if a reroute bypasses the junction where the turnaround branches off?** Today it's refused until someone moves or removes the turnaround.
+- **Will a crowd share one token?** Today each person may have 32 connections, so that one can't fill the server. A shared token would need a higher limit.
 
 ## Rules that must always hold
 1. The course is one continuous route, and a reroute changes only the stretch that it names.
@@ -22,3 +23,5 @@
 - On a new map, a pin at a junction stays there. Any other keeps its meters from the end that it was measured from, and its street has to stay longer than that.
 - A new map that changes a length or a name on the route or the spur makes earlier revisions stale. One that only changes other streets doesn't.
 - The map and the tokens are read only at startup.
+- Blank lines are ignored after `HELLO`.
+- A client is dropped, with no `BYE`, if a line stays unfinished for 30 s in which it's sent nothing, or if it reads none of a waiting update for 60 s.

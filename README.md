@@ -6,7 +6,7 @@ A TCP server where organizers plan one marathon's course together. When someone 
     export ORGANIZERS=ann:secret-token-of-ann MARSHALS=mia:secret-token-of-mia
     tmp/main --listen 127.0.0.1:9000 --map maps/seaford.map --data data
 
-Both variables are lists of `name:token` with commas between. Make each real token from 16 random bytes, as `openssl rand -hex 16` does. The connection isn't encrypted, so keep it to a trusted network or a tunnel.
+Both variables are lists of `name:token` with commas between. Make each real token from 16 random bytes, as `openssl rand -hex 16` does. The connection isn't encrypted, so keep it to a trusted network or a tunnel. A limit of 1,024 open files has room for about 700 connections, so raise `ulimit -n` for more.
 
 Connect with `nc 127.0.0.1 9000`, and type the lines marked `>`. This shows only a few of the rows that come back.
 
@@ -70,7 +70,7 @@ The course is a table of rows. An update is some `SET key value` and `DEL key` l
 |-|-|-|
 | `start`, `paces`, `margins` | As they were set | Everyone |
 | `route` | Its junctions, without the spur | Everyone |
-| `turnaround` | The spur's junctions, from its base | Everyone |
+| `turnaround` | The spur's junctions, from its base, which has its visit's number, as in `harbor#1` | Everyone |
 | `cone` | The position where runners turn, which may be on a half meter | Everyone |
 | `length` | Meters, and then `exact`, `short meters` or `over meters` | Everyone |
 | `corner/N` | The Nth junction that runners pass, its distance, and when the fastest and slowest pass | Everyone |
