@@ -93,6 +93,8 @@ pub fn City.check_junction(self, junction: Junction) {
   if not @has_junction(junction) { fail Refusal.no_junction(junction) }
 }
 
+pub fn City.has_street(self, ends: (Junction, Junction)) -> Bool { @listing.edges.has(ends) }
+
 // Whether the map has this street, with this length and name.
 pub spec fn City.has(self, street: Street) -> Bool {
   edge = @listing.edges.get((street.from, street.to)) else return false

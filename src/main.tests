@@ -4,7 +4,7 @@ import net
 import tasks
 import server/scenarios {
   power_loss, set_disk_fault, start, write_bytes, write_file, run_command, wait, checkpoint,
-  send_sigterm, close,
+  send_sigterm, close, kill,
 }
 import ./client { Client, sign_in }
 import ./model { Marshal, Model, Step, Unit }
@@ -28,8 +28,13 @@ fn with_server(scenario: fn()) {
 
 // Returns Ann, who has planned the sample marathon up to revision 4.
 fn plan_marathon() -> Client {
+  marathon_after(["ASSIGN mia mill school bridge", "ASSIGN tom depot"])
+}
+
+// Returns Ann, who has made these changes to revision 2, which is the loop and its turnaround.
+fn marathon_after(commands: [Str]) -> Client {
   var ann = sign_in("ann")
-  for command in [draw_loop, add_turnaround, "ASSIGN mia mill school bridge", "ASSIGN tom depot"] {
+  for command in [draw_loop, add_turnaround] + commands {
     expect ann.ask(command).starts_with("OK")
   }
 
@@ -78,7 +83,8 @@ test "an address is locked out after 30 wrong tokens, and right ones don't count
 test "a marshal can't change anything" {
   with_server(() => {
     var mia = sign_in("mia")
-    expect mia.ask("START 8:00") == "ERR denied only an organizer may change the course"
+    command = each("START 8:00", "BAR mill bridge", "UNBAR mill bridge")
+    expect mia.ask(command) == "ERR denied only an organizer may change the course"
     expect sign_in("ann").revision == 0
   })
 }
@@ -131,6 +137,11 @@ test "a refusal begins with the word that README.md gives it, and changes nothin
       ("REROUTE 4 quarry mill depot", "route"),
       ("REMOVE water", "missing"),
       ("ASSIGN mia{" mill".repeat(201)}", "limit"),
+      ("BAR mill", "usage"),
+      ("BAR mill abbey", "map"),
+      ("BAR mill atlantis", "map"),
+      ("UNBAR mill bridge", "missing"),
+      ("UNBAR mill atlantis", "missing"),
     ] {
       expect ann.ask(command).starts_with("ERR {word} ") and ann.updates.is_empty()
     }
@@ -337,7 +348,7 @@ test "a marshal with no post gets no closing times, whether they had one or neve
 }
 
 fn is_private(key: Str) -> Bool {
-  ["junction/", "street/", "post/"].any(prefix => key.starts_with(prefix))
+  ["junction/", "street/", "post/", "barred/"].any(prefix => key.starts_with(prefix))
 }
 
 // Returns all that Tom is sent while Mia is given a post, and he tries to find out about it.
@@ -372,6 +383,21 @@ test "a marshal who has left the staff can be taken off their post" {
     start(["MARSHALS=mia:secret-token-of-mia"])
     var bo = sign_in("bo")
     expect bo.ask("ASSIGN tom") == "OK 5" and bo.updates == ["DEL post/tom"]
+  })
+}
+
+// ## Bars
+
+test "a bar is shown to organizers alone, and leaves the route as it is" {
+  with_server(() => {
+    var ann = marathon_after([]), mia = sign_in("mia")
+    expect ann.ask("BAR mill bridge") == "OK 3"
+    expect ann.updates == ["SET barred/bridge/mill on-course"]
+    mia.listen()
+    expect mia.revision == 3 and mia.updates.is_empty()
+
+    expect ann.ask("BAR bridge mill") == "OK 4" and ann.updates.is_empty()
+    expect ann.ask("UNBAR bridge mill") == "OK 5" and ann.updates == ["DEL barred/bridge/mill"]
   })
 }
 
@@ -568,5 +594,20 @@ test "the server doesn't start with a map that has lost a marshal's junction" {
     edit_map("school", "academy")
     start([])
     expect sign_in("mia").rows.get("post/mia") == "mill"
+  })
+}
+
+test "a bar survives a kill, and the server doesn't start with a map that has lost its street" {
+  with_server(() => {
+    ann = marathon_after(["BAR bridge quarry"])
+    kill()
+    start([])
+    expect sign_in("bo").rows == ann.rows
+
+    send_sigterm()
+    edit_map("bridge   quarry", "# bridge quarry")
+    result = run_command("--listen 127.0.0.1:8090 --map seaford.map")
+    expect result.exit_code == 2
+      and result.stderr.contains("barred street between bridge and quarry")
   })
 }

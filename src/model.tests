@@ -27,6 +27,8 @@ pub type Step =
   | set_start(u16)
   | set_paces(u16, u16)
   | set_margins(u16, u16)
+  | bar(Node, Node)
+  | unbar(Node, Node)
 
 pub type Along = near_end | far_end | partway(u16)
 pub type Place = pinned(from: Node, to: Node, meters: Int) | floating(distance: Int)
@@ -40,6 +42,7 @@ pub data Model {
   spur: List<Node> = [],  // This begins with the base, and is empty if there's no turnaround.
   stations: Map<Station, Place> = Map(),
   posts: Map<Marshal, List<Node>> = Map(),
+  bars: Set<(Node, Node)> = Set(),  // Each is here both ways round.
   start: Int = 32_400,
   paces: (Int, Int) = (170, 540),
   margins: (Int, Int) = (15, 10),
@@ -121,6 +124,15 @@ fn Model.carry_out(edit self, step: Step) -> (Text, Bool) {
     :set_margins(before, after) => {
       @margins = (Int(before) % 1441, Int(after) % 1441)
       ("MARGINS {@margins.0} {@margins.1}", true)
+    }
+    :bar(one, other) => {
+      if one != other { @bars.extend([(one, other), (other, one)]) }
+      ("BAR {one} {other}", one != other)
+    }
+    :unbar(one, other) => {
+      was_barred = @bars.has((one, other))
+      @bars.retain(ends => ends != (one, other) and ends != (other, one))
+      ("UNBAR {one} {other}", was_barred)
     }
   }
 }
@@ -343,6 +355,11 @@ fn Model.organizer_rows(self, diary: Diary) -> Map<Text, Text> {
   for entry in diary.entries {
     key = "street/{entry.low}/{entry.high}"
     rows[key] = "{@closed_times(diary, key)} {street_name(entry.low, entry.high)}"
+  }
+
+  for (low, high) in @bars.filter(ends => Int(ends.0) < Int(ends.1)) {
+    is_used = diary.entries.any(entry => (entry.low, entry.high) == (low, high))
+    rows["barred/{low}/{high}"] = if is_used { "on-course" } else { "off-course" }
   }
 
   for marshal in Marshal.all {

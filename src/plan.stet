@@ -6,10 +6,11 @@ import ./names { Name }
 import ./refusal { Refusal }
 import ./route { Route }
 import ./schedule { Margins, Paces, Schedule, TimeOfDay }
-import ./streets { Junction, Spot, Visit }
+import ./streets { Bar, Bars, Junction, Spot, Visit }
 
 const max_stations = 200
 const max_post_junctions = 200
+const max_bars = 2_000
 
 pub type Distance = Int where it > 0  // In meters from the start line.
 
@@ -35,6 +36,7 @@ pub type Plan {
   route_changed_in: Int = 0,
   pub readonly stations: store.Table<Name, Station> = store.Table(max_rows: max_stations),
   pub readonly posts: store.Table<Name, Post> = store.Table(),
+  pub readonly bars: Bars = store.Table(max_rows: max_bars),
 }
 
 pub fn Plan.new() -> Plan { Plan {} }
@@ -66,6 +68,8 @@ pub type Change =
   | edit_route(seen: Int, how: RouteEdit)  // `seen` is the revision that its author was looking at.
   | edit_station(name: Name, how: StationEdit)
   | assign(marshal: Name, junctions: List<Junction>)
+  | bar(ends: (Junction, Junction))
+  | unbar(ends: (Junction, Junction))
 
 pub type StationEdit = pin(from: Junction, to: Junction, offset: Size) | float(Distance) | remove
 
@@ -142,6 +146,8 @@ pub fn Plan.apply(edit self, change: Change, town: City) -> Int {
     }
     :edit_station(name, how) => @edit_station(name, how, town)
     :assign(marshal, junctions) => @assign(marshal, junctions, town)
+    :bar(ends) => @bar(ends, town)
+    :unbar(ends) => @unbar(ends)
   }
 
   @revision += 1
@@ -224,6 +230,17 @@ fn Plan.assign(edit self, marshal: Name, junctions: [Junction], town: City) {
   @posts.put(marshal, Post { junctions: Set.of(junctions).keys() })
 }
 
+fn Plan.bar(edit self, ends: (Junction, Junction), town: City) {
+  if not town.has_street(ends) { fail Refusal.no_street(ends.0, ends.1) }
+  if @bars.size() >= max_bars and not @bars.has(ends) { fail Refusal.too_many(max_bars, "bars") }
+  @bars.put(ends, Bar {})
+}
+
+fn Plan.unbar(edit self, ends: (Junction, Junction)) {
+  if not @bars.has(ends) { fail Refusal.no_bar(ends.0, ends.1) }
+  @bars.remove(ends)
+}
+
 // ## A new map
 
 // Takes each street's length and name from the map, which may have been edited since the plan was
@@ -284,6 +301,7 @@ pub fn Plan.remeasure(edit self, town: City) -> Bool {
   }
 
   check_posts(@posts, town)
+  check_bars(@bars, town)
   if has_changed { @revision += 1 }
   has_changed
 }
@@ -295,6 +313,12 @@ fn check_posts(posts: store.Table<Name, Post>, town: City) {
     if post.junctions.first_where(junction => not town.has_junction(junction)) is some(gone) {
       fail Refusal.post_off_map(marshal, gone)
     }
+  }
+}
+
+fn check_bars(bars: Bars, town: City) {
+  for (ends, _) in bars.all().to_list() {
+    if not town.has_street(ends) { fail Refusal.bar_off_map(ends.0, ends.1) }
   }
 }
 

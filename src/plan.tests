@@ -1,3 +1,4 @@
+import ./protocol
 import ./seaford { draw_loop, plan_after }
 
 expect plan_after(["ROUTE 0 plaza plaza"]) fails :goes_nowhere
@@ -51,6 +52,17 @@ test "with 200 stations, one can be moved but not added" {
   full = commands.map(command => command[..])
   expect plan_after(full + ["FLOAT water-7 6"]).stations.size() == 200
   expect plan_after(full + ["FLOAT extra 6"]) fails :too_many(200, "stations")
+}
+
+// ## Bars
+
+test "with 2,000 bars, one can be given again but not added" {
+  town = city.parse(List.filled_by(2_001, i => "hub rim-{i} 5 Spoke").join("\n"))
+  var planned = Plan()
+  for i in 0..2_000 { _ = planned.apply(protocol.parse("BAR hub rim-{i}"), town) }
+
+  expect planned.apply(protocol.parse("BAR rim-7 hub"), town) == 2_001
+  expect planned.apply(protocol.parse("BAR hub rim-2000"), town) fails :too_many(2_000, "bars")
 }
 
 // ## Rules on what's saved

@@ -3,7 +3,7 @@ import ./names { Name }
 import ./plan { Change, Distance }
 import ./refusal { Refusal }
 import ./schedule { Margin, Margins, Pace, Paces, TimeOfDay }
-import ./streets { Visit }
+import ./streets { Junction, Visit }
 
 table usage(command: Str) -> Str? {
   "START"      => "START hh:mm"
@@ -16,6 +16,8 @@ table usage(command: Str) -> Str? {
   "FLOAT"      => "FLOAT station distance"
   "REMOVE"     => "REMOVE station"
   "ASSIGN"     => "ASSIGN marshal [junction...]"
+  "BAR"        => "BAR a b"
+  "UNBAR"      => "UNBAR a b"
   else         => none
 }
 
@@ -50,6 +52,8 @@ pub fn parse(line: [u8]) -> Change {
     ["FLOAT", name, distance] => :edit_station(parse_name(name), :float(parse_distance(distance)))
     ["REMOVE", name] => :edit_station(parse_name(name), :remove)
     ["ASSIGN", marshal, ..] => :assign(parse_name(marshal), parse_names(words[2..]))
+    ["BAR", one, other] => :bar(parse_ends(one, other))
+    ["UNBAR", one, other] => :unbar(parse_ends(one, other))
     [command, ..] => fail Refusal.usage(usage(command) else fail Refusal.unknown_command)
     [] => fail Refusal.unknown_command
   }
@@ -58,6 +62,10 @@ pub fn parse(line: [u8]) -> Change {
 fn parse_name(word: Str) -> Name { Name.of(word) else fail Refusal.bad_value(names.description) }
 
 fn parse_names(words: [Str]) -> List<Name> { words.map(word => parse_name(word)) }
+
+fn parse_ends(one: Str, other: Str) -> (Junction, Junction) {
+  streets.in_order(parse_name(one), parse_name(other))
+}
 
 // Reads "mill", or "mill#2" for the route's second visit there.
 fn parse_visit(word: Str) -> Visit {

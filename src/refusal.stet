@@ -22,8 +22,10 @@ pub type Refusal =
   | past_street_end(from: Text, to: Text, meters: Int)
   | too_short_for_pin(from: Text, to: Text, offset: Int)
   | post_off_map(marshal: Text, junction: Text)
+  | bar_off_map(from: Text, to: Text)
   | no_station(Text)
   | no_marshal(Text)
+  | no_bar(from: Text, to: Text)
 
 // One word for programs, and then a sentence for people.
 pub fn Refusal.explain(self) -> Text {
@@ -53,7 +55,9 @@ pub fn Refusal.explain(self) -> Text {
     :too_short_for_pin(from, to, offset) =>
       "map the street from {from} to {to} is too short for its pin at {offset} m"
     :post_off_map(marshal, junction) => "map {marshal} is posted at {junction}, which has gone"
+    :bar_off_map(from, to) => "map the barred street between {from} and {to} has gone"
     :no_station(name) => "missing there's no station called {name}"
     :no_marshal(name) => "missing there's no marshal called {name}"
+    :no_bar(from, to) => "missing there's no bar between {from} and {to}"
   }
 }

@@ -8,7 +8,7 @@ import ./route { Route }
 import ./rows { Rows }
 import ./schedule { Pace, Schedule, Window, seconds_per_day }
 import ./staff { Member }
-import ./streets { Junction, Spot }
+import ./streets { Bars, Junction, Spot }
 
 pub data Sheet {
   revision: Int,
@@ -72,10 +72,12 @@ pub fn of(plan: Plan) -> Sheet {
   laid = laid_out(plan.route)
   closed = closing_rows(laid, plan.schedule)
   for_marshals = marshal_rows(plan.posts, closed)
+  var for_organizers = with_posts(closed, for_marshals)
+  add_bars(edit for_organizers, plan.bars, laid)
   Sheet {
     revision: plan.revision,
     common: common_rows(plan.schedule, plan.route, laid, plan.stations),
-    for_organizers: with_posts(closed, for_marshals),
+    for_organizers,
     for_marshals,
   }
 }
@@ -365,6 +367,20 @@ fn with_posts(take closed: Rows, for_marshals: Map<Text, Rows>) -> Rows {
 }
 
 fn junction_key(junction: Junction) -> Text { "junction/{junction}" }
+
+// ## Bars
+
+fn add_bars(edit shown: Rows, bars: Bars, laid: Course?) {
+  var used = Set<(Junction, Junction)>()
+  if laid is some(run) {
+    for leg in run.legs { used.add(leg.street.ends()) }
+  }
+
+  for row in bars.all() {
+    ends = row.key()
+    shown["barred/{ends.0}/{ends.1}"] = if used.has(ends) { "on-course" } else { "off-course" }
+  }
+}
 
 // ## Values
 

@@ -19,8 +19,16 @@ pub fn Street.reversed(self) -> Street { Street { ..self, from: @to, to: @from }
 pub fn Street.ends(self) -> (Junction, Junction) {
   claim result.0 <= result.1 and (result == (@from, @to) or result == (@to, @from))
 
-  if @from < @to { (@from, @to) } else { (@to, @from) }
+  in_order(@from, @to)
 }
+
+pub fn in_order(one: Junction, other: Junction) -> (Junction, Junction) {
+  if one < other { (one, other) } else { (other, one) }
+}
+
+// The streets that are barred to runners, by their ends.
+pub type Bars = store.Table<(Junction, Junction), Bar>
+pub data Bar {}
 
 // A position on a street, `offset` meters from its `from` end.
 pub data Spot { street: Street, offset: Size } where offset <= street.meters
