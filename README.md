@@ -58,7 +58,8 @@ Both sides send lines of words. A client begins with `HELLO token`. Each command
 | `PACES fastest slowest` | Sets the paces per kilometer (2:50 and 9:00) |
 | `MARGINS before after` | Sets the minutes of closing before the first runner and after the last (15 and 10) |
 
-- Two waypoints are joined by the street between them, or if there's none, by the shortest way.
+- Two waypoints are joined by the street between them, or if there's none, by the shortest way. A barred street counts as not being on the map, and with no way it's `ERR map`.
+- A bar redraws nothing. A route that already uses the street keeps it, closed as usual, until someone reroutes that stretch.
 - If the `route` row has a junction more than once, say which you mean by `from`, `to` or `base`, as in `market#2`.
 - `revision` is the latest that you've seen. If the route or the turnaround has changed since, you get `ERR stale`. So it's also safe to send such a command again when no reply came.
 - A refused command changes nothing, except that after `ERR unsure` it may have been saved. The other words are `usage`, `value`, `denied`, `map`, `route`, `missing`, `limit`, `unsaved` and `unknown`.

@@ -2,7 +2,7 @@
 import graph
 import ./names { Name }
 import ./refusal { Refusal }
-import ./streets { Junction, Spot, Street, StreetMeters, Walk }
+import ./streets { Bars, Junction, Spot, Street, StreetMeters, Walk }
 
 const max_street_name_size = 200
 
@@ -85,6 +85,10 @@ fn Listing.node(self, junction: Junction) -> Size {
   @nodes.get(junction) else panic("the junction is on the map")
 }
 
+fn Listing.edge(self, ends: (Junction, Junction)) -> Size {
+  @edges.get(ends) else panic("the street is on the map")
+}
+
 // ## Finding the way
 
 pub fn City.has_junction(self, junction: Junction) -> Bool { @listing.nodes.has(junction) }
@@ -126,33 +130,38 @@ fn City.street_leaving(self, from: Junction, edge: Size) -> Street {
   if street.from == from { street } else { street.reversed() }
 }
 
-spec fn City.are_neighbors(self, junctions: [Junction]) -> Bool {
-  every i in 1..junctions.size { @listing.edges.has((junctions[i - 1], junctions[i])) }
+spec fn City.are_neighbors(self, junctions: [Junction], bars: Bars) -> Bool {
+  every i in 1..junctions.size {
+    @listing.edges.has((junctions[i - 1], junctions[i]))
+      and not bars.has(streets.in_order(junctions[i - 1], junctions[i]))
+  }
 }
 
-// Goes from each waypoint to the next by the street that joins them, or else by the shortest way.
-pub fn City.trace(self, waypoints: [Junction]) -> Walk {
+// Goes from each waypoint to the next by the street that joins them, or else by the shortest way,
+// as if barred streets weren't on the map.
+pub fn City.trace(self, waypoints: [Junction], bars: Bars) -> Walk {
   require not waypoints.is_empty()
   claim if succeeds {
     result.start == waypoints[0] and every street in result.streets { @has(street) }
   }
 
   // Waypoints that are all neighbors are the whole walk. Finding a longer way is only tested.
-  claim if succeeds and @are_neighbors(waypoints) {
+  claim if succeeds and @are_neighbors(waypoints, bars) {
     result.streets.size == waypoints.size - 1
       and every i, street in result.streets { street.to == waypoints[i + 1] }
   }
 
   for waypoint in waypoints { @check_junction(waypoint) }
 
-  var walk = Walk(waypoints[0])
+  barred = Set.of(bars.all().map(row => @listing.edge(row.key())))
+  var walk = Walk(waypoints[0]), search = graph.Search(@network.graph.node_count)
   for at, waypoint in waypoints[1..] {
     invariant walk.start == waypoints[0] and every street in walk.streets { @has(street) }
-    invariant if @are_neighbors(waypoints) {
+    invariant if @are_neighbors(waypoints, bars) {
       walk.streets.size == at and every i, street in walk.streets { street.to == waypoints[i + 1] }
     }
 
-    for edge in @edges_between(walk.finish(), waypoint) {
+    for edge in @edges_between(walk.finish(), waypoint, barred, edit search) {
       walk.extend(@street_leaving(walk.finish(), edge))
     }
 
@@ -185,9 +194,26 @@ pub fn City.remeasure_spot(self, earlier: Spot) -> Spot {
   Spot { street, offset }
 }
 
-fn City.edges_between(self, from: Junction, to: Junction) -> List<Size> {
-  if @listing.edges.get((from, to)) is some(edge) { return [edge] }
-  way = @network.shortest_path(@listing.node(from), @listing.node(to), @costs)
-    else fail Refusal.no_way(from, to)
+// The caller keeps the search, since a new one takes time in proportion to the whole map.
+fn City.edges_between(
+  self,
+  from: Junction,
+  to: Junction,
+  barred: Set<Size>,
+  edit search: graph.Search,
+) -> List<Size> {
+  if @listing.edges.get((from, to)) is some(edge) and not barred.has(edge) { return [edge] }
+
+  goal = @listing.node(to)
+  search.start([graph.Step { to: @listing.node(from), cost: 0 }])
+  while search.next() is some((node, _)) and node != goal {
+    neighbors = @network.successors(node)
+    for i, edge in @network.out_edges(node) {
+      if barred.has(edge) { continue }
+      _ = search.relax(graph.Step { to: neighbors[i], cost: @costs[edge], edge })
+    }
+  }
+
+  way = search.paths.path(goal) else fail Refusal.no_way(from, to)
   way.edges.map(edge => Size(edge))
 }

@@ -1,3 +1,5 @@
+import server/store
+
 const map = """
   # The direct street from a to c is longer than the way through b.
   a b 100 First Street
@@ -8,6 +10,13 @@ const map = """
   x y 1 Island Lane
   """
 
+fn barring(barred: [(Junction, Junction)]) -> Bars {
+  var bars: Bars = store.Table()
+  for (one, other) in barred { bars.put(streets.in_order(one, other), streets.Bar {}) }
+
+  bars
+}
+
 test "a street can be run in either direction" {
   expect parse(map).street("b", "c")
     == Street { from: "b", to: "c", meters: 200, name: "Second Street" }
@@ -15,14 +24,25 @@ test "a street can be run in either direction" {
 }
 
 test "neighbors are joined by their own street, and other waypoints by the shortest way" {
-  expect parse(map).trace(["a", "c", "d"]).meters() == 950
-  expect parse(map).trace(["a", "d", "b"]).junctions() == ["a", "b", "c", "d", "c", "b"]
+  expect parse(map).trace(["a", "c", "d"], barring([])).meters() == 950
+  expect parse(map).trace(["a", "d", "b"], barring([])).junctions()
+    == ["a", "b", "c", "d", "c", "b"]
+}
+
+test "a barred street is gone around in both directions, if there's a way" {
+  bars = barring([("b", "c")])
+  expect parse(map).trace(["b", "c", "b"], bars).junctions() == ["b", "a", "c", "a", "b"]
+  expect parse(map).trace(["a", "d"], bars).junctions() == ["a", "c", "d"]
+  expect parse(map).trace([each("a", "c"), "d"], barring([("c", "d")])) fails :no_way(_, "d")
 }
 
 type Node = Int where 0 <= it < 6
 
-// Returns a random town's map, and the meters that a walk should take between two waypoints.
-fn random_town(blocks: [(Node, Node, StreetMeters)]) -> (Text, Map<(Int, Int), Int>) {
+type Block = (Node, Node, StreetMeters)
+
+// Returns a random town's map and bars, and the meters that a walk should take between two
+// waypoints, which are worked out before the barred streets are added.
+fn random_town(blocks: [Block], barred_blocks: [Block]) -> (Text, Bars, Map<(Int, Int), Int>) {
   var text = "", direct = Map<(Int, Int), Int>(), shortest = Map<(Int, Int), Int>()
   for node in 0..6 {
     text.add("{node} yard-{node} 1 Dead End\n")
@@ -50,36 +70,48 @@ fn random_town(blocks: [(Node, Node, StreetMeters)]) -> (Text, Map<(Int, Int), I
 
   for ends, meters in direct { shortest[ends] = meters }
 
-  (text, shortest)
+  var barred = List<(Junction, Junction)>()
+  for (from, to, meters) in barred_blocks {
+    ends = (Name("{min(from, to)}"), Name("{max(from, to)}"))
+    if from == to or direct.has((from, to)) or barred.has(ends) { continue }
+    text.add("{from} {to} {meters} Barred Street\n")
+    barred.push(ends)
+  }
+
+  (text, barring(barred), shortest)
 }
 
 test "in any town, a walk reaches each waypoint in turn, and goes no further than it has to" (
-  blocks: [(Node, Node, StreetMeters); 9],
+  blocks: [Block; 9],
+  barred_blocks: List<Block>,
   start: Node,
   via: Node,
   finish: Node,
 ) {
-  (text, meters) = random_town(blocks)
+  (text, bars, meters) = random_town(blocks, barred_blocks)
   waypoints = [start, via, finish].map(node => Name("{node}"))
   (some(first), some(second)) = (meters.get((start, via)), meters.get((via, finish))) else {
-    expect parse(text).trace(waypoints) fails :no_way(_, _)
+    expect parse(text).trace(waypoints, bars) fails :no_way(_, _)
     return
   }
 
-  walk = parse(text).trace(waypoints)
+  walk = parse(text).trace(waypoints, bars)
   expect walk.finish() == waypoints[2] and walk.meters() == first + second
   expect walk.stops_at(waypoints[1])
     .any(stop => walk.streets[..stop].sum(street => street.meters) == first)
 }
 
-expect parse(map).trace(["a", "z"]) fails :no_junction("z")
-expect parse(map).trace(["a", "x"]) fails :no_way("a", "x")
+expect parse(map).trace(["a", "z"], barring([])) fails :no_junction("z")
+expect parse(map).trace(["a", "x"], barring([])) fails :no_way("a", "x")
 
 test "a walk may have 2,000 streets and 1,000 km, and no more" {
   back_and_forth = List.filled_by(2_002, i => Name(if i % 2 == 0 { "a" } else { "b" }))
-  expect parse("a b 500 Main").trace(back_and_forth[..2_001]).meters() == 1_000_000
-  expect parse("a b 501 Main").trace(back_and_forth[..2_001]) fails :too_many(_, "meters")
-  expect parse("a b 1 Main").trace(back_and_forth) fails :too_many(_, "streets")
+  expect parse("a b 500 Main").trace(back_and_forth[..2_001], barring([])).meters() == 1_000_000
+  expect parse("a b 501 Main").trace(back_and_forth[..2_001], barring([])) fails :too_many(
+    _,
+    "meters",
+  )
+  expect parse("a b 1 Main").trace(back_and_forth, barring([])) fails :too_many(_, "streets")
 }
 
 test "a bad line of a map is reported by its number" {

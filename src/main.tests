@@ -401,6 +401,19 @@ test "a bar is shown to organizers alone, and leaves the route as it is" {
   })
 }
 
+test "a reroute goes around a bar, and stays there when it's lifted" {
+  with_server(() => {
+    var ann = marathon_after(["BAR mill bridge"])
+    expect ann.ask("REROUTE 2 mill bridge") == "OK 4"
+    expect ann.rows.get("route")?.contains("mill school bridge") == true
+    expect ann.rows.get("cone") == "pier lighthouse 372.5"
+    expect ann.rows.get("barred/bridge/mill") == "off-course"
+
+    expect ann.ask("UNBAR bridge mill") == "OK 5" and ann.updates == ["DEL barred/bridge/mill"]
+    expect ann.ask("UNBAR bridge mill").starts_with("ERR missing")
+  })
+}
+
 // ## Saving
 
 test "a confirmed change survives a power failure" {

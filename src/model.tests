@@ -53,8 +53,24 @@ data Run { near: Node, far: Node, enter: Int, exit: Int }
 
 // ## Edits
 
-fn without_repeats(take nodes: List<Node>) -> List<Node> {
-  nodes.dedup()
+// Returns every way on to `goal` that takes no barred street and repeats no junction.
+fn Model.ways(self, so_far: List<Node>, goal: Node) -> List<List<Node>> {
+  here = so_far[so_far.size - 1]
+  if here == goal { return [so_far] }
+  onward = Node.all.filter(next => not so_far.has(next) and not @bars.has((here, next)))
+  onward.flat_map(next => @ways(so_far + [next], goal))
+}
+
+// Returns nothing if there's no way. In this town no two ways tie for the shortest, and a street is
+// shorter than any way around it.
+fn Model.joined(self, waypoints: [Node]) -> List<Node> {
+  var nodes: List<Node> = [waypoints[0]]
+  for i in 1..waypoints.size {
+    ways = @ways([waypoints[i - 1]], waypoints[i])
+    shortest = ways.min_by(way => @runs_along(way).sum(run => run.exit)) else return []
+    nodes.extend(shortest[1..])
+  }
+
   nodes
 }
 
@@ -81,7 +97,7 @@ fn Model.carry_out(edit self, step: Step) -> (Text, Bool) {
   match step {
     :bend(how) => @bend(how)
     :draw(nodes) => {
-      route = without_repeats(copy nodes[..])
+      route = @joined(nodes)
       if route.size > 1 { (@route, @base, @spur) = (route, 0, []) }
       ("ROUTE {@revision} {spaced(nodes)}", route.size > 1)
     }
@@ -143,11 +159,11 @@ fn Model.bend(edit self, how: Bend) -> (Text, Bool) {
       first = pick % @route.size
       last = min(first + length % 4, @route.size - 1)
       command = "REROUTE {@revision} {@visit(first)} {via} {onward} {@visit(last)}"
-      (command, @reroute(first, last, without_repeats([@route[first], via, onward, @route[last]])))
+      (command, @reroute(first, last, @joined([@route[first], via, onward, @route[last]])))
     }
     :turnaround(pick, via, end) => {
       stop = pick % @route.size
-      spur = without_repeats([@route[stop], via, end])
+      spur = @joined([@route[stop], via, end])
       if spur.size > 1 {
         @base = stop
         @spur = spur
@@ -159,6 +175,7 @@ fn Model.bend(edit self, how: Bend) -> (Text, Bool) {
 }
 
 fn Model.reroute(edit self, first: Int, last: Int, stretch: [Node]) -> Bool {
+  if stretch.is_empty() { return false }
   route = @route[..first] + stretch + @route[last + 1..]
   if route.size == 1 { return false }
   if first < @base < last {

@@ -157,7 +157,7 @@ pub fn Plan.apply(edit self, change: Change, town: City) -> Int {
 fn Plan.edited_route(self, how: RouteEdit, town: City) -> Route {
   // A new route is the walk through its waypoints, with no turnaround.
   claim if succeeds and how is :draw(waypoints) {
-    result.walk == town.trace(waypoints) and result.turnaround is none
+    result.walk == town.trace(waypoints, @bars) and result.turnaround is none
   }
 
   // **A reroute changes only the stretch that it names,** to the walk through its waypoints.
@@ -166,7 +166,7 @@ fn Plan.edited_route(self, how: RouteEdit, town: City) -> Route {
       and result.turnaround?.spur == drawn.turnaround?.spur
       and result.walk.streets
         == drawn.walk.streets[..drawn.walk.stop_of(from)]
-          + town.trace([from.junction] + via + [to.junction]).streets
+          + town.trace([from.junction] + via + [to.junction], @bars).streets
           + drawn.walk.streets[drawn.walk.stop_of(to)..]
   }
 
@@ -175,7 +175,7 @@ fn Plan.edited_route(self, how: RouteEdit, town: City) -> Route {
     result.walk == @route?.walk
       and result.turnaround is some(turn)
       and turn.stop == result.walk.stop_of(base)
-      and turn.spur == town.trace([base.junction] + onward)
+      and turn.spur == town.trace([base.junction] + onward, @bars)
   }
 
   claim if succeeds and how is :remove_turnaround {
@@ -183,15 +183,15 @@ fn Plan.edited_route(self, how: RouteEdit, town: City) -> Route {
   }
 
   match how {
-    :draw(waypoints) => Route(town.trace(waypoints))
+    :draw(waypoints) => Route(town.trace(waypoints, @bars))
     :reroute(from, via, to) => {
       drawn = @drawn_route()
-      stretch = town.trace([from.junction] + via + [to.junction])
+      stretch = town.trace([from.junction] + via + [to.junction], @bars)
       drawn.rerouted(drawn.walk.stop_of(from), drawn.walk.stop_of(to), stretch)
     }
     :set_turnaround(base, onward) => {
       drawn = @drawn_route()
-      drawn.with_turnaround(drawn.walk.stop_of(base), town.trace([base.junction] + onward))
+      drawn.with_turnaround(drawn.walk.stop_of(base), town.trace([base.junction] + onward, @bars))
     }
     :remove_turnaround => Route(@drawn_route().walk)
   }

@@ -56,6 +56,22 @@ test "with 200 stations, one can be moved but not added" {
 
 // ## Bars
 
+test "a barred street stays on the route until its own stretch is rerouted" {
+  (stretch, middle) = each(
+    ("bridge quarry", "mill bridge quarry"),
+    ("mill bridge", "mill school bridge abbey quarry"),
+    ("mill quarry", "mill school bridge quarry"),
+  )
+  planned = plan_after([draw_loop, "BAR mill bridge", "REROUTE 1 {stretch}"])
+  expect planned.route?.walk.junctions().join(" ")
+    == "plaza market {middle} harbor depot stadium market plaza"
+}
+
+test "a route, a stretch or a spur that has no way around a bar is refused" {
+  command = each("ROUTE 1 plaza mill", "REROUTE 1 plaza#1 market#1", "TURNAROUND 1 mill plaza")
+  expect plan_after([draw_loop, "BAR plaza market", command]) fails :no_way(_, _)
+}
+
 test "with 2,000 bars, one can be given again but not added" {
   town = city.parse(List.filled_by(2_001, i => "hub rim-{i} 5 Spoke").join("\n"))
   var planned = Plan()
