@@ -59,7 +59,7 @@ Both sides send lines of words. A client begins with `HELLO token`. Each command
 | `MARGINS before after` | Sets the minutes of closing before the first runner and after the last (15 and 10) |
 
 - Two waypoints are joined by the street between them, or if there's none, by the shortest way. A barred street counts as not being on the map, and with no way it's `ERR map`.
-- A bar redraws nothing. A route that already uses the street keeps it, closed as usual, until someone reroutes that stretch.
+- A bar redraws nothing. A route that already uses the street keeps it, closed as usual, until someone reroutes that stretch. The cone stops at the junction before a barred street of its spur, and slides out again when the bar is lifted.
 - If the `route` row has a junction more than once, say which you mean by `from`, `to` or `base`, as in `market#2`.
 - `revision` is the latest that you've seen. If the route or the turnaround has changed since, you get `ERR stale`. So it's also safe to send such a command again when no reply came.
 - A refused command changes nothing, except that after `ERR unsure` it may have been saved. The other words are `usage`, `value`, `denied`, `map`, `route`, `missing`, `limit`, `unsaved` and `unknown`.
@@ -73,7 +73,7 @@ The course is a table of rows. An update is some `SET key value` and `DEL key` l
 |-|-|-|
 | `start`, `paces`, `margins` | As they were set | Everyone |
 | `route` | Its junctions, without the spur | Everyone |
-| `turnaround` | The spur's junctions, from its base, which has its visit's number, as in `harbor#1` | Everyone |
+| `turnaround` | The whole spur's junctions, from its base, which has its visit's number, as in `harbor#1` | Everyone |
 | `cone` | The position where runners turn, which may be on a half meter | Everyone |
 | `length` | Meters, and then `exact`, `short meters` or `over meters` | Everyone |
 | `corner/N` | The Nth junction that runners pass, its distance, and when the fastest and slowest pass | Everyone |

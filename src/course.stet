@@ -1,6 +1,6 @@
 // The course as it's run: every street in order, with its distances from the start line.
 import ./route { Route, Turnaround }
-import ./streets { Junction, Spot, Street, Walk }
+import ./streets { Bars, Junction, Spot, Street, Walk }
 
 pub const race_meters = 42_195
 
@@ -37,9 +37,14 @@ pub fn Course.meters(self) -> Int { @legs.last()?.end else 0 }
 
 // ## Laying it out
 
-// The course's length with the cone at the far end of its spur.
-spec fn longest_meters(drawn: Route) -> Int {
-  spur_meters = if drawn.turnaround is some(turn) { total_meters(turn.spur.streets) } else { 0 }
+// The course's length with the cone at the far end of its spur, or at the first bar on it.
+spec fn longest_meters(drawn: Route, bars: Bars) -> Int {
+  spur_meters = if drawn.turnaround is some(turn) {
+    total_meters(turn.spur.until_barred(bars).streets)
+  } else {
+    0
+  }
+
   total_meters(drawn.walk.streets) + 2 * spur_meters
 }
 
@@ -74,7 +79,7 @@ pub spec fn Course.follows(self, drawn: Route) -> Bool {
 }
 
 // Slides the turnaround to where it makes up the race distance, or comes nearest to that.
-pub fn lay_out(drawn: Route) -> Course {
+pub fn lay_out(drawn: Route, bars: Bars) -> Course {
   claim result.start == drawn.walk.start and result.finish() == drawn.walk.finish()
 
   // **The streets that were drawn.** Runners take each one in order, and only leave the route at
@@ -84,8 +89,8 @@ pub fn lay_out(drawn: Route) -> Course {
   // **The race distance.** A course is only short with the cone all the way out, and only over with
   // it all the way in.
   spec shortest = total_meters(drawn.walk.streets)
-  claim shortest <= result.meters() <= longest_meters(drawn)
-  claim if result.meters() < 42_195 { result.meters() == longest_meters(drawn) }
+  claim shortest <= result.meters() <= longest_meters(drawn, bars)
+  claim if result.meters() < 42_195 { result.meters() == longest_meters(drawn, bars) }
   claim if result.meters() > 42_195 { result.meters() == shortest }
 
   walk = drawn.walk
@@ -96,7 +101,7 @@ pub fn lay_out(drawn: Route) -> Course {
   }
 
   course.follow(walk, 0, turn.stop)
-  course.run_out_and_back(turn.spur, 0, race_meters - walk.meters())
+  course.run_out_and_back(turn.spur.until_barred(bars), 0, race_meters - walk.meters())
   course.follow(walk, turn.stop, walk.streets.size)
   course
 }

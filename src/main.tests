@@ -414,6 +414,29 @@ test "a reroute goes around a bar, and stays there when it's lifted" {
   })
 }
 
+test "the cone stops before a barred street, and slides out again when the bar is lifted" {
+  with_server(() => {
+    var ann = marathon_after([])
+    before = ann.rows
+    expect ann.ask("BAR pier lighthouse") == "OK 3"
+    expect ann.rows.get("cone") == "harbor pier 1200"
+    expect ann.rows.get("length") == "40600 short 1595"
+    expect ann.rows.get("junction/pier") == "09:57:15..12:59:30"
+    expect ann.rows.get("barred/lighthouse/pier") == "off-course"
+    expect ann.rows.get("turnaround") == "harbor#1 pier lighthouse"
+    for key in ["marker/41", "marker/42", "street/lighthouse/pier"] {
+      expect ann.updates.has("DEL {key}")
+    }
+
+    expect ann.ask("TURNAROUND 3 harbor lighthouse").starts_with("ERR map")
+    expect ann.ask("BAR harbor pier") == "OK 4"
+    expect ann.rows.get("cone") == "harbor pier 0" and ann.rows.get("length") == "38200 short 3995"
+
+    expect ann.ask("UNBAR pier lighthouse") == "OK 5" and ann.rows.get("cone") == "harbor pier 0"
+    expect ann.ask("UNBAR harbor pier") == "OK 6" and ann.rows == before
+  })
+}
+
 // ## Saving
 
 test "a confirmed change survives a power failure" {

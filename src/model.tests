@@ -204,10 +204,11 @@ fn Model.runs_along(self, nodes: [Node]) -> List<Run> {
   })
 }
 
-// Carries the cone out half a meter at a time, until the course is long enough.
+// Carries the cone out half a meter at a time, until the course is long enough or it meets a bar.
 fn Model.runs_to_cone(self) -> List<Run> {
   var halves = @runs_along(@route).sum(run => run.exit), out = List<Run>()
   for whole in @runs_along(@spur) {
+    if @bars.has((whole.near, whole.far)) { break }
     var run = Run { ..whole, exit: 0 }
     while halves < 2 * 42_195 and run.exit < whole.exit {
       run.exit += 1
@@ -454,4 +455,18 @@ test "the sheet agrees with a runner's diary, after every kind of command" (
   rounds: [(Bend, Step, Step); 4],
 ) {
   expect_agreement(unit, rounds.flat_map(((bend, first, second)) => [:bend(bend), first, second]))
+}
+
+test "the sheet agrees with a runner's diary, as bars come and go" (
+  unit: Unit,
+  rounds: [(Bend, [Node; 3], [Node; 2]); 6],
+) {
+  expect_agreement(unit, rounds.flat_map(((bend, barred, lifted)) => {
+    [
+      Step.bend(bend),
+      :bar(barred[0], barred[1]),
+      :bar(barred[1], barred[2]),
+      :unbar(lifted[0], lifted[1]),
+    ]
+  }))
 }

@@ -34,16 +34,16 @@ pub fn of(plan: Plan) -> Sheet {
 
   // **The rows show the course that was laid out,** with its cone, length, corners and markers.
   claim if plan.route is some(drawn) {
-    laid = course.lay_out(drawn)
+    laid = course.lay_out(drawn, plan.bars)
     shows_cone(result.common, laid, drawn) and shows_course(result.common, laid, plan.schedule)
   }
 
-  claim shows_stations(result.common, plan.stations, laid_out(plan.route))
+  claim shows_stations(result.common, plan.stations, laid_out(plan.route, plan.bars))
 
   // **No runner meets traffic.** The closing times that organizers are sent cover every pass along
   // a street and through a junction, by the plan's own start, paces and margins.
   claim if plan.route is some(drawn) {
-    closes_course(result.for_organizers, course.lay_out(drawn), plan.schedule)
+    closes_course(result.for_organizers, course.lay_out(drawn, plan.bars), plan.schedule)
   }
 
   // **A marshal gets the organizers' closing times for their own junctions, and for no others.**
@@ -63,13 +63,13 @@ pub fn of(plan: Plan) -> Sheet {
   // These leave the posts out, which `other_posts_are_hidden` relies on.
   claim identical(
     result.common,
-    common_rows(plan.schedule, plan.route, laid_out(plan.route), plan.stations),
+    common_rows(plan.schedule, plan.route, laid_out(plan.route, plan.bars), plan.stations),
   )
   claim every _, own in result.for_marshals {
-    has_times_of(own, closing_rows(laid_out(plan.route), plan.schedule))
+    has_times_of(own, closing_rows(laid_out(plan.route, plan.bars), plan.schedule))
   }
 
-  laid = laid_out(plan.route)
+  laid = laid_out(plan.route, plan.bars)
   closed = closing_rows(laid, plan.schedule)
   for_marshals = marshal_rows(plan.posts, closed)
   var for_organizers = with_posts(closed, for_marshals)
@@ -82,14 +82,16 @@ pub fn of(plan: Plan) -> Sheet {
   }
 }
 
-fn laid_out(route: Route?) -> Course? { route.map(drawn => course.lay_out(drawn)) }
+fn laid_out(route: Route?, bars: Bars) -> Course? {
+  route.map(drawn => course.lay_out(drawn, bars))
+}
 
 // Other marshals' posts make no difference to a marshal's rows, so no count or value gives one
 // away.
 pub proof fn other_posts_are_hidden(one: Plan, other: Plan, member: Member) {
   require member.role is :marshal
   require one.schedule == other.schedule and identical(one.route, other.route)
-  require identical(one.stations, other.stations)
+  require identical(one.stations, other.stations) and identical(one.bars, other.bars)
   require post_of(one.posts, member.name) == post_of(other.posts, member.name)
 
   claim if of(one) returns first and of(other) returns second {

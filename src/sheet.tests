@@ -62,6 +62,13 @@ test "a reroute has to pass the turnaround's base, unless that's removed first" 
 expect marathon_after(["TURNAROUND 2 mill mill"]) fails :goes_nowhere
 expect marathon_after(["TURNAROUND 2 pier lighthouse"]) fails :not_on_route("pier")
 
+test "a barred street that's on both the route and the spur is only run on the route" {
+  shown = marathon_after(["TURNAROUND 2 harbor depot", "BAR harbor depot"])
+  expect shown.common.get("cone") == "harbor depot 0"
+  expect shown.common.get("length") == "38200 short 3995"
+  expect shown.for_organizers.get("barred/depot/harbor") == "on-course"
+}
+
 // ## Markers
 
 test "a detour moves just the markers between it and the cone" {

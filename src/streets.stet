@@ -83,6 +83,12 @@ pub fn Walk.spliced(self, first: Int, last: Int, stretch: Walk) -> Walk {
   Walk { start: @start, streets: @streets[..first] + stretch.streets + @streets[last..] }
 }
 
+// Returns the walk as far as the junction before its first barred street.
+pub fn Walk.until_barred(self, bars: Bars) -> Walk {
+  stop = @streets.find_where(street => bars.has(street.ends())) else @streets.size
+  Walk { start: @start, streets: @streets[..stop] }
+}
+
 // A stop as people name it. `number` counts from 1, and is only needed if there are several visits.
 pub data Visit { junction: Junction, number: Size? = none }
 
