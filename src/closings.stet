@@ -1,12 +1,10 @@
 // When each street and junction of the course is closed to traffic.
-import ./course { Corner, Leg }
+import ./course { Course }
 import ./schedule { Schedule, Window }
-import ./streets { Junction }
+import ./streets { Place }
 
 // The times at which each place is closed.
-pub type Closings<Place: Key + Copy + Owned> {
-  pub readonly windows: Map<Place, List<Window>> = Map(),
-}
+pub type Closings { pub readonly windows: Map<Place, List<Window>> = Map() }
 
 spec fn covers(windows: [Window], needed: Window) -> Bool {
   any window in windows { window.from <= needed.from and needed.until <= window.until }
@@ -20,28 +18,28 @@ spec fn Closings.protects(self, place: Place, timing: Schedule, near: Int, far: 
   @windows.get(place) is some(windows) and protect(windows, timing, near, far)
 }
 
-pub fn of_streets(legs: [Leg], timing: Schedule) -> Closings<(Junction, Junction)> {
-  // **A street is closed for every pass,** in either direction.
-  claim every leg in legs {
-    result.protects(leg.street.ends(), timing, leg.start, leg.end)
+pub fn of(laid: Course?, timing: Schedule) -> Closings {
+  // **A street is closed for every pass,** in either direction, and so is a junction.
+  claim if laid is some(run) {
+    every leg in run.legs {
+      result.protects(:street(leg.street.ends()), timing, leg.start, leg.end)
+    }
   }
 
-  var closings = Closings<(Junction, Junction)> {}
-  for leg in legs {
-    closings.close(leg.street.ends(), timing.window(leg.start, leg.end))
+  claim if laid is some(run) {
+    every corner in run.corners() {
+      result.protects(:junction(corner.junction), timing, corner.distance, corner.distance)
+    }
   }
 
-  closings
-}
-
-pub fn of_junctions(corners: [Corner], timing: Schedule) -> Closings<Junction> {
-  claim every corner in corners {
-    result.protects(corner.junction, timing, corner.distance, corner.distance)
+  var closings = Closings {}
+  run = laid else return closings
+  for leg in run.legs {
+    closings.close(:street(leg.street.ends()), timing.window(leg.start, leg.end))
   }
 
-  var closings = Closings<Junction> {}
-  for corner in corners {
-    closings.close(corner.junction, timing.window(corner.distance, corner.distance))
+  for corner in run.corners() {
+    closings.close(:junction(corner.junction), timing.window(corner.distance, corner.distance))
   }
 
   closings

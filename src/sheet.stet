@@ -1,6 +1,6 @@
 // Writes one revision of the plan out as the rows that clients mirror. README.md lists them.
 import server/store
-import ./closings
+import ./closings { Closings }
 import ./course { Cone, Corner, Course, Leg, race_meters }
 import ./names { Name }
 import ./plan { Plan, Post, Station }
@@ -8,7 +8,7 @@ import ./route { Route }
 import ./rows { Rows }
 import ./schedule { Pace, Schedule, Window, seconds_per_day }
 import ./staff { Member }
-import ./streets { Bars, Junction, Spot }
+import ./streets { Bars, Junction, Place, Spot }
 
 pub data Sheet {
   revision: Int,
@@ -66,14 +66,16 @@ pub fn of(plan: Plan) -> Sheet {
     common_rows(plan.schedule, plan.route, laid_out(plan.route, plan.bars), plan.stations),
   )
   claim every _, own in result.for_marshals {
-    has_times_of(own, closing_rows(laid_out(plan.route, plan.bars), plan.schedule))
+    laid = laid_out(plan.route, plan.bars)
+    has_times_of(own, closing_rows(laid, closings.of(laid, plan.schedule)))
   }
 
   laid = laid_out(plan.route, plan.bars)
-  closed = closing_rows(laid, plan.schedule)
+  times = closings.of(laid, plan.schedule)
+  closed = closing_rows(laid, times)
   for_marshals = marshal_rows(plan.posts, closed)
   var for_organizers = with_posts(closed, for_marshals)
-  add_bars(edit for_organizers, plan.bars, laid)
+  add_bars(edit for_organizers, plan.bars, times)
   Sheet {
     revision: plan.revision,
     common: common_rows(plan.schedule, plan.route, laid, plan.stations),
@@ -239,58 +241,55 @@ spec fn closes_course(shown: Rows, laid: Course, timing: Schedule) -> Bool {
     and every corner in laid.corners() { closes_junction(shown, corner, timing) }
 }
 
-fn closing_rows(laid: Course?, timing: Schedule) -> Rows {
-  claim if laid is some(run) { closes_course(result, run, timing) }
+// Whether each place that's closed has a row with just those times.
+spec fn shows_closings(shown: Rows, times: Closings) -> Bool {
+  every place, windows in times.windows { shows_closing(shown, place, windows) }
+}
+
+spec fn shows_closing(shown: Rows, place: Place, windows: List<Window>) -> Bool {
+  match place {
+    :junction(_) => shown.get(place_key(place)) == windows_text(windows)
+    :street(_) => any name: Text { shown.get(place_key(place)) == street_text(windows, name) }
+  }
+}
+
+fn closing_rows(laid: Course?, times: Closings) -> Rows {
+  claim if laid is not none { shows_closings(result, times) }
 
   var closed = Rows()
   run = laid else return closed
-  add_street_closings(edit closed, run, timing)
-  add_junction_closings(edit closed, run.corners(), timing)
+  names = Map.of(run.legs, leg => (leg.street.ends(), leg.street.name))
+  for place, windows in times.windows {
+    invariant every done, earlier in times.windows {
+      _rest.has(done) or shows_closing(closed, done, earlier)
+    }
+
+    prove every other, _ in times.windows {
+      other == place or place_key(other) != place_key(place)
+    } by {
+      place_keys_differ(other, place)
+    }
+
+    closed[place_key(place)] = match place {
+      :junction(_) => windows_text(windows)
+      :street(ends) =>
+        street_text(windows, names.get(ends) else panic("a closed street is on the course"))
+    }
+  }
+
   closed
 }
 
-fn add_street_closings(edit shown: Rows, laid: Course, timing: Schedule) {
-  claim every leg in laid.legs { closes_street(shown, leg, timing) }
-  claim differ_only_under("street/", old shown, shown)
-
-  names = Map.of(laid.legs, leg => (leg.street.ends(), leg.street.name))
-  closed = closings.of_streets(laid.legs, timing).windows
-  for ends, windows in closed {
-    invariant differ_only_under("street/", old shown, shown)
-    invariant every done, times in closed {
-      _rest.has(done)
-        or (names.get(done) is some(name)
-          and shown.get("street/{done.0}/{done.1}") == street_text(times, name))
-    }
-
-    name = names.get(ends) else panic("a closed street is on the course")
-    prove every other, _ in closed {
-      other == ends or "street/{other.0}/{other.1}" != "street/{ends.0}/{ends.1}"
-    } by {
-      street_keys_differ(other, ends)
-    }
-
-    shown["street/{ends.0}/{ends.1}"] = street_text(windows, name)
+fn place_key(place: Place) -> Text {
+  match place {
+    :junction(junction) => junction_key(junction)
+    :street(ends) => "street/{ends.0}/{ends.1}"
   }
 }
 
 // This holds because no name has a slash in it.
-proof fn street_keys_differ(one: (Junction, Junction), other: (Junction, Junction)) {
-  claim one == other or "street/{one.0}/{one.1}" != "street/{other.0}/{other.1}"
-}
-
-fn add_junction_closings(edit shown: Rows, corners: [Corner], timing: Schedule) {
-  claim every corner in corners { closes_junction(shown, corner, timing) }
-  claim differ_only_under("junction/", old shown, shown)
-
-  closed = closings.of_junctions(corners, timing).windows
-  for junction, windows in closed {
-    invariant every done, times in closed {
-      _rest.has(done) or shown.get("junction/{done}") == windows_text(times)
-    }
-
-    shown[junction_key(junction)] = windows_text(windows)
-  }
+proof fn place_keys_differ(one: Place, other: Place) {
+  claim one == other or place_key(one) != place_key(other)
 }
 
 // ## Posts
@@ -372,15 +371,11 @@ fn junction_key(junction: Junction) -> Text { "junction/{junction}" }
 
 // ## Bars
 
-fn add_bars(edit shown: Rows, bars: Bars, laid: Course?) {
-  var used = Set<(Junction, Junction)>()
-  if laid is some(run) {
-    for leg in run.legs { used.add(leg.street.ends()) }
-  }
-
+fn add_bars(edit shown: Rows, bars: Bars, times: Closings) {
   for row in bars.all() {
     ends = row.key()
-    shown["barred/{ends.0}/{ends.1}"] = if used.has(ends) { "on-course" } else { "off-course" }
+    is_used = times.windows.has(:street(ends))
+    shown["barred/{ends.0}/{ends.1}"] = if is_used { "on-course" } else { "off-course" }
   }
 }
 

@@ -26,6 +26,9 @@ pub fn in_order(one: Junction, other: Junction) -> (Junction, Junction) {
   if one < other { (one, other) } else { (other, one) }
 }
 
+// Something that can be closed to traffic.
+pub type Place = junction(Junction) | street(ends: (Junction, Junction))
+
 // The streets that are barred to runners, by their ends.
 pub type Bars = store.Table<(Junction, Junction), Bar>
 pub data Bar {}
