@@ -35,9 +35,9 @@ Connect with `nc 127.0.0.1 9000`, and type the lines marked `>`. This shows only
     OK 5
 
 ## The map
-Each line of the map file is a street: two junctions, its length in whole meters (up to 100,000), and its name. Runners can take it either way. The names of junctions, stations and people have up to 40 of `a-z`, `0-9` and `-`.
+Each line of the map file is a street: two junctions, its length in whole meters (up to 100,000), and its name. Runners can take it either way. The names of junctions, stations, needs and people have up to 40 of `a-z`, `0-9` and `-`.
 
-To change the map, edit it and restart. The course takes on the new lengths. If a street that the route, the turnaround or a pin uses has gone, or is now too short for its pin, or if a marshal's junction or a barred street has gone, the server says which and doesn't start. So move off it first, on the old map.
+To change the map, edit it and restart. The course takes on the new lengths. If a street that the route, the turnaround or a pin uses has gone, or is now too short for its pin, or if a marshal's junction, a barred street or a need's place has gone, the server says which and doesn't start. So move off it first, on the old map.
 
 ## The protocol
 Both sides send lines of words. A client begins with `HELLO token`. Each command then gets `OK revision` once it's on disk, or `ERR word explanation`. Only organizers may give commands.
@@ -54,6 +54,8 @@ Both sides send lines of words. A client begins with `HELLO token`. Each command
 | `ASSIGN marshal [junction...]` | Replaces a marshal's junctions |
 | `BAR a b` | Bars the street between two junctions to runners, both ways |
 | `UNBAR a b` | Lifts a bar |
+| `NEED name from until a [b]` | Says that junction `a`, or the street from `a` to `b`, must be open between two times (`hh:mm`) on the start's day. It replaces any need with that name |
+| `DROP name` | Removes a need |
 | `START hh:mm` | Sets the start time (9:00 at first) |
 | `PACES fastest slowest` | Sets the paces per kilometer (2:50 and 9:00) |
 | `MARGINS before after` | Sets the minutes of closing before the first runner and after the last (15 and 10) |
@@ -64,7 +66,7 @@ Both sides send lines of words. A client begins with `HELLO token`. Each command
 - `revision` is the latest that you've seen. If the route or the turnaround has changed since, you get `ERR stale`. So it's also safe to send such a command again when no reply came.
 - A refused command changes nothing, except that after `ERR unsure` it may have been saved. The other words are `usage`, `value`, `denied`, `map`, `route`, `missing`, `limit`, `unsaved` and `unknown`.
 - The server hangs up after a refused `HELLO`, after `ERR unknown`, and after `BYE reason`.
-- A route and a spur may each have 2,000 streets and 1,000 km. There may be 200 stations, 2,000 bars, 200 junctions for each marshal, 32 connections for each person, and 128 KB in a command.
+- A route and a spur may each have 2,000 streets and 1,000 km. There may be 200 stations, 2,000 bars, 200 needs, 200 junctions for each marshal, 32 connections for each person, and 128 KB in a command.
 
 ### The mirror
 The course is a table of rows. An update is some `SET key value` and `DEL key` lines, and then `REV revision`, at which point the client has that whole revision. The first update has every row, and later ones only what changed. They come unasked, and before the `OK` of the command that caused them. A slow client skips revisions.

@@ -2,7 +2,7 @@
 import graph
 import ./names { Name }
 import ./refusal { Refusal }
-import ./streets { Bars, Junction, Spot, Street, StreetMeters, Walk }
+import ./streets { Bars, Junction, Place, Spot, Street, StreetMeters, Walk }
 
 const max_street_name_size = 200
 
@@ -97,7 +97,20 @@ pub fn City.check_junction(self, junction: Junction) {
   if not @has_junction(junction) { fail Refusal.no_junction(junction) }
 }
 
-pub fn City.has_street(self, ends: (Junction, Junction)) -> Bool { @listing.edges.has(ends) }
+pub fn City.has_place(self, place: Place) -> Bool {
+  match place {
+    :junction(junction) => @has_junction(junction)
+    :street(ends) => @listing.edges.has(ends)
+  }
+}
+
+pub fn City.check_place(self, place: Place) {
+  if @has_place(place) { return }
+  match place {
+    :junction(junction) => fail Refusal.no_junction(junction)
+    :street(ends) => fail Refusal.no_street(ends.0, ends.1)
+  }
+}
 
 // Whether the map has this street, with this length and name.
 pub spec fn City.has(self, street: Street) -> Bool {

@@ -83,7 +83,8 @@ test "an address is locked out after 30 wrong tokens, and right ones don't count
 test "a marshal can't change anything" {
   with_server(() => {
     var mia = sign_in("mia")
-    command = each("START 8:00", "BAR mill bridge", "UNBAR mill bridge")
+    command =
+      each("START 8:00", "BAR mill bridge", "UNBAR mill bridge", "NEED x 9:00 9:30 mill", "DROP x")
     expect mia.ask(command) == "ERR denied only an organizer may change the course"
     expect sign_in("ann").revision == 0
   })
@@ -142,6 +143,13 @@ test "a refusal begins with the word that README.md gives it, and changes nothin
       ("BAR mill atlantis", "map"),
       ("UNBAR mill bridge", "missing"),
       ("UNBAR mill atlantis", "missing"),
+      ("NEED x 10:00 11:00", "usage"),
+      ("NEED x 10:00 11:00 mill bridge abbey", "usage"),
+      ("NEED x 10:00 10:00 mill", "value"),
+      ("NEED x 10:00 11:00 mill abbey", "map"),
+      ("NEED x 10:00 11:00 mill mill", "map"),
+      ("NEED x 10:00 11:00 atlantis", "map"),
+      ("DROP x", "missing"),
     ] {
       expect ann.ask(command).starts_with("ERR {word} ") and ann.updates.is_empty()
     }
@@ -645,5 +653,20 @@ test "a bar survives a kill, and the server doesn't start with a map that has lo
     result = run_command("--listen 127.0.0.1:8090 --map seaford.map")
     expect result.exit_code == 2
       and result.stderr.contains("barred street between bridge and quarry")
+  })
+}
+
+test "a need survives a kill, and the server doesn't start with a map that has lost its place" {
+  with_server(() => {
+    (place, problem) = each(("farm", "hay needs farm"), ("farm abbey", "between abbey and farm"))
+    ann = marathon_after(["BAR bridge quarry", "NEED hay 9:00 12:00 {place}"])
+    kill()
+    start([])
+    expect sign_in("bo").rows == ann.rows
+
+    send_sigterm()
+    edit_map("farm", "ranch")
+    result = run_command("--listen 127.0.0.1:8090 --map seaford.map")
+    expect result.exit_code == 2 and result.stderr.contains(problem)
   })
 }

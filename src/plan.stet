@@ -3,6 +3,7 @@ import server/saved_state
 import server/store
 import ./city { City }
 import ./names { Name }
+import ./needs { Need }
 import ./refusal { Refusal }
 import ./route { Route }
 import ./schedule { Margins, Paces, Schedule, TimeOfDay }
@@ -11,6 +12,7 @@ import ./streets { Bar, Bars, Junction, Spot, Visit }
 const max_stations = 200
 const max_post_junctions = 200
 const max_bars = 2_000
+const max_needs = 200
 
 pub type Distance = Int where it > 0  // In meters from the start line.
 
@@ -37,6 +39,7 @@ pub type Plan {
   pub readonly stations: store.Table<Name, Station> = store.Table(max_rows: max_stations),
   pub readonly posts: store.Table<Name, Post> = store.Table(),
   pub readonly bars: Bars = store.Table(max_rows: max_bars),
+  pub readonly needs: store.Table<Name, Need> = store.Table(max_rows: max_needs),
 }
 
 pub fn Plan.new() -> Plan { Plan {} }
@@ -70,6 +73,8 @@ pub type Change =
   | assign(marshal: Name, junctions: List<Junction>)
   | bar(ends: (Junction, Junction))
   | unbar(ends: (Junction, Junction))
+  | put_need(name: Name, need: Need)
+  | drop_need(name: Name)
 
 pub type StationEdit = pin(from: Junction, to: Junction, offset: Size) | float(Distance) | remove
 
@@ -148,6 +153,8 @@ pub fn Plan.apply(edit self, change: Change, town: City) -> Int {
     :assign(marshal, junctions) => @assign(marshal, junctions, town)
     :bar(ends) => @bar(ends, town)
     :unbar(ends) => @unbar(ends)
+    :put_need(name, need) => @put_need(name, need, town)
+    :drop_need(name) => @drop_need(name)
   }
 
   @revision += 1
@@ -231,7 +238,7 @@ fn Plan.assign(edit self, marshal: Name, junctions: [Junction], town: City) {
 }
 
 fn Plan.bar(edit self, ends: (Junction, Junction), town: City) {
-  if not town.has_street(ends) { fail Refusal.no_street(ends.0, ends.1) }
+  town.check_place(:street(ends))
   if @bars.size() >= max_bars and not @bars.has(ends) { fail Refusal.too_many(max_bars, "bars") }
   @bars.put(ends, Bar {})
 }
@@ -239,6 +246,20 @@ fn Plan.bar(edit self, ends: (Junction, Junction), town: City) {
 fn Plan.unbar(edit self, ends: (Junction, Junction)) {
   if not @bars.has(ends) { fail Refusal.no_bar(ends.0, ends.1) }
   @bars.remove(ends)
+}
+
+fn Plan.put_need(edit self, name: Name, take need: Need, town: City) {
+  town.check_place(need.place)
+  if @needs.size() >= max_needs and not @needs.has(name) {
+    fail Refusal.too_many(max_needs, "needs")
+  }
+
+  @needs.put(name, need)
+}
+
+fn Plan.drop_need(edit self, name: Name) {
+  if not @needs.has(name) { fail Refusal.no_need(name) }
+  @needs.remove(name)
 }
 
 // ## A new map
@@ -302,6 +323,7 @@ pub fn Plan.remeasure(edit self, town: City) -> Bool {
 
   check_posts(@posts, town)
   check_bars(@bars, town)
+  check_needs(@needs, town)
   if has_changed { @revision += 1 }
   has_changed
 }
@@ -318,7 +340,13 @@ fn check_posts(posts: store.Table<Name, Post>, town: City) {
 
 fn check_bars(bars: Bars, town: City) {
   for (ends, _) in bars.all().to_list() {
-    if not town.has_street(ends) { fail Refusal.bar_off_map(ends.0, ends.1) }
+    if not town.has_place(:street(ends)) { fail Refusal.bar_off_map(ends.0, ends.1) }
+  }
+}
+
+fn check_needs(needed: store.Table<Name, Need>, town: City) {
+  for (name, need) in needed.all().to_list() {
+    if not town.has_place(need.place) { fail Refusal.need_off_map(name, need.place.describe()) }
   }
 }
 

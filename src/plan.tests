@@ -81,6 +81,19 @@ test "with 2,000 bars, one can be given again but not added" {
   expect planned.apply(protocol.parse("BAR hub rim-2000"), town) fails :too_many(2_000, "bars")
 }
 
+// ## Needs
+
+expect plan_after(["FLOAT water 5", "DROP water"]) fails :no_need("water")
+expect plan_after(["NEED water 9:00 10:00 mill", "REMOVE water"]) fails :no_station("water")
+expect plan_after(["NEED bus 9:00 10:00 mill", "DROP bus", draw_loop]).revision == 3
+
+test "with 200 needs, one can be replaced but not added" {
+  commands = List.filled_by(200, i => "NEED bus-{i} 9:00 10:00 mill")
+  full = commands.map(command => command[..])
+  expect plan_after(full + ["NEED bus-7 8:00 9:00 farm"]).needs.size() == 200
+  expect plan_after(full + ["NEED extra 8:00 9:00 farm"]) fails :too_many(200, "needs")
+}
+
 // ## Rules on what's saved
 
 fn may_save(before: Plan, after: Plan) -> Bool {

@@ -1,9 +1,10 @@
 // Reads a client's line as a change to the plan. README.md lists the commands.
 import ./names { Name }
+import ./needs { Need }
 import ./plan { Change, Distance }
 import ./refusal { Refusal }
 import ./schedule { Margin, Margins, Pace, Paces, TimeOfDay }
-import ./streets { Junction, Visit }
+import ./streets { Junction, Place, Visit }
 
 table usage(command: Str) -> Str? {
   "START"      => "START hh:mm"
@@ -18,6 +19,8 @@ table usage(command: Str) -> Str? {
   "ASSIGN"     => "ASSIGN marshal [junction...]"
   "BAR"        => "BAR a b"
   "UNBAR"      => "UNBAR a b"
+  "NEED"       => "NEED name from until a [b]"
+  "DROP"       => "DROP name"
   else         => none
 }
 
@@ -54,6 +57,13 @@ pub fn parse(line: [u8]) -> Change {
     ["ASSIGN", marshal, ..] => :assign(parse_name(marshal), parse_names(words[2..]))
     ["BAR", one, other] => :bar(parse_ends(one, other))
     ["UNBAR", one, other] => :unbar(parse_ends(one, other))
+    ["NEED", name, from, until, junction] => {
+      :put_need(parse_name(name), parse_need(from, until, :junction(parse_name(junction))))
+    }
+    ["NEED", name, from, until, one, other] => {
+      :put_need(parse_name(name), parse_need(from, until, :street(parse_ends(one, other))))
+    }
+    ["DROP", name] => :drop_need(parse_name(name))
     [command, ..] => fail Refusal.usage(usage(command) else fail Refusal.unknown_command)
     [] => fail Refusal.unknown_command
   }
@@ -88,6 +98,16 @@ fn parse_time(word: Str) -> TimeOfDay {
   }
 
   fail Refusal.bad_value("a time from 00:00 to 23:59")
+}
+
+fn parse_need(first: Str, second: Str, place: Place) -> Need {
+  from = parse_time(first)
+  until = parse_time(second)
+  if from >= until {
+    fail Refusal.bad_value("an earlier time and then a later one")
+  }
+
+  Need { place, from, until }
 }
 
 fn parse_pace(word: Str) -> Pace {

@@ -23,9 +23,11 @@ pub type Refusal =
   | too_short_for_pin(from: Text, to: Text, offset: Int)
   | post_off_map(marshal: Text, junction: Text)
   | bar_off_map(from: Text, to: Text)
+  | need_off_map(name: Text, place: Text)
   | no_station(Text)
   | no_marshal(Text)
   | no_bar(from: Text, to: Text)
+  | no_need(Text)
 
 // One word for programs, and then a sentence for people.
 pub fn Refusal.explain(self) -> Text {
@@ -56,8 +58,10 @@ pub fn Refusal.explain(self) -> Text {
       "map the street from {from} to {to} is too short for its pin at {offset} m"
     :post_off_map(marshal, junction) => "map {marshal} is posted at {junction}, which has gone"
     :bar_off_map(from, to) => "map the barred street between {from} and {to} has gone"
+    :need_off_map(name, place) => "map {name} needs {place}, which has gone"
     :no_station(name) => "missing there's no station called {name}"
     :no_marshal(name) => "missing there's no marshal called {name}"
     :no_bar(from, to) => "missing there's no bar between {from} and {to}"
+    :no_need(name) => "missing there's no need called {name}"
   }
 }

@@ -29,6 +29,13 @@ pub fn in_order(one: Junction, other: Junction) -> (Junction, Junction) {
 // Something that can be closed to traffic.
 pub type Place = junction(Junction) | street(ends: (Junction, Junction))
 
+pub fn Place.describe(self) -> Text {
+  match self {
+    :junction(junction) => junction
+    :street(ends) => "the street between {ends.0} and {ends.1}"
+  }
+}
+
 // The streets that are barred to runners, by their ends.
 pub type Bars = store.Table<(Junction, Junction), Bar>
 pub data Bar {}
