@@ -85,8 +85,11 @@ The course is a table of rows. An update is some `SET key value` and `DEL key` l
 | `junction/NAME` | Closing times, or `open` for a marshal's junction that's off the course | Organizers, and its marshals |
 | `post/MARSHAL` | That marshal's junctions | Organizers, and that marshal |
 | `barred/A/B` | `on-course` if runners use that street, or else `off-course` | Organizers |
+| `need/NAME` | The place's key, the need's times, and then `clear`, or `clash` and each overlap with a closing | Organizers, and the marshals of a need's junction |
 
 A position is `from to meters`. Closing times are `from..until`, with commas between several. A time on another day ends like `+1d` or `-1d`.
+
+A closing clashes with a need if it begins before the need ends and ends after the need begins. A need only shows that: it never refuses a change, steers a route or shortens a closing, and it doesn't repeat on other days.
 
 ## What's proved
 The proofs run from a command that has been read to the rows that each person is due. They cover calls that return, so they don't rule out a panic, and they assume that the store and its tables work. They stop at a row's wording: a row is proved to be written from the right times, position or length, and that the text spells those correctly is only tested.

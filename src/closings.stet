@@ -6,6 +6,10 @@ import ./streets { Place }
 // The times at which each place is closed.
 pub type Closings { pub readonly windows: Map<Place, List<Window>> = Map() }
 
+const no_windows: List<Window> = []
+
+pub fn Closings.at(self, place: Place) -> [Window] { @windows.get(place) else no_windows }
+
 spec fn covers(windows: [Window], needed: Window) -> Bool {
   any window in windows { window.from <= needed.from and needed.until <= window.until }
 }

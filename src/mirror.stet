@@ -36,7 +36,7 @@ fn common_update(before: Sheet, after: Sheet) -> Frozen<Update> {
     return cached
   }
 
-  lines = rows.difference(before.common, after.common).lines()
+  lines = rows.lines(rows.difference(before.common, after.common))
   update = Frozen.of(Update { from, to, lines })
   Sheets.put_update(update)
   update
@@ -52,8 +52,10 @@ pub fn Mirror.catch_up(edit self, edit connection: listener.Connection) {
   latest = latest_sheet()
   if latest.revision == @sent.revision { return }
   common = common_update(@sent, latest)
-  own = rows.difference(@sent.rows_for(@member), latest.rows_for(@member)).lines()
+  own = rows.lines(rows.difference(@sent.rows_for(@member), latest.rows_for(@member)))
+  needs = rows.difference(@sent.needs_for(@member), latest.needs_for(@member))
   @sent = latest
   connection.send(common.lines)
+  rows.send_lines(needs, piece => connection.send(piece))
   connection.send("{own}REV {@sent.revision}\n")
 }

@@ -10,6 +10,7 @@ pub type Node = a | b | c | d | e
 pub type Station = water | gel
 pub type Marshal = mia | tom
 pub type Small = Int where 0 <= it <= 20
+pub type Minute = Int where 0 <= it < 1440
 pub type Unit = Int where 1 <= it <= 3_000
 
 pub type Bend =
@@ -29,9 +30,14 @@ pub type Step =
   | set_margins(u16, u16)
   | bar(Node, Node)
   | unbar(Node, Node)
+  | need(Station, Wish)  // Needs take the stations' names, to show that they're separate.
+  | drop(Station)
 
 pub type Along = near_end | far_end | partway(u16)
 pub type Place = pinned(from: Node, to: Node, meters: Int) | floating(distance: Int)
+
+// It's for a junction if there's no other end.
+pub data Wish { one: Node, other: Node?, from: Minute, until: Minute }
 
 pub data Model {
   unit: Int,  // Each street's length is a multiple of this.
@@ -43,6 +49,7 @@ pub data Model {
   stations: Map<Station, Place> = Map(),
   posts: Map<Marshal, List<Node>> = Map(),
   bars: Set<(Node, Node)> = Set(),  // Each is here both ways round.
+  needs: Map<Station, Wish> = Map(),
   start: Int = 32_400,
   paces: (Int, Int) = (170, 540),
   margins: (Int, Int) = (15, 10),
@@ -150,6 +157,13 @@ fn Model.carry_out(edit self, step: Step) -> (Text, Bool) {
       @bars.retain(ends => ends != (one, other) and ends != (other, one))
       ("UNBAR {one} {other}", was_barred)
     }
+    :need(name, wish) => {
+      is_allowed = wish.from < wish.until and wish.other != wish.one
+      if is_allowed { @needs[name] = wish }
+      place = if wish.other is some(other) { "{wish.one} {other}" } else { "{wish.one}" }
+      ("NEED {name} {sixtieths(wish.from)} {sixtieths(wish.until)} {place}", is_allowed)
+    }
+    :drop(name) => ("DROP {name}", @needs.swap_remove(name) is not none)
   }
 }
 
@@ -299,17 +313,45 @@ fn clock(time: Int) -> Text {
 }
 
 // A place closes and opens at just those ends of its passes that no other pass covers.
-fn Model.closed_times(self, diary: Diary, key: Str) -> Text {
+fn Model.closings(self, diary: Diary, key: Str) -> List<(Int, Int)> {
   passes = diary.closings.filter(closing => closing.0 == key).map(((_, near, far)) => {
     (@first_time(near) - 60 * @margins.0, @last_time(far) + 60 * @margins.1)
   })
 
-  if passes.is_empty() { return "open" }
   closes =
     passes.map(pass => pass.0).filter(time => not passes.any(pass => pass.0 < time <= pass.1))
   opens = passes.map(pass => pass.1).filter(time => not passes.any(pass => pass.0 <= time < pass.1))
   (from, until) = (Set.of(closes).keys(), Set.of(opens).keys())
-  List.filled_by(from.size, i => "{clock(from[i])}..{clock(until[i])}").join(",")
+  List.filled_by(from.size, i => (from[i], until[i]))
+}
+
+fn spans(times: [(Int, Int)]) -> Text {
+  times.map(((from, until)) => "{clock(from)}..{clock(until)}").join(",")
+}
+
+fn Model.closed_times(self, diary: Diary, key: Str) -> Text {
+  closings = @closings(diary, key)
+  if closings.is_empty() { "open" } else { spans(closings) }
+}
+
+fn Wish.key(self) -> Text {
+  other = @other else return "junction/{@one}"
+  if Int(@one) < Int(other) { "street/{@one}/{other}" } else { "street/{other}/{@one}" }
+}
+
+// An overlap lies between the middle two of the four times.
+fn Model.clashes(self, diary: Diary, wish: Wish) -> List<(Int, Int)> {
+  @closings(diary, wish.key()).filter_map(((closes, opens)) => {
+    if opens <= 60 * wish.from or 60 * wish.until <= closes { return none }
+    times = [closes, opens, 60 * wish.from, 60 * wish.until].sorted()
+    some((times[1], times[2]))
+  })
+}
+
+fn Model.need_value(self, diary: Diary, wish: Wish) -> Text {
+  clashes = @clashes(diary, wish)
+  verdict = if clashes.is_empty() { "clear" } else { "clash {spans(clashes)}" }
+  "{wish.key()} {spans([(60 * wish.from, 60 * wish.until)])} {verdict}"
 }
 
 // ## The rows that README.md lists
@@ -364,6 +406,10 @@ fn Model.marshal_rows(self, diary: Diary, marshal: Marshal) -> Map<Text, Text> {
     rows["junction/{node}"] = @closed_times(diary, "junction/{node}")
   }
 
+  for name, wish in @needs {
+    if wish.other is none and post.has(wish.one) { rows["need/{name}"] = @need_value(diary, wish) }
+  }
+
   rows
 }
 
@@ -379,6 +425,8 @@ fn Model.organizer_rows(self, diary: Diary) -> Map<Text, Text> {
     is_used = diary.entries.any(entry => (entry.low, entry.high) == (low, high))
     rows["barred/{low}/{high}"] = if is_used { "on-course" } else { "off-course" }
   }
+
+  for name, wish in @needs { rows["need/{name}"] = @need_value(diary, wish) }
 
   for marshal in Marshal.all {
     for key, value in @marshal_rows(diary, marshal) { rows[key] = value }
@@ -403,6 +451,7 @@ pub fn Model.expect_rows(self, shown: Map<Text, Text>, marshal: Marshal? = none)
 fn rows_sent(shown: sheet.Sheet, member: Member) -> Map<Text, Text> {
   var rows = copy shown.common
   for key, value in shown.rows_for(member) { expect rows.put(key, value) is none }
+  for key, value in shown.needs_for(member) { expect rows.put(key, value.value) is none }
 
   rows
 }
@@ -469,4 +518,17 @@ test "the sheet agrees with a runner's diary, as bars come and go" (
       :unbar(lifted[0], lifted[1]),
     ]
   }))
+}
+
+test "the sheet agrees with a runner's diary, as the course moves around its needs" (
+  unit: Unit,
+  post: [Node; 3],
+  rounds: [(Station, Wish, Bend, Step); 3],
+) {
+  steps = rounds.flat_map(((name, wish, bend, step)) => {
+    ordered = Wish { ..wish, from: min(wish.from, wish.until), until: max(wish.from, wish.until) }
+    [Step.need(name, ordered), :bend(bend), step]
+  })
+
+  expect_agreement(unit, [:assign(:mia, post, 0)] + steps)
 }

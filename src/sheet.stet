@@ -3,9 +3,10 @@ import server/store
 import ./closings { Closings }
 import ./course { Cone, Corner, Course, Leg, race_meters }
 import ./names { Name }
+import ./needs { Need }
 import ./plan { Plan, Post, Station }
 import ./route { Route }
-import ./rows { Rows }
+import ./rows { Rows, SharedRows }
 import ./schedule { Pace, Schedule, Window, seconds_per_day }
 import ./staff { Member }
 import ./streets { Bars, Junction, Place, Spot }
@@ -15,11 +16,15 @@ pub data Sheet {
   common: Rows = Rows(),  // Everyone gets these.
   for_organizers: Rows = Rows(),
   for_marshals: Map<Text, Rows> = Map(),
+  needs: Map<Text, NeedRow> = Map(),
 }
+
+// A need can have thousands of overlaps, so its row isn't copied for each marshal at its place.
+pub data NeedRow { place_key: Text, value: Frozen<Text> }
 
 const no_rows: Rows = Rows()
 
-// The rows that a member gets besides the common ones.
+// The rows that a member gets besides the common ones and the needs.
 pub fn Sheet.rows_for(self, member: Member) -> read Rows {
   claim if member.role is :organizer { identical(result, @for_organizers) }
 
@@ -27,6 +32,17 @@ pub fn Sheet.rows_for(self, member: Member) -> read Rows {
     :organizer => @for_organizers
     :marshal => @for_marshals.get(member.name) else no_rows
   }
+}
+
+// A marshal gets the needs of the places whose closing times they get.
+pub fn Sheet.needs_for(self, member: Member) -> SharedRows {
+  own = @rows_for(member)
+  var shown = SharedRows()
+  for key, row in @needs {
+    if member.role is :organizer or own.has(row.place_key) { shown[key] = row.value }
+  }
+
+  shown
 }
 
 pub fn of(plan: Plan) -> Sheet {
@@ -81,6 +97,7 @@ pub fn of(plan: Plan) -> Sheet {
     common: common_rows(plan.schedule, plan.route, laid, plan.stations),
     for_organizers,
     for_marshals,
+    needs: need_rows(plan.needs, times),
   }
 }
 
@@ -379,6 +396,21 @@ fn add_bars(edit shown: Rows, bars: Bars, times: Closings) {
   }
 }
 
+// ## Needs
+
+fn need_rows(needed: store.Table<Name, Need>, times: Closings) -> Map<Text, NeedRow> {
+  var shown = Map<Text, NeedRow>()
+  for row in needed.all() {
+    need = row.value()
+    shown["need/{row.key()}"] = NeedRow {
+      place_key: place_key(need.place),
+      value: Frozen.of(need_text(need, times)),
+    }
+  }
+
+  shown
+}
+
 // ## Values
 
 fn length_text(meters: Int) -> Text {
@@ -418,6 +450,12 @@ fn half_text(meters: Int) -> Text {
 }
 
 fn post_text(post: Post) -> Text { post.junctions.join(" ") }
+
+fn need_text(need: Need, times: Closings) -> Text {
+  overlaps = need.overlaps(times)
+  verdict = if overlaps.is_empty() { "clear" } else { "clash {windows_text(overlaps)}" }
+  "{place_key(need.place)} {time_text(need.from)}..{time_text(need.until)} {verdict}"
+}
 
 fn street_text(windows: [Window], name: Str) -> Text { "{windows_text(windows)} {name}" }
 

@@ -159,3 +159,17 @@ test "closing times follow the start, the paces and each margin" {
   expect closed.get("junction/mill") == junction  // This is 5 km in.
   expect closed.get("street/market/mill") == "{street} Mill Road"
 }
+
+// ## Needs
+
+test "a closing clashes with a need unless they merely touch, even if it takes no time" {
+  (margins, times, verdict) = each(
+    ("15 10", "8:00 8:45", " clear"),
+    ("15 10", "8:00 8:46", " clash 08:45:00..08:46:00"),
+    ("0 0", "8:00 9:00", " clear"),
+    ("0 0", "9:00 9:01", " clear"),
+    ("0 0", "8:59 9:01", " clash 09:00:00..09:00:00"),
+  )
+  shown = marathon_after(["MARGINS {margins}", "NEED bus {times} plaza"])
+  expect shown.needs.get("need/bus")?.value.ends_with(verdict) == true
+}
