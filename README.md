@@ -86,6 +86,7 @@ The course is a table of rows. An update is some `SET key value` and `DEL key` l
 | `post/MARSHAL` | That marshal's junctions | Organizers, and that marshal |
 | `barred/A/B` | `on-course` if runners use that street, or else `off-course` | Organizers |
 | `need/NAME` | The place's key, the need's times, and then `clear`, or `clash` and each overlap with a closing | Organizers, and the marshals of a need's junction |
+| `starts` | While there's any need, the minutes for which `START` would leave them all clear, as in `08:51..09:03,10:45..10:45`, or `none` | Organizers |
 
 A position is `from to meters`. Closing times are `from..until`, with commas between several. A time on another day ends like `+1d` or `-1d`.
 

@@ -312,12 +312,15 @@ fn clock(time: Int) -> Text {
   "{(later / 3600 % 24).zero_pad(2)}:{(later / 60 % 60).zero_pad(2)}:{(later % 60).zero_pad(2)}{day}"
 }
 
-// A place closes and opens at just those ends of its passes that no other pass covers.
-fn Model.closings(self, diary: Diary, key: Str) -> List<(Int, Int)> {
-  passes = diary.closings.filter(closing => closing.0 == key).map(((_, near, far)) => {
+fn Model.passes(self, diary: Diary, key: Str) -> List<(Int, Int)> {
+  diary.closings.filter(closing => closing.0 == key).map(((_, near, far)) => {
     (@first_time(near) - 60 * @margins.0, @last_time(far) + 60 * @margins.1)
   })
+}
 
+// A place closes and opens at just those ends of its passes that no other pass covers.
+fn Model.closings(self, diary: Diary, key: Str) -> List<(Int, Int)> {
+  passes = @passes(diary, key)
   closes =
     passes.map(pass => pass.0).filter(time => not passes.any(pass => pass.0 < time <= pass.1))
   opens = passes.map(pass => pass.1).filter(time => not passes.any(pass => pass.0 <= time < pass.1))
@@ -352,6 +355,29 @@ fn Model.need_value(self, diary: Diary, wish: Wish) -> Text {
   clashes = @clashes(diary, wish)
   verdict = if clashes.is_empty() { "clear" } else { "clash {spans(clashes)}" }
   "{wish.key()} {spans([(60 * wish.from, 60 * wish.until)])} {verdict}"
+}
+
+// Tries each minute of the day against each pass by each need.
+fn Model.starts(self, diary: Diary) -> Text {
+  var is_clear = [true; 1440]
+  for _, wish in @needs {
+    for (closes, opens) in Model { ..self, start: 0 }.passes(diary, wish.key()) {
+      for minute in 0..1440 {
+        if 60 * minute + closes < 60 * wish.until and 60 * minute + opens > 60 * wish.from {
+          is_clear[minute] = false
+        }
+      }
+    }
+  }
+
+  var text = ""
+  for minute in 0..1440 {
+    if not is_clear[minute] { continue }
+    if is_clear.get(minute - 1) != true { text.add(",{clock(60 * minute)[..5]}") }
+    if is_clear.get(minute + 1) != true { text.add("..{clock(60 * minute)[..5]}") }
+  }
+
+  text.strip_prefix(",") else "none"
 }
 
 // ## The rows that README.md lists
@@ -427,6 +453,7 @@ fn Model.organizer_rows(self, diary: Diary) -> Map<Text, Text> {
   }
 
   for name, wish in @needs { rows["need/{name}"] = @need_value(diary, wish) }
+  if not @needs.is_empty() { rows["starts"] = @starts(diary) }
 
   for marshal in Marshal.all {
     for key, value in @marshal_rows(diary, marshal) { rows[key] = value }

@@ -3,7 +3,7 @@ import server/store
 import ./closings { Closings }
 import ./course { Cone, Corner, Course, Leg, race_meters }
 import ./names { Name }
-import ./needs { Need }
+import ./needs { Minutes, Need }
 import ./plan { Plan, Post, Station }
 import ./route { Route }
 import ./rows { Rows, SharedRows }
@@ -92,6 +92,7 @@ pub fn of(plan: Plan) -> Sheet {
   for_marshals = marshal_rows(plan.posts, closed)
   var for_organizers = with_posts(closed, for_marshals)
   add_bars(edit for_organizers, plan.bars, times)
+  add_starts(edit for_organizers, plan.needs, times, plan.schedule)
   Sheet {
     revision: plan.revision,
     common: common_rows(plan.schedule, plan.route, laid, plan.stations),
@@ -411,6 +412,18 @@ fn need_rows(needed: store.Table<Name, Need>, times: Closings) -> Map<Text, Need
   shown
 }
 
+fn add_starts(
+  edit shown: Rows,
+  needed: store.Table<Name, Need>,
+  times: Closings,
+  timing: Schedule,
+) {
+  all = needed.all().values()
+  if not all.is_empty() {
+    shown["starts"] = starts_text(needs.clear_starts(all, times, timing.start))
+  }
+}
+
 // ## Values
 
 fn length_text(meters: Int) -> Text {
@@ -456,6 +469,13 @@ fn need_text(need: Need, times: Closings) -> Text {
   verdict = if overlaps.is_empty() { "clear" } else { "clash {windows_text(overlaps)}" }
   "{place_key(need.place)} {time_text(need.from)}..{time_text(need.until)} {verdict}"
 }
+
+fn starts_text(ranges: [Minutes]) -> Text {
+  if ranges.is_empty() { return "none" }
+  ranges.map(range => "{minute_text(range.first)}..{minute_text(range.last)}").join(",")
+}
+
+fn minute_text(minute: Int) -> Text { "{(minute / 60).zero_pad(2)}:{(minute % 60).zero_pad(2)}" }
 
 fn street_text(windows: [Window], name: Str) -> Text { "{windows_text(windows)} {name}" }
 

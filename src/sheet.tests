@@ -1,3 +1,5 @@
+import ./city
+import ./protocol
 import ./seaford { add_turnaround, draw_loop }
 
 fn sheet_after(commands: [Str]) -> Sheet { of(seaford.plan_after(commands)) }
@@ -172,4 +174,32 @@ test "a closing clashes with a need unless they merely touch, even if it takes n
   )
   shown = marathon_after(["MARGINS {margins}", "NEED bus {times} plaza"])
   expect shown.needs.get("need/bus")?.value.ends_with(verdict) == true
+}
+
+test "a minute is in `starts` just if START with that minute leaves every need clear" {
+  town = city.parse(seaford.map.utf8_lossy())
+  var planned = seaford.plan_after([
+    draw_loop,
+    add_turnaround,
+    each("MARGINS 15 10", "MARGINS 0 0", "MARGINS 700 0", "PACES 30:01 40:07"),
+    "NEED bus 9:30 10:30 plaza market",
+    "NEED vans 23:50 23:59 plaza",
+  ])
+  starts = of(planned).for_organizers.get("starts") else panic("there are needs")
+  ranges = if starts == "none" { [] } else { starts.split(',').list() }
+  for minute in 0..1440 {
+    time = minute_text(minute)
+    _ = planned.apply(protocol.parse("START {time}"), town)
+    shown = of(planned)
+    expect shown.for_organizers.get("starts") == starts
+    expect shown.needs.all((_, row) => row.value.ends_with(" clear"))
+      == ranges.any(range => range[..5] <= time <= range[7..])
+  }
+}
+
+test "with no route, a bar is off the course and any start leaves a need clear" {
+  shown = sheet_after(["BAR mill bridge", "NEED bus 0:00 23:59 mill"])
+  expect shown.for_organizers.get("barred/bridge/mill") == "off-course"
+  expect shown.for_organizers.get("starts") == "00:00..23:59"
+  expect shown.needs.get("need/bus")?.value.ends_with(" clear") == true
 }
