@@ -115,9 +115,34 @@ fn check_one_marshal_shuts_nobody_out(port: net.Port) {
 fn plan_largest_course(ann: net.Conn) {
   for i in 0..200 { _ = change(ann, "PIN water-{i} a b 2", 204 + i) }
 
+  draw_most_laps(ann, 403)
+}
+
+fn draw_most_laps(ann: net.Conn, revision: Int) {
   laps = " b a".repeat(1000)
-  _ = change(ann, "ROUTE 403 a{laps}", 404)
-  _ = change(ann, "TURNAROUND 404 a#1{laps}", 405)
+  _ = change(ann, "ROUTE {revision} a{laps}", revision + 1)
+  _ = change(ann, "TURNAROUND {revision + 1} a#1{laps}", revision + 2)
+}
+
+// Adds 2,000 bars, which make ten walls with a gap at one end. Every marshal is then posted at a
+// junction with 200 needs, which each clash with 3,001 closings.
+fn plan_most_bars_and_needs(port: net.Port, ann: net.Conn) {
+  var commands: List<Text> = ["ROUTE 405 a b", "START 0:01", "PACES 20:00 20:00", "MARGINS 0 0"]
+  for i in 0..2_000 {
+    commands.push("BAR {i / 200}-{i % 200} {i / 200 + 1}-{i % 200}")
+  }
+
+  for i in 0..marshal_count { commands.push("ASSIGN m{i} a") }
+  for i in 0..200 { commands.push("NEED bus-{i} 0:00 23:59 a") }
+  for i, command in commands { _ = change(ann, command, 406 + i) }
+
+  if not change(ann, "ROUTE 406 0-0 1-0", 2_810).contains("SET length 40100 ") {
+    panic("the route didn't go around the wall")
+  }
+
+  draw_most_laps(ann, 2_810)
+  (_, rows) = sign_in(port, "m7", "marshal")
+  if rows.count(",10:01:00..10:01:00\n") != 201 { panic("a marshal didn't get every clash") }
 }
 
 fn main() {
@@ -128,13 +153,16 @@ fn main() {
   check_one_marshal_shuts_nobody_out(port)
   check_marshals_follow_a_reroute(port, ann)
   plan_largest_course(ann)
+  plan_most_bars_and_needs(port, ann)
 
   _ = exec.stop(server, :kill, 10s)
   restarted = start_server(port)
   (_, rows) = sign_in(port, "ann", "organizer")
-  if not rows.ends_with("REV 405\nOK ann organizer\n")
+  if not rows.ends_with("REV 2812\nOK ann organizer\n")
       or not rows.contains("SET length 30000 short 12195\n")
-      or rows.count("SET station/") != 200 {
+      or rows.count("SET station/") != 200
+      or rows.count("SET barred/") != 2_000
+      or rows.count("SET need/") != 200 {
     panic("the course didn't survive the kill")
   }
 
