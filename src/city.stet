@@ -174,9 +174,14 @@ pub fn City.trace(self, waypoints: [Junction], bars: Bars) -> Walk {
       walk.streets.size == at and every i, street in walk.streets { street.to == waypoints[i + 1] }
     }
 
-    for edge in @edges_between(walk.finish(), waypoint, barred, edit search) {
-      walk.extend(@street_leaving(walk.finish(), edge))
+    from = walk.finish()
+    edges: List<Size> = if @open_edge(from, waypoint, bars) is some(edge) {
+      [edge]
+    } else {
+      @shortest_way(from, waypoint, barred, edit search)
     }
+
+    for edge in edges { walk.extend(@street_leaving(walk.finish(), edge)) }
 
     walk.check_size()
   }
@@ -207,17 +212,21 @@ pub fn City.remeasure_spot(self, earlier: Spot) -> Spot {
   Spot { street, offset }
 }
 
+fn City.open_edge(self, from: Junction, to: Junction, bars: Bars) -> Size? {
+  if bars.has(streets.in_order(from, to)) { none } else { @listing.edges.get((from, to)) }
+}
+
 // The caller keeps the search, since a new one takes time in proportion to the whole map.
-fn City.edges_between(
+fn City.shortest_way(
   self,
   from: Junction,
   to: Junction,
   barred: Set<Size>,
   edit search: graph.Search,
 ) -> List<Size> {
-  if @listing.edges.get((from, to)) is some(edge) and not barred.has(edge) { return [edge] }
-
   goal = @listing.node(to)
+
+  // allow(slow-guard): the list that's checked has one item.
   search.start([graph.Step { to: @listing.node(from), cost: 0 }])
   while search.next() is some((node, _)) and node != goal {
     neighbors = @network.successors(node)

@@ -22,19 +22,18 @@ spec fn Closings.protects(self, place: Place, timing: Schedule, near: Int, far: 
   @windows.get(place) is some(windows) and protect(windows, timing, near, far)
 }
 
+pub spec fn Closings.protects_course(self, laid: Course, timing: Schedule) -> Bool {
+  (every leg in laid.legs {
+    @protects(:street(leg.street.ends()), timing, leg.start, leg.end)
+  })
+    and every corner in laid.corners() {
+      @protects(:junction(corner.junction), timing, corner.distance, corner.distance)
+    }
+}
+
 pub fn of(laid: Course?, timing: Schedule) -> Closings {
   // **A street is closed for every pass,** in either direction, and so is a junction.
-  claim if laid is some(run) {
-    every leg in run.legs {
-      result.protects(:street(leg.street.ends()), timing, leg.start, leg.end)
-    }
-  }
-
-  claim if laid is some(run) {
-    every corner in run.corners() {
-      result.protects(:junction(corner.junction), timing, corner.distance, corner.distance)
-    }
-  }
+  claim if laid is some(run) { result.protects_course(run, timing) }
 
   var closings = Closings {}
   run = laid else return closings

@@ -59,7 +59,9 @@ pub fn of(plan: Plan) -> Sheet {
   // **No runner meets traffic.** The closing times that organizers are sent cover every pass along
   // a street and through a junction, by the plan's own start, paces and margins.
   claim if plan.route is some(drawn) {
-    closes_course(result.for_organizers, course.lay_out(drawn, plan.bars), plan.schedule)
+    laid = course.lay_out(drawn, plan.bars)
+    times = closings.of(laid, plan.schedule)
+    shows_closings(result.for_organizers, times) and times.protects_course(laid, plan.schedule)
   }
 
   // **A marshal gets the organizers' closing times for their own junctions, and for no others.**
@@ -90,13 +92,10 @@ pub fn of(plan: Plan) -> Sheet {
   times = closings.of(laid, plan.schedule)
   closed = closing_rows(laid, times)
   for_marshals = marshal_rows(plan.posts, closed)
-  var for_organizers = with_posts(closed, for_marshals)
-  add_bars(edit for_organizers, plan.bars, times)
-  add_starts(edit for_organizers, plan.needs, times, plan.schedule)
   Sheet {
     revision: plan.revision,
     common: common_rows(plan.schedule, plan.route, laid, plan.stations),
-    for_organizers,
+    for_organizers: with_bars_and_starts(with_posts(closed, for_marshals), plan, times),
     for_marshals,
     needs: need_rows(plan.needs, times),
   }
@@ -239,26 +238,6 @@ fn add_stations(edit common: Rows, stations: store.Table<Name, Station>, laid: C
 
 // ## Closings
 
-spec fn closes_junction(shown: Rows, corner: Corner, timing: Schedule) -> Bool {
-  any windows: List<Window> {
-    shown.get("junction/{corner.junction}") == windows_text(windows)
-      and closings.protect(windows, timing, corner.distance, corner.distance)
-  }
-}
-
-spec fn closes_street(shown: Rows, leg: Leg, timing: Schedule) -> Bool {
-  (first, second) = leg.street.ends()
-  any windows: List<Window>, name: Text {
-    shown.get("street/{first}/{second}") == street_text(windows, name)
-      and closings.protect(windows, timing, leg.start, leg.end)
-  }
-}
-
-spec fn closes_course(shown: Rows, laid: Course, timing: Schedule) -> Bool {
-  (every leg in laid.legs { closes_street(shown, leg, timing) })
-    and every corner in laid.corners() { closes_junction(shown, corner, timing) }
-}
-
 // Whether each place that's closed has a row with just those times.
 spec fn shows_closings(shown: Rows, times: Closings) -> Bool {
   every place, windows in times.windows { shows_closing(shown, place, windows) }
@@ -387,17 +366,29 @@ fn with_posts(take closed: Rows, for_marshals: Map<Text, Rows>) -> Rows {
 
 fn junction_key(junction: Junction) -> Text { "junction/{junction}" }
 
-// ## Bars
+// ## Bars and needs
+
+fn with_bars_and_starts(take shown: Rows, plan: Plan, times: Closings) -> Rows {
+  claim every junction: Junction {
+    result.get("junction/{junction}") == (old shown).get("junction/{junction}")
+  }
+
+  claim if shows_closings(old shown, times) { shows_closings(result, times) }
+
+  add_bars(edit shown, plan.bars, times)
+  add_starts(edit shown, plan.needs, times, plan.schedule)
+  shown
+}
 
 fn add_bars(edit shown: Rows, bars: Bars, times: Closings) {
+  claim differ_only_under("barred/", old shown, shown)
+
   for row in bars.all() {
     ends = row.key()
     is_used = times.windows.has(:street(ends))
     shown["barred/{ends.0}/{ends.1}"] = if is_used { "on-course" } else { "off-course" }
   }
 }
-
-// ## Needs
 
 fn need_rows(needed: store.Table<Name, Need>, times: Closings) -> Map<Text, NeedRow> {
   var shown = Map<Text, NeedRow>()
@@ -418,6 +409,8 @@ fn add_starts(
   times: Closings,
   timing: Schedule,
 ) {
+  claim differ_only_under("starts", old shown, shown)
+
   all = needed.all().values()
   if not all.is_empty() {
     shown["starts"] = starts_text(needs.clear_starts(all, times, timing.start))
