@@ -158,7 +158,11 @@ pub fn City.trace(self, waypoints: [Junction], bars: Bars) -> Walk {
     result.start == waypoints[0] and every street in result.streets { @has(street) }
   }
 
-  // Waypoints that are all neighbors are the whole walk. Finding a longer way is only tested.
+  claim if succeeds {
+    every street in result.streets { not bars.has(street.ends()) }
+  }
+
+  // Waypoints that unbarred streets join are the whole walk. Finding a longer way is only tested.
   claim if succeeds and @are_neighbors(waypoints, bars) {
     result.streets.size == waypoints.size - 1
       and every i, street in result.streets { street.to == waypoints[i + 1] }
@@ -170,6 +174,7 @@ pub fn City.trace(self, waypoints: [Junction], bars: Bars) -> Walk {
   var walk = Walk(waypoints[0]), search = graph.Search(@network.graph.node_count)
   for at, waypoint in waypoints[1..] {
     invariant walk.start == waypoints[0] and every street in walk.streets { @has(street) }
+    invariant every street in walk.streets { not bars.has(street.ends()) }
     invariant if @are_neighbors(waypoints, bars) {
       walk.streets.size == at and every i, street in walk.streets { street.to == waypoints[i + 1] }
     }
@@ -181,7 +186,11 @@ pub fn City.trace(self, waypoints: [Junction], bars: Bars) -> Walk {
       @shortest_way(from, waypoint, barred, edit search)
     }
 
-    for edge in edges { walk.extend(@street_leaving(walk.finish(), edge)) }
+    for edge in edges {
+      street = @street_leaving(walk.finish(), edge)
+      if bars.has(street.ends()) { panic("the shortest way takes no barred street") }
+      walk.extend(street)
+    }
 
     walk.check_size()
   }

@@ -86,8 +86,14 @@ pub fn lay_out(drawn: Route, bars: Bars) -> Course {
   // the turnaround's stop, to go out along its spur and back.
   claim result.follows(drawn)
 
-  // **The race distance.** A course is only short with the cone all the way out, and only over with
-  // it all the way in.
+  // **Runners take no barred street on the spur.**
+  claim if drawn.turnaround is some(turn) {
+    rejoins = turn.stop + result.legs.size - drawn.walk.streets.size
+    every leg in result.legs[turn.stop..rejoins] { not bars.has(leg.street.ends()) }
+  }
+
+  // **The race distance.** A course is only short with the cone as far out as it may go, and only
+  // over with it all the way in.
   spec shortest = total_meters(drawn.walk.streets)
   claim shortest <= result.meters() <= longest_meters(drawn, bars)
   claim if result.meters() < 42_195 { result.meters() == longest_meters(drawn, bars) }

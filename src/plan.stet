@@ -7,7 +7,7 @@ import ./needs { Need }
 import ./refusal { Refusal }
 import ./route { Route }
 import ./schedule { Margins, Paces, Schedule, TimeOfDay }
-import ./streets { Bar, Bars, Junction, Spot, Visit }
+import ./streets { Bar, Bars, Junction, Spot, Street, Visit }
 
 const max_stations = 200
 const max_post_junctions = 200
@@ -28,6 +28,12 @@ spec fn posts_are_on(town: City, posts: store.Table<Name, Post>) -> Bool {
     if posts.row(marshal) is some(post) {
       every junction in post.junctions { town.has_junction(junction) }
     }
+  }
+}
+
+spec fn bars_are_on(town: City, bars: Bars) -> Bool {
+  every ends: (Junction, Junction) {
+    if bars.row(ends) is not none { town.has_place(:street(ends)) }
   }
 }
 
@@ -84,6 +90,14 @@ pub type RouteEdit =
   | set_turnaround(base: Visit, onward: List<Junction>)
   | remove_turnaround
 
+spec fn passes_along(run: [Street], ends: (Junction, Junction)) -> Int {
+  run.count(street => street.ends() == ends)
+}
+
+spec fn times_taken(drawn: Route?, ends: (Junction, Junction)) -> Int {
+  if drawn is some(taken) { passes_along(taken.walk.streets, ends) } else { 0 }
+}
+
 // Returns the new revision.
 pub fn Plan.apply(edit self, change: Change, town: City) -> Int {
   // Nobody overwrites a change to the route that they haven't seen.
@@ -139,6 +153,25 @@ pub fn Plan.apply(edit self, change: Change, town: City) -> Int {
 
   claim if posts_are_on(town, old @posts) { posts_are_on(town, @posts) }
 
+  // **No command adds a barred street to the route,** or another pass along one that it has.
+  claim every ends: (Junction, Junction) {
+    if @bars.has(ends) { times_taken(@route, ends) <= times_taken(old @route, ends) }
+  }
+
+  // A bar lasts from the command that sets it until the one that lifts it.
+  claim every ends: (Junction, Junction) {
+    @bars.has(ends)
+      == if succeeds and change == :bar(ends) {
+        true
+      } else if succeeds and change == :unbar(ends) {
+        false
+      } else {
+        (old @bars).has(ends)
+      }
+  }
+
+  claim if bars_are_on(town, old @bars) { bars_are_on(town, @bars) }
+
   match change {
     :set_start(start) => @schedule.start = start
     :set_paces(paces) => @schedule.paces = paces
@@ -189,18 +222,36 @@ fn Plan.edited_route(self, how: RouteEdit, town: City) -> Route {
     result.walk == @route?.walk and result.turnaround is none
   }
 
+  claim every ends: (Junction, Junction) {
+    if succeeds and @bars.has(ends) { times_taken(result, ends) <= times_taken(@route, ends) }
+  }
+
   match how {
     :draw(waypoints) => Route(town.trace(waypoints, @bars))
     :reroute(from, via, to) => {
       drawn = @drawn_route()
       stretch = town.trace([from.junction] + via + [to.junction], @bars)
-      drawn.rerouted(drawn.walk.stop_of(from), drawn.walk.stop_of(to), stretch)
+      (first, last) = (drawn.walk.stop_of(from), drawn.walk.stop_of(to))
+      proof splicing_adds_no_bar(drawn.walk.streets, first, last, stretch.streets, @bars)
+      drawn.rerouted(first, last, stretch)
     }
     :set_turnaround(base, onward) => {
       drawn = @drawn_route()
       drawn.with_turnaround(drawn.walk.stop_of(base), town.trace([base.junction] + onward, @bars))
     }
     :remove_turnaround => Route(@drawn_route().walk)
+  }
+}
+
+proof fn splicing_adds_no_bar(run: [Street], first: Int, last: Int, stretch: [Street], bars: Bars) {
+  require every street in stretch { not bars.has(street.ends()) }
+  claim every ends: (Junction, Junction) {
+    if 0 <= first <= last <= run.size and bars.has(ends) {
+      passes_along(run[..first] + stretch + run[last..], ends) <= passes_along(run, ends)
+    }
+  } by {
+    prove passes_along(stretch, ends) == 0
+    prove run == run[..first] + run[first..last] + run[last..]
   }
 }
 
@@ -285,7 +336,8 @@ pub fn Plan.remeasure(edit self, town: City) -> Bool {
   }
 
   claim @schedule == old @schedule and identical(@posts, old @posts)
-  claim if succeeds { posts_are_on(town, @posts) }
+  claim identical(@bars, old @bars)
+  claim if succeeds { posts_are_on(town, @posts) and bars_are_on(town, @bars) }
 
   // Whoever saw the route before it changed has to look again, and nobody else.
   claim if succeeds {
@@ -339,6 +391,8 @@ fn check_posts(posts: store.Table<Name, Post>, town: City) {
 }
 
 fn check_bars(bars: Bars, town: City) {
+  claim succeeds == bars_are_on(town, bars)
+
   for (ends, _) in bars.all().to_list() {
     if not town.has_place(:street(ends)) { fail Refusal.bar_off_map(ends.0, ends.1) }
   }

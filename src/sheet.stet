@@ -65,7 +65,7 @@ pub fn of(plan: Plan) -> Sheet {
   }
 
   // **A marshal gets the organizers' closing times for their own junctions, and for no others.**
-  // They get nobody else's post, and the common rows have no closing or post at all.
+  // They get nobody else's post, and the common rows have no closing, post, bar or need at all.
   claim every member: Member {
     own = result.rows_for(member)
     post = post_of(plan.posts, member.name)
@@ -150,6 +150,7 @@ spec fn differ_only_under(prefix: Str, before: Rows, after: Rows) -> Bool {
 spec fn is_public(common: Rows) -> Bool {
   every key, _ in common {
     not (key.starts_with("junction/") or key.starts_with("street/") or key.starts_with("post/"))
+      and not (key.starts_with("barred/") or key.starts_with("need/") or key == "starts")
   }
 }
 

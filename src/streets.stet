@@ -95,6 +95,10 @@ pub fn Walk.spliced(self, first: Int, last: Int, stretch: Walk) -> Walk {
 
 // Returns the walk as far as the junction before its first barred street.
 pub fn Walk.until_barred(self, bars: Bars) -> Walk {
+  claim result.start == @start and result.streets.is_prefix_of(@streets)
+  claim every street in result.streets { not bars.has(street.ends()) }
+  claim if @streets.get(result.streets.size) is some(next) { bars.has(next.ends()) }
+
   stop = @streets.find_where(street => bars.has(street.ends())) else @streets.size
   Walk { start: @start, streets: @streets[..stop] }
 }
