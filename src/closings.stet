@@ -10,6 +10,15 @@ const no_windows: List<Window> = []
 
 pub fn Closings.at(self, place: Place) -> [Window] { @windows.get(place) else no_windows }
 
+// Whether one of the place's closings begins before `until` and ends after `from`.
+pub spec fn Closings.clash(self, place: Place, from: Int, until: Int) -> Bool {
+  @windows.get(place) is some(windows) and clash_with(windows, from, until)
+}
+
+pub spec fn clash_with(windows: [Window], from: Int, until: Int) -> Bool {
+  any closed in windows { closed.from < until and closed.until > from }
+}
+
 spec fn covers(windows: [Window], needed: Window) -> Bool {
   any window in windows { window.from <= needed.from and needed.until <= window.until }
 }

@@ -8,8 +8,12 @@ const minutes_per_day = 24 * 60
 // Both times are on the start's day.
 pub data Need { place: Place, from: TimeOfDay, until: TimeOfDay } where from < until
 
+pub spec fn Need.is_clear(self, times: Closings) -> Bool { not times.clash(@place, @from, @until) }
+
 // Returns the part of the need that each clashing closing takes, in order.
 pub fn Need.overlaps(self, times: Closings) -> List<Window> {
+  claim result.is_empty() == @is_clear(times)
+
   times.at(@place)
     .filter(closed => closed.from < @until and closed.until > @from)
     .map(closed => Window { from: max(closed.from, @from), until: min(closed.until, @until) })

@@ -37,6 +37,12 @@ spec fn bars_are_on(town: City, bars: Bars) -> Bool {
   }
 }
 
+spec fn needs_are_on(town: City, needed: store.Table<Name, Need>) -> Bool {
+  every name: Name {
+    if needed.row(name) is some(need) { town.has_place(need.place) }
+  }
+}
+
 pub type Plan {
   pub readonly revision: Int = 0,
   pub readonly schedule: Schedule = Schedule {},
@@ -171,6 +177,19 @@ pub fn Plan.apply(edit self, change: Change, town: City) -> Int {
   }
 
   claim if bars_are_on(town, old @bars) { bars_are_on(town, @bars) }
+
+  // A need is saved as it was given, until it's replaced or dropped.
+  claim every name: Name {
+    if succeeds and change is :put_need(named, need) and named == name {
+      @needs.row(name) == need
+    } else if succeeds and change == :drop_need(name) {
+      @needs.row(name) is none
+    } else {
+      @needs.row(name) == (old @needs).row(name)
+    }
+  }
+
+  claim if needs_are_on(town, old @needs) { needs_are_on(town, @needs) }
 
   match change {
     :set_start(start) => @schedule.start = start
@@ -336,8 +355,10 @@ pub fn Plan.remeasure(edit self, town: City) -> Bool {
   }
 
   claim @schedule == old @schedule and identical(@posts, old @posts)
-  claim identical(@bars, old @bars)
-  claim if succeeds { posts_are_on(town, @posts) and bars_are_on(town, @bars) }
+  claim identical(@bars, old @bars) and identical(@needs, old @needs)
+  claim if succeeds {
+    posts_are_on(town, @posts) and bars_are_on(town, @bars) and needs_are_on(town, @needs)
+  }
 
   // Whoever saw the route before it changed has to look again, and nobody else.
   claim if succeeds {
@@ -399,6 +420,8 @@ fn check_bars(bars: Bars, town: City) {
 }
 
 fn check_needs(needed: store.Table<Name, Need>, town: City) {
+  claim succeeds == needs_are_on(town, needed)
+
   for (name, need) in needed.all().to_list() {
     if not town.has_place(need.place) { fail Refusal.need_off_map(name, need.place.describe()) }
   }

@@ -36,6 +36,15 @@ pub fn Sheet.rows_for(self, member: Member) -> read Rows {
 
 // A marshal gets the needs of the places whose closing times they get.
 pub fn Sheet.needs_for(self, member: Member) -> SharedRows {
+  claim every key: Text {
+    if @needs.get(key) is some(row)
+        and (member.role is :organizer or @rows_for(member).has(row.place_key)) {
+      result.get(key) == row.value
+    } else {
+      not result.has(key)
+    }
+  }
+
   own = @rows_for(member)
   var shown = SharedRows()
   for key, row in @needs {
@@ -77,6 +86,13 @@ pub fn of(plan: Plan) -> Sheet {
   }
 
   claim is_public(result.common)
+
+  // Each need has a row, which is written from the same closings as the organizers' rows.
+  claim shows_needs(
+    result.needs,
+    plan.needs,
+    closings.of(laid_out(plan.route, plan.bars), plan.schedule),
+  )
 
   // These leave the posts out, which `other_posts_are_hidden` relies on.
   claim identical(
@@ -391,11 +407,49 @@ fn add_bars(edit shown: Rows, bars: Bars, times: Closings) {
   }
 }
 
+spec fn shows_need(shown: Map<Text, NeedRow>, name: Name, need: Need, times: Closings) -> Bool {
+  shown.get("need/{name}") is some(row)
+    and row.place_key == place_key(need.place)
+    and row.value.value == need_text(need, times)
+}
+
+spec fn shows_needs(
+  shown: Map<Text, NeedRow>,
+  needed: store.Table<Name, Need>,
+  times: Closings,
+) -> Bool {
+  every name: Name {
+    if needed.row(name) is some(need) {
+      shows_need(shown, name, need, times)
+    } else {
+      not shown.has("need/{name}")
+    }
+  }
+}
+
+// **Organizers get every need, and a marshal just those at their own junctions.**
+pub proof fn needs_go_to_their_marshals(plan: Plan, member: Member, name: Name) {
+  claim if plan.needs.row(name) is some(need) and of(plan) returns shown {
+    shown.needs_for(member).has("need/{name}")
+      == (member.role is :organizer
+        or (need.place is :junction(junction)
+          and post_of(plan.posts, member.name) is some(post)
+          and post.junctions.has(junction)))
+  }
+}
+
 fn need_rows(needed: store.Table<Name, Need>, times: Closings) -> Map<Text, NeedRow> {
+  claim shows_needs(result, needed, times)
+
   var shown = Map<Text, NeedRow>()
-  for row in needed.all() {
-    need = row.value()
-    shown["need/{row.key()}"] = NeedRow {
+  all = needed.all().to_list()
+  for at, (name, need) in all {
+    invariant every i in 0..at { shows_need(shown, all[i].0, all[i].1, times) }
+    invariant every other: Name {
+      if shown.has("need/{other}") { needed.row(other) is not none }
+    }
+
+    shown["need/{name}"] = NeedRow {
       place_key: place_key(need.place),
       value: Frozen.of(need_text(need, times)),
     }
@@ -459,6 +513,10 @@ fn half_text(meters: Int) -> Text {
 fn post_text(post: Post) -> Text { post.junctions.join(" ") }
 
 fn need_text(need: Need, times: Closings) -> Text {
+  // **A need shows `clear` exactly when none of its place's closings clashes with it.**
+  claim need.is_clear(times)
+    == (result == "{place_key(need.place)} {time_text(need.from)}..{time_text(need.until)} clear")
+
   overlaps = need.overlaps(times)
   verdict = if overlaps.is_empty() { "clear" } else { "clash {windows_text(overlaps)}" }
   "{place_key(need.place)} {time_text(need.from)}..{time_text(need.until)} {verdict}"
