@@ -1,6 +1,6 @@
 // When each street and junction of the course is closed to traffic.
-import ./course { Course }
-import ./schedule { Schedule, Window }
+import ./course { Corner, Course, Leg }
+import ./schedule { Schedule, TimeOfDay, Window }
 import ./streets { Place }
 
 // The times at which each place is closed.
@@ -16,7 +16,11 @@ pub spec fn Closings.clash(self, place: Place, from: Int, until: Int) -> Bool {
 }
 
 pub spec fn clash_with(windows: [Window], from: Int, until: Int) -> Bool {
-  any closed in windows { closed.from < until and closed.until > from }
+  any closed in windows { clashes(closed, from, until) }
+}
+
+spec fn clashes(closed: Window, from: Int, until: Int) -> Bool {
+  closed.from < until and closed.until > from
 }
 
 spec fn covers(windows: [Window], needed: Window) -> Bool {
@@ -40,21 +44,84 @@ pub spec fn Closings.protects_course(self, laid: Course, timing: Schedule) -> Bo
     }
 }
 
+spec fn pass_clashes(timing: Schedule, near: Int, far: Int, from: Int, until: Int) -> Bool {
+  closes = timing.start + (near * timing.paces.fastest).floor_div(1000) - 60 * timing.margins.before
+  opens = timing.start + (far * timing.paces.slowest).ceil_div(1000) + 60 * timing.margins.after
+  closes < until and opens > from
+}
+
+spec fn legs_clash(legs: [Leg], timing: Schedule, place: Place, from: Int, until: Int) -> Bool {
+  any leg in legs {
+    place == :street(leg.street.ends()) and pass_clashes(timing, leg.start, leg.end, from, until)
+  }
+}
+
+spec fn corners_clash(
+  corners: [Corner],
+  timing: Schedule,
+  place: Place,
+  from: Int,
+  until: Int,
+) -> Bool {
+  any corner in corners {
+    place == :junction(corner.junction)
+      and pass_clashes(timing, corner.distance, corner.distance, from, until)
+  }
+}
+
 pub fn of(laid: Course?, timing: Schedule) -> Closings {
   // **A street is closed for every pass,** in either direction, and so is a junction.
   claim if laid is some(run) { result.protects_course(run, timing) }
 
+  // A place's closings clash with just the times that one of its passes does.
+  claim every place: Place, from: Int, until: Int {
+    if from < until {
+      result.clash(place, from, until)
+        == (laid is some(run)
+          and (legs_clash(run.legs, timing, place, from, until)
+            or corners_clash(run.corners(), timing, place, from, until)))
+    }
+  }
+
   var closings = Closings {}
   run = laid else return closings
-  for leg in run.legs {
+  for at, leg in run.legs {
+    invariant every place: Place, from: Int, until: Int {
+      if from < until {
+        closings.clash(place, from, until) == legs_clash(run.legs[..at], timing, place, from, until)
+      }
+    }
+
     closings.close(:street(leg.street.ends()), timing.window(leg.start, leg.end))
   }
 
-  for corner in run.corners() {
+  corners = run.corners()
+  for at, corner in corners {
+    invariant every place: Place, from: Int, until: Int {
+      if from < until {
+        closings.clash(place, from, until)
+          == (legs_clash(run.legs, timing, place, from, until)
+            or corners_clash(corners[..at], timing, place, from, until))
+      }
+    }
+
     closings.close(:junction(corner.junction), timing.window(corner.distance, corner.distance))
   }
 
   closings
+}
+
+// Starting later clashes with a time just if the present start clashes with one as much earlier.
+pub proof fn move_with_start(laid: Course?, timing: Schedule, start: TimeOfDay) {
+  spec delay = start - timing.start
+  claim if of(laid, timing) returns present
+      and of(laid, Schedule { ..timing, start }) returns moved {
+    every place: Place, from: TimeOfDay, until: TimeOfDay {
+      if from < until {
+        moved.clash(place, from, until) == present.clash(place, from - delay, until - delay)
+      }
+    }
+  }
 }
 
 fn Closings.close(edit self, place: Place, added: Window) {
@@ -62,6 +129,14 @@ fn Closings.close(edit self, place: Place, added: Window) {
     if (old self).protects(other, timing, near, far)
         or (other == place and timing.protects(added, near, far)) {
       @protects(other, timing, near, far)
+    }
+  }
+
+  claim every other: Place, from: Int, until: Int {
+    if from < until {
+      @clash(other, from, until)
+        == ((old self).clash(other, from, until)
+          or (other == place and clashes(added, from, until)))
     }
   }
 
@@ -73,6 +148,13 @@ fn add_window(edit windows: List<Window>, added: Window) {
   claim covers(windows, added)
   claim every window: Window {
     if covers(old windows, window) { covers(windows, window) }
+  }
+
+  claim every from: Int, until: Int {
+    if from < until {
+      clash_with(windows, from, until)
+        == (clash_with(old windows, from, until) or clashes(added, from, until))
+    }
   }
 
   if windows.last() is some(last) and last.from <= added.from <= last.until {

@@ -87,22 +87,19 @@ pub fn of(plan: Plan) -> Sheet {
 
   claim is_public(result.common)
 
-  // Each need has a row, which is written from the same closings as the organizers' rows.
-  claim shows_needs(
-    result.needs,
-    plan.needs,
-    closings.of(laid_out(plan.route, plan.bars), plan.schedule),
-  )
+  // Each need's row, and `starts`, are written from the same closings as the organizers' rows.
+  spec shown_times = closings.of(laid_out(plan.route, plan.bars), plan.schedule)
+  claim shows_needs(result.needs, plan.needs, shown_times)
+  claim shows_starts(result.for_organizers, plan, shown_times)
 
   // These leave the posts out, which `other_posts_are_hidden` relies on.
   claim identical(
     result.common,
     common_rows(plan.schedule, plan.route, laid_out(plan.route, plan.bars), plan.stations),
   )
-  claim every _, own in result.for_marshals {
-    laid = laid_out(plan.route, plan.bars)
-    has_times_of(own, closing_rows(laid, closings.of(laid, plan.schedule)))
-  }
+  claim identical(result.needs, need_rows(plan.needs, shown_times))
+  spec shown_closings = closing_rows(laid_out(plan.route, plan.bars), shown_times)
+  claim every _, own in result.for_marshals { has_times_of(own, shown_closings) }
 
   laid = laid_out(plan.route, plan.bars)
   times = closings.of(laid, plan.schedule)
@@ -131,6 +128,29 @@ pub proof fn other_posts_are_hidden(one: Plan, other: Plan, member: Member) {
 
   claim if of(one) returns first and of(other) returns second {
     identical(first.common, second.common) and first.rows_for(member) == second.rows_for(member)
+  }
+
+  claim if identical(one.needs, other.needs)
+      and of(one) returns first
+      and of(other) returns second {
+    first.needs_for(member) == second.needs_for(member)
+  }
+
+  if of(one) returns first and of(other) returns second {
+    spec (own, same) = (first.rows_for(member), second.rows_for(member))
+    prove identical(laid_out(one.route, one.bars), laid_out(other.route, other.bars))
+    spec laid = laid_out(one.route, one.bars)
+    prove identical(closings.of(laid, one.schedule), closings.of(laid, other.schedule))
+    spec closed = closing_rows(laid, closings.of(laid, one.schedule))
+    prove has_times_of(own, closed)
+    prove has_times_of(same, closed)
+    prove every key: Text { own.has(key) == same.has(key) }
+    prove every key: Text {
+      if key.starts_with("post/") { own.get(key) == same.get(key) }
+    }
+
+    prove every key: Text { own.get(key) == same.get(key) }
+    prove if identical(one.needs, other.needs) { identical(first.needs, second.needs) }
   }
 }
 
@@ -391,9 +411,10 @@ fn with_bars_and_starts(take shown: Rows, plan: Plan, times: Closings) -> Rows {
   }
 
   claim if shows_closings(old shown, times) { shows_closings(result, times) }
+  claim shows_starts(result, plan, times)
 
   add_bars(edit shown, plan.bars, times)
-  add_starts(edit shown, plan.needs, times, plan.schedule)
+  add_starts(edit shown, plan, times)
   shown
 }
 
@@ -436,6 +457,23 @@ pub proof fn needs_go_to_their_marshals(plan: Plan, member: Member, name: Name) 
           and post_of(plan.posts, member.name) is some(post)
           and post.junctions.has(junction)))
   }
+
+  need = plan.needs.row(name) else return
+  if of(plan) returns shown {
+    has_just_own_places(
+      shown.rows_for(member),
+      member.name,
+      post_of(plan.posts, member.name),
+      need.place,
+    )
+  }
+}
+
+proof fn has_just_own_places(own: Rows, marshal: Str, post: Post?, place: Place) {
+  claim if has_all_own(own, marshal, post) and has_only_own(own, marshal, post) {
+    own.has(place_key(place))
+      == (place is :junction(junction) and post is some(held) and held.junctions.has(junction))
+  }
 }
 
 fn need_rows(needed: store.Table<Name, Need>, times: Closings) -> Map<Text, NeedRow> {
@@ -458,18 +496,19 @@ fn need_rows(needed: store.Table<Name, Need>, times: Closings) -> Map<Text, Need
   shown
 }
 
-fn add_starts(
-  edit shown: Rows,
-  needed: store.Table<Name, Need>,
-  times: Closings,
-  timing: Schedule,
-) {
+spec fn shows_starts(shown: Rows, plan: Plan, times: Closings) -> Bool {
+  needed = plan.needs.all().values()
+  needed.is_empty()
+    or shown.get("starts") == starts_text(needs.clear_starts(needed, times, plan.schedule.start))
+}
+
+fn add_starts(edit shown: Rows, plan: Plan, times: Closings) {
+  claim shows_starts(shown, plan, times)
   claim differ_only_under("starts", old shown, shown)
 
-  all = needed.all().values()
-  if not all.is_empty() {
-    shown["starts"] = starts_text(needs.clear_starts(all, times, timing.start))
-  }
+  needed = plan.needs.all().values()
+  if needed.is_empty() { return }
+  shown["starts"] = starts_text(needs.clear_starts(needed, times, plan.schedule.start))
 }
 
 // ## Values
