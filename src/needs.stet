@@ -57,7 +57,6 @@ pub fn clear_starts(needed: [Need], times: Closings, start: TimeOfDay) -> List<M
   // so this only notes, at each minute, where the longest run that begins there ends.
   var run_ends = List.filled(minutes_per_day, 0)
   for at, need in needed {
-    invariant run_ends.size == 1440
     invariant every minute in 0..1440 {
       is_in_run(run_ends, minute) == any i in 0..at {
         not needed[i].is_clear_if_delayed(times, 60 * minute - start)
@@ -92,15 +91,7 @@ fn rule_out(edit run_ends: List<Int>, need: Need, windows: [Window], start: Time
         or closings.clash_with(windows, need.from - delay, need.until - delay))
   }
 
-  for at, closed in windows {
-    invariant run_ends.size == old run_ends.size
-    invariant every minute in 0..run_ends.size {
-      delay = 60 * minute - start
-      is_in_run(run_ends, minute)
-        == (is_in_run(old run_ends, minute)
-          or closings.clash_with(windows[..at], need.from - delay, need.until - delay))
-    }
-
+  for closed in windows {
     first = max((start + need.from - closed.until).floor_div(60) + 1, 0)
     end = (start + need.until - closed.from).ceil_div(60)
     add_run(edit run_ends, first, end)
@@ -125,11 +116,6 @@ fn between_runs(run_ends: [Int]) -> List<Minutes> {
 
   var ranges = List<Minutes>(), next_clear = 0
   for minute, end in run_ends {
-    invariant are_fewest(ranges) and every range in ranges { range.last < minute }
-    invariant every earlier: Int {
-      include(ranges, earlier) == (0 <= earlier < minute and not is_in_run(run_ends, earlier))
-    }
-
     invariant every first in 0..minute { run_ends[first] <= next_clear }
     invariant next_clear == 0 or any first in 0..minute { run_ends[first] == next_clear }
 

@@ -270,7 +270,6 @@ proof fn splicing_adds_no_bar(run: [Street], first: Int, last: Int, stretch: [St
     }
   } by {
     prove passes_along(stretch, ends) == 0
-    prove run == run[..first] + run[first..last] + run[last..]
   }
 }
 
