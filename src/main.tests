@@ -447,6 +447,22 @@ test "the cone stops before a barred street, and slides out again when the bar i
   })
 }
 
+test "a reroute that races a bar takes the street only if it's saved first" {
+  with_server(() => {
+    var clients = [marathon_after([]), sign_in("bo")]
+    requests = ["BAR bridge quarry", "REROUTE 2 bridge quarry"]
+    simulate(only: [], () => tasks.each(edit clients, (i, client) => {
+      _ = client.ask(requests[i])
+    }))
+
+    expect clients.map(client => client.reply).sorted() == ["OK 3", "OK 4"]
+    for edit client in clients { client.listen() }
+    expect clients[0].rows == clients[1].rows
+    expect clients[0].rows.get("barred/bridge/quarry")
+      == if clients[1].reply == "OK 3" { "on-course" } else { "off-course" }
+  })
+}
+
 // ## Needs
 
 test "a need shows each clash with its street's closings, until it's replaced or dropped" {
