@@ -60,6 +60,7 @@ Both sides send lines of words. A client begins with `HELLO token`. Each command
 | `PACES fastest slowest` | Sets the paces per kilometer (2:50 and 9:00) |
 | `MARGINS before after` | Sets the minutes of closing before the first runner and after the last (15 and 10) |
 
+- `BAR`, `UNBAR` and `NEED` take a street's two junctions in either order.
 - Two waypoints are joined by the street between them, or if there's none, by the shortest way. A barred street counts as not being on the map, and with no way it's `ERR map`.
 - A bar redraws nothing. A route that already uses the street keeps it, closed as usual, until someone reroutes that stretch. The cone stops at the junction before a barred street of its spur, and slides out again when the bar is lifted.
 - If the `route` row has a junction more than once, say which you mean by `from`, `to` or `base`, as in `market#2`.
@@ -98,31 +99,37 @@ The proofs run from a command that has been read to the rows that each person is
 **The route**
 - The course is continuous: each street begins at the junction and the distance where the last one ended.
 - Runners take each street that was drawn, in order. They only leave the route at the turnaround, to go out along its spur and back the same way.
-- What's drawn uses only the map's streets, and if each waypoint is the last one's neighbor, just the streets between them. Finding the shortest way is only tested.
+- What's drawn uses only the map's streets, and if an unbarred street joins each waypoint to the last, just those streets. Finding the shortest way is only tested.
 - A reroute that's accepted keeps the start, the finish, the spur, and every street outside the stretch that it names, where `market#2` is the second visit. Setting or removing the turnaround leaves the rest of the route alone. A turnaround inside the stretch stays put if runners still come to it by the same streets. Which visit to its junction it follows otherwise, and which edits are accepted, are only tested.
-- The course is 42,195 m, unless it's short with the cone all the way out, or over with the cone all the way in. The `length` row is that length, and the `cone` row is where runners turn.
+- The course is 42,195 m, unless it's short with the cone at the end of its spur or at the first bar on it, or over with the cone all the way in. The `length` row is that length, and the `cone` row is where runners turn.
 - Each whole kilometer has a `marker` row, where a runner completes it. Each pass through a junction has a `corner` row, with its distance and the times of the fastest and the slowest.
 - Only a command that names a station can move its pin or remove it.
 - Each station has a row, which is written from the saved station and the current course. Finding a floating station's place is proved, and so is finding every pass by a pin. That the row shows those, in order and with no others, is only tested.
 
 **Closings**
 - The organizers' rows close each street and junction for every pass, for long enough that any steady pace between the fastest and the slowest has both margins, by the saved start, paces and margins. Closing for no longer than that, and closing nothing else, are only tested.
-- A marshal's rows have the organizers' closing times for each of their own junctions, and for no other place. A marshal with no post has none, and the rows that everyone gets have no closing or post.
+- A marshal's rows have the organizers' closing times for each of their own junctions, and for no other place. A marshal with no post has none, and the rows that everyone gets have no closing, post, bar, need or `starts`.
 - Other marshals' posts make no difference to a marshal's rows. The revision still shows that something changed.
+
+**Bars and needs**
+- No command adds a barred street to the route, or another pass along one that it has. That rests on a check of each street as it's drawn. Runners take no barred street on the spur. The `barred` rows are only tested.
+- Each need has a row, which says `clear` exactly when none of its place's closings clashes with it. Those are the closings that organizers are shown. The overlaps that it lists are only tested.
+- Organizers get every need, and a marshal just those at their own junctions.
+- While there's a need, `starts` is written from exactly the minutes at which a start would leave every need clear, as the fewest ranges, in order. That it's absent otherwise is only tested.
 
 **Changes**
 - A command only reaches the saved plan if it's an organizer's, and is only answered `OK` once the store has taken the change. Signing in as the right person is only tested.
 - No command changes the route unless it cites the route's last change or a later revision, and one that does isn't refused as stale.
-- A confirmed change to a station, a post or the schedule is made as it was given. No other command, and no new map, changes a marshal's junctions or the schedule.
+- A confirmed change to a station, a post, a bar, a need or the schedule is made as it was given. No other command, and no new map, changes a marshal's junctions, a bar, a need or the schedule. That a street's junctions may be named in either order is only tested.
 - On a new map, the route and the spur keep their junctions and take on its lengths and names. A pin at a junction stays at it, and any other station keeps its meters along its street or the course. When a map is refused is only tested.
-- Neither a command nor a new map leaves a marshal posted at a junction that isn't on the map.
+- Neither a command nor a new map leaves a post, a bar or a need at a place that isn't on the map.
 - Each saved change is the next revision, and one that changes the route, as a new map may, makes earlier revisions stale.
 - The difference between two tables turns the first into the second, and sets no row that's unchanged. Picking each client's tables, the caches that share them, and sending the lines are only tested.
 
 ### What's checked as it runs
-The two rules about each saved change are checked on every change, as well as proved. That a reroute's new stretch ends at the junction that it names is checked on every call.
+The two rules about each saved change are checked on every change, as well as proved. That a reroute's new stretch ends at the junction that it names, and that the shortest way takes no barred street, are checked on every call.
 
 ### What's only tested
 Everything else, including reading commands and maps, edits at the same moment, and surviving crashes and disk faults.
 
-Random commands of every kind are compared, row for row, with a plain model of a runner. That's done on the rows themselves, and on the mirrors of an organizer and two marshals through new connections and power failures. Walks through random towns are compared with a table of their shortest ways. test/run.stet runs the built server with 200 marshals and the largest course, and kills it.
+Random commands of every kind are compared, row for row, with a plain model of a runner. That's done on the rows themselves, and on the mirrors of an organizer and two marshals through new connections and power failures. Walks through random towns with bars are compared with a table of their shortest ways, and `starts` with a `START` at every minute of the day. test/run.stet runs the built server with 200 marshals, the largest course, 2,000 bars and 200 needs, and kills it.
