@@ -1,7 +1,7 @@
 # Notes
 
 ## Open questions
-None.
+- **Should `UNDO` bring back a street that's barred now?** Its ticket lists no refusal for a bar, but rule 7 says that no command adds a barred street to the route, and the ticket doesn't lift that. So the rule is kept: an `UNDO` that would add a barred street, or another pass along one, is `ERR map`, naming its junctions. The step back is still there, and works after `UNBAR`.
 
 ## Rules that must always hold
 1. The course is one continuous route, and a reroute changes only the stretch that it names.
@@ -13,11 +13,14 @@ None.
 7. No command adds a barred street to the route, and runners never take one on the spur.
 8. A need shows `clear` exactly when none of its place's closings clashes with it. It never refuses a change, steers a route or shortens a closing.
 9. A minute is in `starts` exactly when starting then would leave every need clear.
+10. An accepted `UNDO` brings back exactly the route and turnaround from before the latest edit, and changes nothing else that organizers have set.
+11. Nobody undoes an edit that they haven't seen.
 
 ## Other rules
 - Planners, traffic staff and volunteer leads are all organizers, with equal rights.
 - A course that's short or over is accepted and shown as such, so that it can be mended in several steps.
 - There's one turnaround. If a reroute replaces the stretch that it leaves from, it stays at the same junction: at the new stretch's second visit if it was at the old one's second, and at the last if there are now fewer. A reroute that bypasses that junction is refused, even if a bar is what sent it around.
+- A bar doesn't stop an `UNDO` if the route already takes that street at least as often as the one that comes back, or if it's only on the spur. The cone then stops before it, as usual.
 - All runners start together and keep a steady pace. The fastest's times are rounded down to a second, and the slowest's up.
 - A street closes as a whole block, even if runners turn at a cone partway along it.
 - A street reopens between two passes if the margins leave a gap, even one of seconds.
@@ -27,7 +30,8 @@ None.
 - With no margins, a closing can begin and end in the same second. It still clashes with a need that it's strictly inside.
 - Until a route is drawn, every bar is `off-course`, every need is `clear`, and `starts` is the whole day.
 - On a new map, a pin at a junction stays there. Any other keeps its meters from the end that it was measured from, and its street has to stay longer than that.
-- A new map that changes a length or a name on the route or the spur makes earlier revisions stale. One that only changes other streets doesn't.
+- A new map that changes a length or a name on the route or the spur makes earlier revisions stale. One that only changes other streets doesn't, even those that `UNDO` would bring back.
+- Data that was saved before there was `UNDO` has nothing to undo until its next edit.
 - The map and the tokens are read only at startup.
 - Blank lines are ignored after `HELLO`.
 - A client is dropped, with no `BYE`, if a line stays unfinished for 30 s in which it's sent nothing, or if it reads none of a waiting update for 60 s.
