@@ -48,6 +48,7 @@ Both sides send lines of words. A client begins with `HELLO token`. Each command
 | `REROUTE revision from [via...] to` | Replaces the stretch between two junctions of the route |
 | `TURNAROUND revision base [via...] end` | Sets the spur that the turnaround's cone slides along, from a junction of the route |
 | `TURNAROUND revision OFF` | Removes it |
+| `UNDO revision` | Takes back the latest `ROUTE`, `REROUTE` or `TURNAROUND`, whoever gave it |
 | `PIN station from to meters` | Pins a water station on a street, that far from `from` |
 | `FLOAT station distance` | Keeps a water station at a distance along the course |
 | `REMOVE station` | Removes a station |
@@ -63,6 +64,7 @@ Both sides send lines of words. A client begins with `HELLO token`. Each command
 - `BAR`, `UNBAR` and `NEED` take a street's two junctions in either order.
 - Two waypoints are joined by the street between them, or if there's none, by the shortest way. A barred street counts as not being on the map, and with no way it's `ERR map`.
 - A bar redraws nothing. A route that already uses the street keeps it, closed as usual, until someone reroutes that stretch. The cone stops at the junction before a barred street of its spur, and slides out again when the bar is lifted.
+- `UNDO` brings back just the route and the turnaround. There's one step back, which survives a restart, and no redo. It's `ERR missing` with no route, after the very first route, and after another `UNDO`, until the next edit.
 - If the `route` row has a junction more than once, say which you mean by `from`, `to` or `base`, as in `market#2`.
 - `revision` is the latest that you've seen. If the route or the turnaround has changed since, you get `ERR stale`. So it's also safe to send such a command again when no reply came.
 - A refused command changes nothing, except that after `ERR unsure` it may have been saved. The other words are `usage`, `value`, `denied`, `map`, `route`, `missing`, `limit`, `unsaved` and `unknown`.

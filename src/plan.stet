@@ -52,6 +52,10 @@ pub type Plan {
   pub readonly posts: store.Table<Name, Post> = store.Table(),
   pub readonly bars: Bars = store.Table(max_rows: max_bars),
   pub readonly needs: store.Table<Name, Need> = store.Table(max_rows: max_needs),
+
+  // What `UNDO` brings back, as it was measured before the latest edit. It's frozen so that other
+  // changes don't copy it.
+  step_back: Frozen<Route>? = none,
 }
 
 pub fn Plan.new() -> Plan { Plan {} }
@@ -95,6 +99,7 @@ pub type RouteEdit =
   | reroute(from: Visit, via: List<Junction>, to: Visit)
   | set_turnaround(base: Visit, onward: List<Junction>)
   | remove_turnaround
+  | undo
 
 spec fn passes_along(run: [Street], ends: (Junction, Junction)) -> Int {
   run.count(street => street.ends() == ends)
@@ -198,7 +203,9 @@ pub fn Plan.apply(edit self, change: Change, town: City) -> Int {
     :edit_route(seen, how) => {
       if seen > @revision { fail Refusal.future_revision }
       if seen < @route_changed_in { fail Refusal.stale(@route_changed_in) }
-      @route = @edited_route(how, town)
+      edited = @edited_route(how, town)
+      @step_back = if how is :undo { none } else { @route.map(drawn => Frozen.of(drawn)) }
+      @route = edited
       @route_changed_in = @revision + 1
     }
     :edit_station(name, how) => @edit_station(name, how, town)
@@ -259,6 +266,7 @@ fn Plan.edited_route(self, how: RouteEdit, town: City) -> Route {
       drawn.with_turnaround(drawn.walk.stop_of(base), town.trace([base.junction] + onward, @bars))
     }
     :remove_turnaround => Route(@drawn_route().walk)
+    :undo => remeasured_route(@step_back else fail Refusal.nothing_to_undo, town)
   }
 }
 

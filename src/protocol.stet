@@ -13,6 +13,7 @@ table usage(command: Str) -> Str? {
   "ROUTE"      => "ROUTE revision start [via...] finish"
   "REROUTE"    => "REROUTE revision from [via...] to"
   "TURNAROUND" => "TURNAROUND revision base [via...] end, or TURNAROUND revision OFF"
+  "UNDO"       => "UNDO revision"
   "PIN"        => "PIN station from to meters"
   "FLOAT"      => "FLOAT station distance"
   "REMOVE"     => "REMOVE station"
@@ -49,6 +50,7 @@ pub fn parse(line: [u8]) -> Change {
     ["TURNAROUND", seen, base, _, ..] => {
       :edit_route(parse_number(seen), :set_turnaround(parse_visit(base), parse_names(words[3..])))
     }
+    ["UNDO", seen] => :edit_route(parse_number(seen), :undo)
     ["PIN", name, from, to, offset] => {
       :edit_station(parse_name(name), :pin(parse_name(from), parse_name(to), parse_number(offset)))
     }

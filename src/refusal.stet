@@ -28,6 +28,7 @@ pub type Refusal =
   | no_marshal(Text)
   | no_bar(from: Text, to: Text)
   | no_need(Text)
+  | nothing_to_undo
 
 // One word for programs, and then a sentence for people.
 pub fn Refusal.explain(self) -> Text {
@@ -63,5 +64,6 @@ pub fn Refusal.explain(self) -> Text {
     :no_marshal(name) => "missing there's no marshal called {name}"
     :no_bar(from, to) => "missing there's no bar between {from} and {to}"
     :no_need(name) => "missing there's no need called {name}"
+    :nothing_to_undo => "missing there's no edit to undo"
   }
 }
