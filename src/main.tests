@@ -642,6 +642,28 @@ test "the first route can't be undone, but an edit that changed no row can" {
   })
 }
 
+test "an undo that would bring a barred street back is refused until the bar is lifted" {
+  with_server(() => {
+    var ann = marathon_after(each([detour, "BAR mill bridge"], ["BAR mill bridge", detour]))
+    reply = ann.ask("UNDO 4")
+    expect reply.starts_with("ERR map") and reply.contains("barred street between bridge and mill")
+    expect ann.updates.is_empty()
+
+    expect ann.ask("UNBAR mill bridge") == "OK 5"
+    expect ann.ask("UNDO 4") == "OK 6" and ann.rows.get("cone") == "pier lighthouse 797.5"
+  })
+}
+
+test "a spur comes back with its cone before a street that has been barred since" {
+  with_server(() => {
+    var ann = marathon_after(["TURNAROUND 2 OFF", "BAR pier lighthouse"])
+    expect ann.ask("UNDO 3") == "OK 5"
+    expect ann.rows.get("turnaround") == "harbor#1 pier lighthouse"
+    expect ann.rows.get("cone") == "harbor pier 1200"
+    expect ann.rows.get("barred/lighthouse/pier") == "off-course"
+  })
+}
+
 // ## Saving
 
 test "a confirmed change survives a power failure" {

@@ -266,8 +266,29 @@ fn Plan.edited_route(self, how: RouteEdit, town: City) -> Route {
       drawn.with_turnaround(drawn.walk.stop_of(base), town.trace([base.junction] + onward, @bars))
     }
     :remove_turnaround => Route(@drawn_route().walk)
-    :undo => remeasured_route(@step_back else fail Refusal.nothing_to_undo, town)
+    :undo => {
+      restored = remeasured_route(@step_back else fail Refusal.nothing_to_undo, town)
+      check_adds_no_bar(@drawn_route().walk.streets, restored.walk.streets, @bars)
+      restored
+    }
   }
+}
+
+// The route that comes back may have been drawn before a street was barred.
+fn check_adds_no_bar(current: [Street], restored: [Street], bars: Bars) {
+  allowed = count_passes(current)
+  for ends, passes in count_passes(restored) {
+    if bars.has(ends) and passes > (allowed.get(ends) else 0) {
+      fail Refusal.restores_bar(ends.0, ends.1)
+    }
+  }
+}
+
+fn count_passes(run: [Street]) -> Map<(Junction, Junction), Int> {
+  var passes = Map<(Junction, Junction), Int>()
+  for street in run { passes.increment(street.ends()) }
+
+  passes
 }
 
 proof fn splicing_adds_no_bar(run: [Street], first: Int, last: Int, stretch: [Street], bars: Bars) {

@@ -72,6 +72,24 @@ test "a route, a stretch or a spur that has no way around a bar is refused" {
   expect plan_after([draw_loop, "BAR plaza market", command]) fails :no_way(_, _)
 }
 
+test "an undo may keep or drop passes along a barred street, but not add one" {
+  (edit_made, bar) = each(
+    ("REROUTE 1 abbey farm quarry", "BAR mill bridge"),
+    ("REROUTE 1 mill school bridge", "BAR mill school"),
+    ("REROUTE 1 mill bridge mill", "BAR mill bridge"),
+    ("ROUTE 1 bridge mill", "BAR mill bridge"),  // It's run the other way.
+  )
+  expect plan_after([draw_loop, edit_made, bar, "UNDO 2"]).route == plan_after([draw_loop]).route
+
+  // The loop takes High Street twice.
+  expect plan_after([
+    draw_loop,
+    "ROUTE 1 plaza market",
+    "BAR plaza market",
+    "UNDO 2",
+  ]) fails :restores_bar("market", "plaza")
+}
+
 test "with 2,000 bars, one can be given again but not added" {
   town = city.parse(List.filled_by(2_001, i => "hub rim-{i} 5 Spoke").join("\n"))
   var planned = Plan()

@@ -24,6 +24,7 @@ pub type Refusal =
   | post_off_map(marshal: Text, junction: Text)
   | bar_off_map(from: Text, to: Text)
   | need_off_map(name: Text, place: Text)
+  | restores_bar(from: Text, to: Text)
   | no_station(Text)
   | no_marshal(Text)
   | no_bar(from: Text, to: Text)
@@ -60,6 +61,8 @@ pub fn Refusal.explain(self) -> Text {
     :post_off_map(marshal, junction) => "map {marshal} is posted at {junction}, which has gone"
     :bar_off_map(from, to) => "map the barred street between {from} and {to} has gone"
     :need_off_map(name, place) => "map {name} needs {place}, which has gone"
+    :restores_bar(from, to) =>
+      "map that would bring back the barred street between {from} and {to}, so unbar it first"
     :no_station(name) => "missing there's no station called {name}"
     :no_marshal(name) => "missing there's no marshal called {name}"
     :no_bar(from, to) => "missing there's no bar between {from} and {to}"
