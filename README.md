@@ -39,6 +39,8 @@ Each line of the map file is a street: two junctions, its length in whole meters
 
 To change the map, edit it and restart. The course takes on the new lengths. If a street that the route, the turnaround or a pin uses has gone, or is now too short for its pin, or if a marshal's junction, a barred street or a need's place has gone, the server says which and doesn't start. So move off it first, on the old map.
 
+A new map isn't an edit, and what `UNDO` brings back takes on its lengths and names. If one of those streets has gone, the server still starts, and `UNDO` is `ERR map`. If that route or its spur is now over 1,000 km, it's `ERR limit`.
+
 ## The protocol
 Both sides send lines of words. A client begins with `HELLO token`. Each command then gets `OK revision` once it's on disk, or `ERR word explanation`. Only organizers may give commands.
 

@@ -889,3 +889,72 @@ test "a need survives a kill, and the server doesn't start with a map that has l
     expect result.exit_code == 2 and result.stderr.contains(problem)
   })
 }
+
+test "the step back survives a kill, and takes on the new map's lengths and names" {
+  with_server(() => {
+    _ = marathon_after([detour])
+    kill()
+    edit_map("4100  River Road", "4000  Weir Road")
+    start([])
+
+    var bo = sign_in("bo")
+    expect bo.revision == 3 and bo.ask("UNDO 3") == "OK 4"
+    expect bo.rows.get("cone") == "pier lighthouse 847.5" and bo.rows.get("length") == "42195 exact"
+    expect bo.rows.get("street/bridge/mill")?.ends_with(" Weir Road") == true
+  })
+}
+
+test "a new map that changes the route isn't an edit, so an undo takes back the one before it" {
+  with_server(() => {
+    _ = marathon_after([detour])
+    edit_map("1200", "1250")
+    start([])
+
+    var bo = sign_in("bo")
+    expect bo.ask("UNDO 3").starts_with("ERR stale")
+    expect bo.ask("UNDO 4") == "OK 5" and not bo.rows.has("junction/school")
+    expect bo.rows.get("cone") == "pier lighthouse 747.5"
+
+    edit_map("1200", "1300")
+    start([])
+    var ann = sign_in("ann", "another phone")
+    expect ann.ask("UNDO 6").starts_with("ERR missing")
+  })
+}
+
+test "an undo is refused while the map lacks a street of its route or spur" {
+  with_server(() => {
+    (command, street, problem) = each(
+      (detour, "mill     bridge", "mill and bridge"),
+      ("TURNAROUND 2 OFF", "pier     lighthouse", "pier and lighthouse"),
+    )
+    var ann = marathon_after([])
+    before = ann.rows
+    expect ann.ask(command) == "OK 3"
+    edit_map(street, "# {street}")
+    start([])
+    var bo = sign_in("bo")
+    expect bo.revision == 3 and bo.ask("UNDO 3") == "ERR map no street joins {problem}"
+
+    write_file("seaford.map", seaford.map)
+    start([])
+    bo = sign_in("bo", "another phone")
+    expect bo.ask("UNDO 3") == "OK 4" and bo.rows == before
+  })
+}
+
+test "an undo is refused if its route or spur is now over 1,000 km" {
+  with_server(() => {
+    laps = "mill{" bridge mill".repeat(10)}"
+    _ = marathon_after([each("ROUTE 2 {laps}", "TURNAROUND 2 {laps}"), "ROUTE 3 plaza market"])
+    edit_map("4100", "50001")
+    start([])
+    var bo = sign_in("bo")
+    expect bo.revision == 4 and bo.ask("UNDO 4").starts_with("ERR limit")
+
+    edit_map("4100", "50000")
+    start([])
+    bo = sign_in("bo", "another phone")
+    expect bo.ask("UNDO 4") == "OK 5"
+  })
+}
