@@ -21,6 +21,7 @@ pub type Step =
   | bend(Bend)
   | draw([Node; 5])
   | remove_turnaround(unseen: Small)
+  | undo(unseen: Small)
   | pin(Station, from: Node, to: Node, along: Along)
   | float(Station, distance: u16)
   | remove(Station)
@@ -39,6 +40,8 @@ pub type Place = pinned(from: Node, to: Node, meters: Int) | floating(distance: 
 // It's for a junction if there's no other end.
 pub data Wish { one: Node, other: Node?, from: Minute, until: Minute }
 
+pub data Drawing { route: List<Node> = [], base: Int = 0, spur: List<Node> = [] }
+
 pub data Model {
   unit: Int,  // Each street's length is a multiple of this.
   revision: Int = 0,
@@ -46,6 +49,7 @@ pub data Model {
   route: List<Node> = [],
   base: Int = 0,
   spur: List<Node> = [],  // This begins with the base, and is empty if there's no turnaround.
+  before_edit: Drawing = Drawing {},  // Its route is empty if there's nothing to undo.
   stations: Map<Station, Place> = Map(),
   posts: Map<Marshal, List<Node>> = Map(),
   bars: Set<(Node, Node)> = Set(),  // Each is here both ways round.
@@ -91,10 +95,17 @@ fn Model.visit(self, stop: Int) -> Text {
 
 // Returns the step's command, and whether it should be accepted.
 pub fn Model.take_step(edit self, step: Step) -> (Text, Bool) {
+  before = Drawing { route: @route, base: @base, spur: @spur }
   (command, is_allowed) = @carry_out(step)
   if is_allowed {
     @revision += 1
-    if step is :bend(_) | :draw(_) | :remove_turnaround(_) { @route_revision = @revision }
+    match step {
+      :bend(_) | :draw(_) | :remove_turnaround(_) => {
+        (@route_revision, @before_edit) = (@revision, before)
+      }
+      :undo(_) => (@route_revision, @before_edit) = (@revision, Drawing {})
+      else => {}
+    }
   }
 
   (command, is_allowed)
@@ -112,6 +123,10 @@ fn Model.carry_out(edit self, step: Step) -> (Text, Bool) {
       seen = @revision - unseen % 2
       if seen >= @route_revision { (@base, @spur) = (0, []) }
       ("TURNAROUND {seen} OFF", seen >= @route_revision)
+    }
+    :undo(unseen) => {
+      seen = @revision - unseen % 2
+      ("UNDO {seen}", seen >= @route_revision and @undo())
     }
     :pin(station, from, to, along) => {
       length = @halves(from, to) / 2
@@ -206,6 +221,22 @@ fn Model.reroute(edit self, first: Int, last: Int, stretch: [Node]) -> Bool {
 
   @route = route
   true
+}
+
+fn Model.undo(edit self) -> Bool {
+  earlier = @before_edit
+  if earlier.route.is_empty() { return false }
+  if @bars.any(ends => times_along(earlier.route, ends) > times_along(@route, ends)) {
+    return false
+  }
+
+  (@route, @base, @spur) = (earlier.route, earlier.base, earlier.spur)
+  true
+}
+
+fn times_along(nodes: [Node], ends: (Node, Node)) -> Int {
+  hops = List.filled_by(nodes.size - 1, i => (nodes[i], nodes[i + 1]))
+  hops.count(((from, to)) => (from, to) == ends or (to, from) == ends)
 }
 
 // ## Running the course
@@ -558,4 +589,20 @@ test "the sheet agrees with a runner's diary, as the course moves around its nee
   })
 
   expect_agreement(unit, [:assign(:mia, post, 0)] + steps)
+}
+
+test "the sheet agrees with a runner's diary, as edits are undone" (
+  unit: Unit,
+  rounds: [(Bend, Step, [Node; 2], Small); 4],
+) {
+  expect_agreement(unit, rounds.flat_map(((bend, step, ends, unseen)) => {
+    [
+      Step.bend(bend),
+      step,
+      :bar(ends[0], ends[1]),
+      :undo(unseen),
+      :unbar(ends[0], ends[1]),
+      :undo(0),
+    ]
+  }))
 }
