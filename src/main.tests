@@ -664,6 +664,24 @@ test "a spur comes back with its cone before a street that has been barred since
   })
 }
 
+test "of an undo and another edit that arrive together, one is told to look again" {
+  with_server(() => {
+    var clients = [marathon_after([detour]), sign_in("bo")]
+    (rival, length) =
+      each(("UNDO 3", "42195 exact"), ("REROUTE 3 abbey farm quarry", "43650 over 1455"))
+    requests = ["UNDO 3", rival]
+    simulate(only: [], () => tasks.each(edit clients, (i, client) => {
+      _ = client.ask(requests[i])
+    }))
+
+    winner = clients.find_where(client => client.reply == "OK 4") else panic("neither won")
+    expect clients[1 - winner].reply.starts_with("ERR stale")
+    expect clients[0].rows == clients[1].rows
+    expect clients[0].rows.get("length") == ["42195 exact", length][winner]
+    expect clients[0].rows.has("junction/school") == (requests[winner] != "UNDO 3")
+  })
+}
+
 // ## Saving
 
 test "a confirmed change survives a power failure" {
@@ -728,6 +746,24 @@ test "whatever fails, a reroute is saved whole or not at all, and sending it aga
     was_saved = bo.revision == 5
     expect bo.ask(request).starts_with(if was_saved { "ERR stale" } else { "OK 5" })
     expect bo.revision == 5 and bo.rows.get("cone") == "harbor pier 197.5"
+  })
+}
+
+test "whatever fails, an undo is saved whole or not at all, and sending it again does it once" {
+  set_time_limit(120s)
+  with_server(() => {
+    var ann = marathon_after([])
+    before = ann.rows
+    expect ann.ask(detour) == "OK 3"
+    reply = simulate(() => ann.ask("UNDO 3"))
+    wait(30s)
+
+    var bo = sign_in("bo")
+    if reply == "OK 4" { expect bo.revision == 4 }
+    if reply.starts_with("ERR unsaved") { expect bo.revision == 3 }
+    was_saved = bo.revision == 4
+    expect bo.ask("UNDO 3").starts_with(if was_saved { "ERR stale" } else { "OK 4" })
+    expect bo.rows == before and bo.ask("UNDO 4").starts_with("ERR missing")
   })
 }
 
