@@ -1,5 +1,6 @@
 // Runs the built server on real sockets, with a city-sized map, 200 marshals and the largest course
-// that the limits allow. Then it kills the server, and checks that the course is still there.
+// that the limits allow. Then it kills the server, and checks that the course and its step back are
+// still there.
 import exec
 import io
 import net
@@ -154,16 +155,26 @@ fn main() {
   check_marshals_follow_a_reroute(port, ann)
   plan_largest_course(ann)
   plan_most_bars_and_needs(port, ann)
+  _ = change(ann, "ROUTE 2812 a b", 2_813)
+  if not change(ann, "UNDO 2813", 2_814).contains("SET length 30000 short 12195\n") {
+    panic("the undo didn't bring the largest course back")
+  }
+
+  draw_most_laps(ann, 2_814)
 
   _ = exec.stop(server, :kill, 10s)
   restarted = start_server(port)
-  (_, rows) = sign_in(port, "ann", "organizer")
-  if not rows.ends_with("REV 2812\nOK ann organizer\n")
+  (ann_again, rows) = sign_in(port, "ann", "organizer")
+  if not rows.ends_with("REV 2816\nOK ann organizer\n")
       or not rows.contains("SET length 30000 short 12195\n")
       or rows.count("SET station/") != 200
       or rows.count("SET barred/") != 2_000
       or rows.count("SET need/") != 200 {
     panic("the course didn't survive the kill")
+  }
+
+  if not change(ann_again, "UNDO 2816", 2_817).contains("SET length 10000 short 32195\n") {
+    panic("the step back didn't survive the kill")
   }
 
   if exec.stop(restarted, :term, 10s) is not :exited(0) { panic("the server didn't stop cleanly") }
