@@ -128,6 +128,27 @@ pub fn Plan.apply(edit self, change: Change, town: City) -> Int {
     if (old self).edited_route(how, town) succeeds { succeeds }
   }
 
+  // **Nobody undoes an edit that they haven't seen,** even one that left the route as it was.
+  claim if succeeds and change is :edit_route(seen, :undo) {
+    old @route_changed_in <= seen <= old @revision
+  }
+
+  // The step back is the route from just before the latest edit, until an undo uses it up.
+  claim if succeeds and change is :edit_route(_, how) {
+    if how is :undo { @step_back is none } else { @step_back?.value == old @route }
+  } else {
+    @step_back == old @step_back
+  }
+
+  // **An undo changes nothing else that organizers have set,** and nor does any other edit.
+  claim if change is :edit_route(_, _) {
+    @schedule == old @schedule
+      and identical(@stations, old @stations)
+      and identical(@posts, old @posts)
+      and identical(@bars, old @bars)
+      and identical(@needs, old @needs)
+  }
+
   // **Pinned stations stay.** Only a change that names a station can move or remove it.
   claim every name: Name {
     @stations.get(name) == (old @stations).get(name)
@@ -248,6 +269,18 @@ fn Plan.edited_route(self, how: RouteEdit, town: City) -> Route {
     result.walk == @route?.walk and result.turnaround is none
   }
 
+  // **An undo brings back the route and the turnaround** of the step back, as this map has them.
+  claim if succeeds and how is :undo {
+    @step_back is some(earlier) and measures_route(town, earlier, result)
+  }
+
+  // If they fit the map, only a bar that the route would take more often stands in its way.
+  claim if how is :undo and @route is some(drawn) and @step_back is some(earlier) {
+    if remeasured_route(earlier, town) returns restored {
+      succeeds == adds_no_bar(drawn.walk.streets, restored.walk.streets, @bars)
+    }
+  }
+
   claim every ends: (Junction, Junction) {
     if succeeds and @bars.has(ends) { times_taken(result, ends) <= times_taken(@route, ends) }
   }
@@ -274,8 +307,16 @@ fn Plan.edited_route(self, how: RouteEdit, town: City) -> Route {
   }
 }
 
+spec fn adds_no_bar(current: [Street], restored: [Street], bars: Bars) -> Bool {
+  every ends: (Junction, Junction) {
+    if bars.has(ends) { passes_along(restored, ends) <= passes_along(current, ends) }
+  }
+}
+
 // The route that comes back may have been drawn before a street was barred.
 fn check_adds_no_bar(current: [Street], restored: [Street], bars: Bars) {
+  claim succeeds == adds_no_bar(current, restored, bars)
+
   allowed = count_passes(current)
   for ends, passes in count_passes(restored) {
     if bars.has(ends) and passes > (allowed.get(ends) else 0) {
@@ -285,6 +326,8 @@ fn check_adds_no_bar(current: [Street], restored: [Street], bars: Bars) {
 }
 
 fn count_passes(run: [Street]) -> Map<(Junction, Junction), Int> {
+  claim every ends: (Junction, Junction) { (result.get(ends) else 0) == passes_along(run, ends) }
+
   var passes = Map<(Junction, Junction), Int>()
   for street in run { passes.increment(street.ends()) }
 
@@ -381,6 +424,9 @@ pub fn Plan.remeasure(edit self, town: City) -> Bool {
       keeps_place(town, (old @stations).row(name), @stations.row(name))
     }
   }
+
+  // A new map isn't an edit.
+  claim @step_back == old @step_back
 
   claim @schedule == old @schedule and identical(@posts, old @posts)
   claim identical(@bars, old @bars) and identical(@needs, old @needs)
