@@ -117,10 +117,16 @@ The proofs run from a command that has been read to the rows that each person is
 - Other marshals' posts make no difference to a marshal's rows. The revision still shows that something changed.
 
 **Bars and needs**
-- No command adds a barred street to the route, or another pass along one that it has. That rests on a check of each street as it's drawn. Runners take no barred street on the spur. The `barred` rows are only tested.
+- No command adds a barred street to the route, or another pass along one that it has. That rests on a check of each street as it's drawn, and on refusing an `UNDO` that would. Runners take no barred street on the spur. The `barred` rows are only tested.
 - Each need has a row, which says `clear` exactly when none of its place's closings clashes with it. Those are the closings that organizers are shown. The overlaps that it lists are only tested.
 - Organizers get every need, and a marshal just those at their own junctions.
 - While there's a need, `starts` is written from exactly the minutes at which a start would leave every need clear, as the fewest ranges, in order. That it's absent otherwise is only tested.
+
+**Undoing**
+- Each `ROUTE`, `REROUTE` or `TURNAROUND` that's accepted makes the route and turnaround from just before it the step back, and an accepted `UNDO` uses that up. No other command, no refused one and no new map changes it.
+- An accepted `UNDO` brings back the step back's route and spur, junction for junction, with the turnaround at the same visit, and the current map's lengths and names. It changes no station, post, bar, need or schedule.
+- An `UNDO` is only accepted if it cites the latest edit's revision or a later one, even if that edit changed no row.
+- An `UNDO` that's up to date, with a step back that fits the map, is refused only if it would add a pass along a barred street. When a step back fits the map, and the word that each refusal gets, are only tested.
 
 **Changes**
 - A command only reaches the saved plan if it's an organizer's, and is only answered `OK` once the store has taken the change. Signing in as the right person is only tested.
@@ -137,4 +143,4 @@ The two rules about each saved change are checked on every change, as well as pr
 ### What's only tested
 Everything else, including reading commands and maps, edits at the same moment, and surviving crashes and disk faults.
 
-Random commands of every kind are compared, row for row, with a plain model of a runner. That's done on the rows themselves, and on the mirrors of an organizer and two marshals through new connections and power failures. Walks through random towns with bars are compared with a table of their shortest ways, and `starts` with a `START` at every minute of the day. test/run.stet runs the built server with 200 marshals, the largest course, 2,000 bars and 200 needs, and kills it.
+Random commands of every kind are compared, row for row, with a plain model of a runner. That's done on the rows themselves, and on the mirrors of an organizer and two marshals through new connections and power failures. Walks through random towns with bars are compared with a table of their shortest ways, and `starts` with a `START` at every minute of the day. test/run.stet runs the built server with 200 marshals, the largest course, 2,000 bars and 200 needs, and kills it. It undoes an edit before the kill, and another after.
