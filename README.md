@@ -99,21 +99,29 @@ A position is `from to meters`. Closing times are `from..until`, with commas bet
 A closing clashes with a need if it begins before the need ends and ends after the need begins. A need only shows that: it never refuses a change, steers a route or shortens a closing, and it doesn't repeat on other days.
 
 ## What's proved
-The proofs run from a command that has been read to the rows that each person is due. They cover calls that return, so they don't rule out a panic, and they assume that the store and its tables work. They stop at a row's wording: a row is proved to be written from the right times, position or length, and that the text spells those correctly is only tested.
+The plan is all that organizers have set. The proofs cover what a command or a new map does to the plan, and the rows that each person is due from it. They don't rule out a panic, and they assume that the store and its tables work.
+
+The rules below share these gaps, which are only tested:
+- Handing each command to the plan as it was typed, with the revision that it cites.
+- Fitting the plan to the map at each startup, and saving the result.
+- A row's wording. A row is proved to be written from the right times, position or length, but not to spell them correctly.
+- That the `route`, `turnaround`, `start`, `paces` and `margins` rows show the plan, and that there's no extra marker, corner or station.
 
 **The route**
 - The course is continuous: each street begins at the junction and the distance where the last one ended.
 - Runners take each street that was drawn, in order. They only leave the route at the turnaround, to go out along its spur and back the same way.
-- What's drawn uses only the map's streets, and if an unbarred street joins each waypoint to the last, just those streets. Finding the shortest way is only tested.
-- A reroute that's accepted keeps the start, the finish, the spur, and every street outside the stretch that it names, where `market#2` is the second visit. Setting or removing the turnaround leaves the rest of the route alone. A turnaround inside the stretch stays put if runners still come to it by the same streets. Which visit to its junction it follows otherwise, and which edits are accepted, are only tested.
-- The course is 42,195 m, unless it's short with the cone at the end of its spur or at the first bar on it, or over with the cone all the way in. The `length` row is that length, and the `cone` row is where runners turn.
+- What's drawn uses only the map's streets. If an unbarred street joins each waypoint to the next, it uses just those. Otherwise, reaching each waypoint by the right streets is only tested.
+- A reroute that's accepted keeps the start, the finish, the spur, and every street outside the stretch that it names, where `market#2` is the second visit. Setting or removing the turnaround leaves the rest of the route alone. Which edits are accepted is only tested.
+- A reroute leaves the turnaround at its junction. One that's partway along the stretch keeps its visit, if runners still come to it by the same streets. In every other case, even for one outside the stretch, its visit is only tested.
+- A course with a turnaround is 42,195 m if the cone can make it so. It's only short with the cone at the spur's end or first bar, and only over with the cone all the way in. The `cone` row is where runners turn.
+- The `length` row is the course's length. The shortfall or excess that it shows is only tested.
 - Each whole kilometer has a `marker` row, where a runner completes it. Each pass through a junction has a `corner` row, with its distance and the times of the fastest and the slowest.
 - Only a command that names a station can move its pin or remove it.
 - Each station has a row, which is written from the saved station and the current course. Finding a floating station's place is proved, and so is finding every pass by a pin. That the row shows those, in order and with no others, is only tested.
 
 **Closings**
-- The organizers' rows close each street and junction for every pass, for long enough that any steady pace between the fastest and the slowest has both margins, by the saved start, paces and margins. Closing for no longer than that, and closing nothing else, are only tested.
-- A marshal's rows have the organizers' closing times for each of their own junctions, and for no other place. A marshal with no post has none, and the rows that everyone gets have no closing, post, bar, need or `starts`.
+- The organizers' rows close each street and junction for every pass, with both margins to spare for a runner at any steady pace from the fastest to the slowest. Closing for no longer than that, and closing nothing else, are only tested.
+- A marshal's rows have the organizers' closing times for each of their own junctions, and for no other place. A marshal with no post has none, and the rows that everyone gets have no closing, post, bar, need or `starts`. That doesn't make closing times secret, since anyone can work them out from the `corner` and `margins` rows.
 - Other marshals' posts make no difference to a marshal's rows. The revision still shows that something changed.
 
 **Bars and needs**
@@ -123,22 +131,22 @@ The proofs run from a command that has been read to the rows that each person is
 - While there's a need, `starts` is written from exactly the minutes at which a start would leave every need clear, as the fewest ranges, in order. That it's absent otherwise is only tested.
 
 **Undoing**
-- Each `ROUTE`, `REROUTE` or `TURNAROUND` that's accepted makes the route and turnaround from just before it the step back, and an accepted `UNDO` uses that up. No other command, no refused one and no new map changes it.
+- The step back is the route and turnaround from just before the latest accepted `ROUTE`, `REROUTE` or `TURNAROUND`. An accepted `UNDO` uses it up. No other command, no refused one and no new map changes it.
 - An accepted `UNDO` brings back the step back's route and spur, junction for junction, with the turnaround at the same visit, and the current map's lengths and names. It changes no station, post, bar, need or schedule.
 - An `UNDO` is only accepted if it cites the latest edit's revision or a later one, even if that edit changed no row.
-- An `UNDO` that's up to date, with a step back that fits the map, is refused only if it would add a pass along a barred street. When a step back fits the map, and the word that each refusal gets, are only tested.
+- If an `UNDO` is up to date and its step back fits the map, the plan refuses it only for adding a pass along a barred street. Whether a step back fits the map, and the word that each refusal gets, are only tested.
 
 **Changes**
 - A command only reaches the saved plan if it's an organizer's, and is only answered `OK` once the store has taken the change. Signing in as the right person is only tested.
 - No command changes the route unless it cites the route's last change or a later revision, and one that does isn't refused as stale.
 - A confirmed change to a station, a post, a bar, a need or the schedule is made as it was given. No other command, and no new map, changes a marshal's junctions, a bar, a need or the schedule. That a street's junctions may be named in either order is only tested.
-- On a new map, the route and the spur keep their junctions and take on its lengths and names. A pin at a junction stays at it, and any other station keeps its meters along its street or the course. When a map is refused is only tested.
+- On a new map, the route and the spur keep their junctions and take on its lengths and names. A pin at a junction stays at it, and any other station keeps its meters along its street or the course. Which maps are refused is only tested.
 - Neither a command nor a new map leaves a post, a bar or a need at a place that isn't on the map.
 - Each saved change is the next revision, and one that changes the route, as a new map may, makes earlier revisions stale.
-- The difference between two tables turns the first into the second, and sets no row that's unchanged. Picking each client's tables, the caches that share them, and sending the lines are only tested.
+- An update turns the old rows into the new ones, and sets no row that's unchanged. Picking each client's old and new rows, the caches that share them, and sending the lines are only tested.
 
 ### What's checked as it runs
-The two rules about each saved change are checked on every change, as well as proved. That a reroute's new stretch ends at the junction that it names, and that the shortest way takes no barred street, are checked on every call.
+That a saved change is the next revision, and that a change to the route makes earlier ones stale, are checked on every change, as well as proved. That a reroute's new stretch ends at the junction that it names, and that the shortest way takes no barred street, are checked on every call.
 
 ### What's only tested
 Everything else, including reading commands and maps, edits at the same moment, and surviving crashes and disk faults.
