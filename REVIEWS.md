@@ -26,3 +26,26 @@ Eight slips were made together in a scratch copy, and all 174 claims were still 
 - Each edit's revision was replaced with the latest on its way to the plan, so that nothing was ever stale.
 - The plan wasn't fitted to the map at startup, and a new map that changed only a pin wasn't saved.
 - A turnaround after a rerouted stretch jumped to the route's first visit to its junction.
+
+## 2027-01-08, a second review, at 9521566
+**No bug found.**
+
+### What was tried
+This review looked where the first didn't. All of it was on the built server, over real sockets.
+- **Ties.** 30,000 edits in 150 grid towns with bars, of which 14,500 were accepted with a tie for the shortest way. Each walk was as short as a separate search's, and undoing and repeating an edit gave the same rows. A pin and a floating station that were put on a marker agreed with it.
+- **Lagging mirrors.** Six organizers' connections made 27,800 changes at once, while nine clients read at uneven speeds. All 60,000 of their updates, 23,000 of which skipped revisions, matched a replay of the commands one at a time.
+- **Crowds.** A change reached 4,000 connected marshals in 0.14 s, and 600 with 200 junctions each in 0.1 s. A course with 1.2 million passes by its pins reached 600 in 4.5 s.
+- **A long life.** 200,000 changes and 20,000 connections, half of them reset, left the server at 6 MB and its data under 6 MB. `UNDO` still worked after that and a kill, as it did after 3,000 changes and five kills on the largest route.
+- **Odd clients.** Ones that close their sending side after 6,000 commands, sign in twice, speak HTTP, or get an update in the middle of a line. On a 7 MB update, one that read 5 KB a second got it all, and the server library dropped one that read 1 KB a second.
+- **Floods.** A marshal's 32 connections sent blank lines or refused commands without a pause. An organizer waited under 0.2 s, but for one wait of 5 s while other trials loaded the machine. Eleven more runs didn't repeat that.
+- **Running it.** Data from the first saved layout opened with the same rows, and that build refused today's data and left it whole. A handover by `STET_TAKE_OVER` to a new map kept the edits that were made while it waited. Also tried were a port in use, SIGINT, SIGHUP, 16 lists of tokens, and 17 maps with odd lengths, encodings and control characters.
+
+### For the owner to decide
+None of these is counted as a bug, but each was seen and could hurt a user. The first review's six still stand. Cases 8 to 11 go on from README.md's `ROUTE 0 …` and `TURNAROUND 1 harbor lighthouse`, on the Seaford map.
+
+7. **A token that's written before its name lets anyone in by that name.** A token from `openssl rand -hex 16`, as README.md advises, is also a valid name. So with `ORGANIZERS=<token>:ann` the server starts, and `HELLO ann` signs in an organizer who can redraw the route. The log does warn of a short token, and says to check the order. The test that this slip stops the server only uses a token with capitals.
+8. **Retyping a mistaken edit loses the course for good.** After `ROUTE 2 mill school bridge`, the planner sends what they meant, `REROUTE 3 mill school bridge`, which gets `OK 4` and changes no row. `UNDO 4` brings back only `mill school bridge`, and `UNDO 5` is `ERR missing`. The ticket asks for that, but it's a likely next move after the slip that it describes.
+9. **A space in a map's length shortens the street with no warning.** After a restart with `mill bridge 4 100 River Road`, that's a street of 4 m called `100 River Road`. It reopens at 09:55:03 in place of 10:31:54, and the course is `short 2091`. `1,800` is refused.
+10. **Restoring a backup uses revision numbers again.** ann's `REROUTE 2 mill school bridge` gets `OK 3`. The server is stopped and restored to revision 2, and bob's `REROUTE 2 abbey farm quarry` also gets `OK 3`. If ann reconnects and sends `UNDO 3` without reading her new rows, it takes back bob's edit.
+11. **A marshal who has left still seems to hold their post.** After `ASSIGN mia mill` and a restart without mia in `MARSHALS`, organizers still have `post/mia mill`. No marshal gets mill's times, and no row or log line says so.
+12. **The order of the map's lines breaks a tie, even against the turnaround.** Take `a c`, `a b`, `b d` and `c d`, in that order and 100 m each, with the route `a b d` and a turnaround at b. `REROUTE 2 a d` is `ERR route` for bypassing b, though the way through b is as short. With the lines in the order `a b`, `b d`, `a c`, `c d`, it's accepted. No page says how a tie is broken.
