@@ -1,7 +1,7 @@
 # Notes
 
 ## Open questions
-- **Should `UNDO` bring back a street that's barred now?** Its ticket lists no refusal for a bar, but rule 7 says that no command adds a barred street to the route, and the ticket doesn't lift that. So the rule is kept: an `UNDO` that would add a barred street, or another pass along one, is `ERR map`, naming its junctions. The step back is still there, and works after `UNBAR`.
+None.
 
 ## Rules that must always hold
 1. The course is one continuous route, and a reroute changes only the stretch that it names.

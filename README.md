@@ -67,7 +67,7 @@ Both sides send lines of words. A client begins with `HELLO token`. Each command
 - Two waypoints are joined by the street between them, or if there's none, by the shortest way. A barred street counts as not being on the map, and with no way it's `ERR map`.
 - A bar redraws nothing. A route that already uses the street keeps it, closed as usual, until someone reroutes that stretch. The cone stops at the junction before a barred street of its spur, and slides out again when the bar is lifted.
 - `UNDO` brings back just the route and the turnaround. There's one step back, which survives a restart, and no redo. It's `ERR missing` with no route, after the very first route, and after another `UNDO`, until the next edit.
-- An `UNDO` that would add a barred street to the route, or another pass along one, is `ERR map`. Lift the bar, and the step back is still there.
+- An `UNDO` that would add a barred street to the route, or another pass along one, is `ERR map`, however old the bar is. Lift the bar, and the step back is still there.
 - If the `route` row has a junction more than once, say which you mean by `from`, `to` or `base`, as in `market#2`.
 - `revision` is the latest that you've seen. If the route or the turnaround has changed since, you get `ERR stale`. So it's also safe to send such a command again when no reply came.
 - A refused command changes nothing, except that after `ERR unsure` it may have been saved. The other words are `usage`, `value`, `denied`, `map`, `route`, `missing`, `limit`, `unsaved` and `unknown`.
