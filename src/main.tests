@@ -123,6 +123,39 @@ test "a slip in a list of tokens stops the server, and doesn't put a token in th
   })
 }
 
+const hex_token = "9f86d081884c7d659a2feaa0c55ad015"
+
+test "a token that's under 16 bytes, or no longer than its name, stops the server" {
+  with_server(() => {
+    send_sigterm()
+    since = checkpoint()
+    variable = each("ORGANIZERS", "MARSHALS")
+    (name, token) = each(
+      (hex_token, "ann"),
+      (hex_token, "volunteer-lead-north"),
+      ("ann", "123456789012345"),
+      ("volunteer-lead-north", "12345678901234567890"),
+    )
+    start(["{variable}={each("", "sam:secret-token-of-sam,")}{name}:{token}"])
+    expect since.exit_codes() == [2] and since.was_logged(variable)
+    expect since.was_logged("at least 16 bytes") and since.was_logged("longer than its name")
+    expect not since.was_logged(name) and not since.was_logged(token)
+  })
+}
+
+test "a token of 16 bytes signs its owner in, and their name doesn't" {
+  with_server(() => {
+    list = each(
+      "ann:1234567890123456,volunteer-lead-north:{hex_token}",
+      "\{\"1234567890123456\": \"ann\", \"{hex_token}\": \"volunteer-lead-north\"}",
+    )
+    start(["ORGANIZERS={list}"])
+    expect hello_from_outside("1234567890123456") == "OK ann organizer"
+    expect hello_from_outside(hex_token) == "OK volunteer-lead-north organizer"
+    expect hello_from_outside("ann").starts_with("ERR denied")
+  })
+}
+
 test "a refusal begins with the word that README.md gives it, and changes nothing" {
   with_server(() => {
     var ann = plan_marathon()
