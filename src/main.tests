@@ -156,6 +156,45 @@ test "a token of 16 bytes signs its owner in, and their name doesn't" {
   })
 }
 
+fn is_accepted(variable: Str, list: Str) -> Bool {
+  since = checkpoint()
+  start(["{variable}={list}"])
+  not since.exit_codes().has(2)
+}
+
+type WordSize = Int where 1 <= it <= 45
+
+test "an entry is accepted just if its token is long enough, and never both ways round" (
+  name_size: WordSize,
+  token_size: WordSize,
+  is_marshal: Bool,
+  is_json: Bool,
+) {
+  set_time_limit(120s)
+  with_server(() => {
+    variable = if is_marshal { "MARSHALS" } else { "ORGANIZERS" }
+    (one, other) = ("n".repeat(name_size), "7".repeat(token_size))
+    var accepted = 0
+    for (name, token) in [(one, other), (other, one)] {
+      list = if is_json { "\{\"{token}\":\"{name}\"}" } else { "{name}:{token}" }
+      has_started = is_accepted(variable, list)
+      expect has_started == (name.size <= 40 and token.size >= 16 and token.size > name.size)
+      if has_started { accepted += 1 }
+    }
+
+    expect accepted <= 1
+  })
+}
+
+test "an entry whose token has a colon is never accepted both ways round" (sizes: [WordSize; 3]) {
+  set_time_limit(120s)
+  with_server(() => {
+    (name, token) = ("n".repeat(sizes[0]), "{"7".repeat(sizes[1])}:{"8".repeat(sizes[2])}")
+    expect not is_accepted("ORGANIZERS", "{name}:{token}")
+      or not is_accepted("ORGANIZERS", "{token}:{name}")
+  })
+}
+
 test "a refusal begins with the word that README.md gives it, and changes nothing" {
   with_server(() => {
     var ann = plan_marathon()
