@@ -1,7 +1,7 @@
 # Notes
 
 ## Open questions
-None.
+- **May a token have a colon?** The rule on lengths alone would accept both `ann:x:1234567890123456` and its reverse, `x:1234567890123456:ann`, since an entry is split at its first colon. To keep rule 12, an entry is also refused if what follows its last colon could be a name, with all before it as that name's token. So the second is refused. Other tokens with a colon work.
 
 ## Rules that must always hold
 1. The course is one continuous route, and a reroute changes only the stretch that it names.
@@ -15,6 +15,7 @@ None.
 9. A minute is in `starts` exactly when starting then would leave every need clear.
 10. An accepted `UNDO` brings back exactly the route and turnaround from before the latest edit, and changes nothing else that organizers have set.
 11. Nobody undoes an edit that they haven't seen.
+12. An entry of name and token that's accepted is refused when it's written the other way round.
 
 ## Other rules
 - Planners, traffic staff and volunteer leads are all organizers, with equal rights.
@@ -33,5 +34,6 @@ None.
 - A new map that changes a length or a name on the route or the spur makes earlier revisions stale. One that only changes other streets doesn't, even those that `UNDO` would bring back.
 - Data that was saved before there was `UNDO` has nothing to undo until its next edit.
 - The map and the tokens are read only at startup.
+- A list of tokens may also be a JSON object that maps each token to its name, with the same rule on lengths.
 - Blank lines are ignored after `HELLO`.
 - A client is dropped, with no `BYE`, if a line stays unfinished for 30 s in which it's sent nothing, or if it reads none of a waiting update for 60 s.

@@ -6,7 +6,9 @@ A TCP server where organizers plan one marathon's course together. When someone 
     export ORGANIZERS=ann:secret-token-of-ann MARSHALS=mia:secret-token-of-mia
     tmp/main --listen 127.0.0.1:9000 --map maps/seaford.map --data data
 
-Both variables are lists of `name:token` with commas between. Make each real token from 16 random bytes, as `openssl rand -hex 16` does. The connection isn't encrypted, so keep it to a trusted network or a tunnel. A limit of 1,024 open files has room for about 700 connections, so raise `ulimit -n` for more.
+Both variables are lists of `name:token` with commas between. Each token must have at least 16 bytes, and be longer than its name, or the server exits with status 2 before it listens. Make each real token from 16 random bytes, as `openssl rand -hex 16` does, or from more if its name has 32 characters or more.
+
+The connection isn't encrypted, so keep it to a trusted network or a tunnel. A limit of 1,024 open files has room for about 700 connections, so raise `ulimit -n` for more.
 
 Connect with `nc 127.0.0.1 9000`, and type the lines marked `>`. This shows only a few of the rows that come back.
 
@@ -144,6 +146,9 @@ The rules below share these gaps, which are only tested:
 - Neither a command nor a new map leaves a post, a bar or a need at a place that isn't on the map.
 - Each saved change is the next revision, and one that changes the route, as a new map may, makes earlier revisions stale.
 - An update turns the old rows into the new ones, and sets no row that's unchanged. Picking each client's old and new rows, the caches that share them, and sending the lines are only tested.
+
+**Tokens**
+- A `name:token` entry passes the check at startup only if its token has at least 16 bytes and is longer than its name, and it then fails the check the other way round. Splitting each list into entries, and stopping the server for one that fails, are only tested.
 
 ### What's checked as it runs
 That a saved change is the next revision, and that a change to the route makes earlier ones stale, are checked on every change, as well as proved. That a reroute's new stretch ends at the junction that it names, and that the shortest way takes no barred street, are checked on every call.

@@ -64,19 +64,19 @@ fn hello_from_outside(token: Str) -> Text {
   received.utf8_lossy().lines().last() else panic("no reply came")
 }
 
-test "an address is locked out after 30 wrong tokens, and right ones don't count" {
+test "an address may guess 30 short tokens, and right ones neither count nor are locked out" {
   with_server(() => {
-    start(["ORGANIZERS=ann:short-ann", "MARSHALS=mia:short-mia"])
     name = each("ann", "mia")
     for _ in 0..40 {
-      expect hello_from_outside("short-{name}").starts_with("OK {name} ")
+      expect hello_from_outside("secret-token-of-{name}").starts_with("OK {name} ")
     }
 
     for _ in 0..30 {
       expect hello_from_outside("guess") == "ERR denied nobody has that token"
     }
 
-    expect hello_from_outside("short-{name}").contains("too many wrong tokens")
+    expect hello_from_outside("guess").contains("too many wrong tokens")
+    expect hello_from_outside("secret-token-of-{name}").starts_with("OK {name} ")
   })
 }
 
@@ -153,6 +153,14 @@ test "a token of 16 bytes signs its owner in, and their name doesn't" {
     expect hello_from_outside("1234567890123456") == "OK ann organizer"
     expect hello_from_outside(hex_token) == "OK volunteer-lead-north organizer"
     expect hello_from_outside("ann").starts_with("ERR denied")
+  })
+}
+
+test "a token may have a colon, unless its entry would be a good one read backward" {
+  with_server(() => {
+    start(["ORGANIZERS=ann:x:1234567890123456"])
+    expect hello_from_outside("x:1234567890123456") == "OK ann organizer"
+    expect not is_accepted("ORGANIZERS", "x:1234567890123456:ann")
   })
 }
 
