@@ -118,3 +118,20 @@ test "a bad line of a map is reported by its number" {
   line = each("a c 5", "a C 5 X", "a c 0 X", "a c 1.5 X", "c c 5 X", "b a 5 X", "a c 5 \u{1b}")
   expect parse("a b 5 Main\n{line}") fails BadMap { line_number: 2, .. }
 }
+
+test "a length of 100 or less can't be followed by a word of three digits" {
+  line = each("a b 100 000 Long Road", "a b 80 124 Street", "a b 4 100")
+  expect parse("x y 5 Main\n{line}") fails BadMap { line_number: 2, .. }
+}
+
+test "any other street's name may begin with digits" {
+  (meters, name) = each(
+    (80, "124th Street"),
+    (80, "42 Street"),
+    (80, "1200 South"),
+    (80, "1st Street"),
+    (101, "124 Street"),
+  )
+  expect parse("a b {meters} {name}").street("a", "b")
+    == Street { from: "a", to: "b", meters, name }
+}

@@ -868,6 +868,23 @@ fn edit_map(from: Str, to: Str) {
   write_file("seaford.map", seaford.map.utf8_lossy().replace(from, to))
 }
 
+test "a space in a length stops the server, and leaves the street's closing as it was" {
+  with_server(() => {
+    _ = marathon_after([])
+    send_sigterm()
+    since = checkpoint()
+    edit_map("4100", "4 100")
+    start([])
+    expect since.exit_codes() == [1] and since.was_logged("line 6 ")
+    expect since.was_logged("write the length without a space")
+
+    write_file("seaford.map", seaford.map)
+    start([])
+    bo = sign_in("bo")
+    expect bo.revision == 2 and bo.rows.get("street/bridge/mill") == "08:59:10..10:31:54 River Road"
+  })
+}
+
 test "a street that's remeasured moves the cone, but not a pinned station" {
   with_server(() => {
     var ann = plan_marathon()
