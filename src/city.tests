@@ -135,3 +135,16 @@ test "any other street's name may begin with digits" {
   expect parse("a b {meters} {name}").street("a", "b")
     == Street { from: "a", to: "b", meters, name }
 }
+
+test "however a length's thousands are set apart, it's read whole or refused" (
+  meters: StreetMeters,
+) {
+  separator = each("", " ", "   ", "\t", ",", ", ", ".", "'", "_", "\u{a0}", "\u{202f}")
+  length = meters.with_commas().replace(",", separator)
+  street = parse("a b {length} River Road").street("a", "b") catch _ {
+    expect length != "{meters}"
+    return
+  }
+
+  expect street.meters == meters and street.name == "River Road"
+}
