@@ -54,10 +54,14 @@ pub fn parse(map: Str) -> City {
 
 fn parse_street(line: Str, line_number: Int) -> Street {
   words = line.words().list()
-  [first, second, length, _, ..] = words
+  [first, second, length, next, ..] = words
     else fail BadMap { line_number, problem: "expected two junctions, a length and a name" }
   (some(from), some(to)) = (Name.of(first), Name.of(second))
     else fail BadMap { line_number, problem: "a junction is up to 40 of a-z, 0-9 and -" }
+  if could_be_one_length(length, next) {
+    fail BadMap { line_number, problem: "write the length without a space" }
+  }
+
   some(some(meters)) = length.to_int().map(number => StreetMeters.of(number))
     else fail BadMap { line_number, problem: "a length is from 1 to 100000 whole meters" }
 
@@ -67,6 +71,14 @@ fn parse_street(line: Str, line_number: Int) -> Street {
   }
 
   Street { from, to, meters, name }
+}
+
+// Whether two words may be a length whose thousands are set apart, as in "4 100" or "100 000".
+fn could_be_one_length(first: Str, second: Str) -> Bool {
+  first.to_int() is some(thousands)
+    and thousands <= 100
+    and second.size == 3
+    and second.bytes.all(byte => byte.is_digit())
 }
 
 fn Listing.add(edit self, street: Street) {
