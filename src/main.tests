@@ -709,7 +709,7 @@ test "a refused command leaves the step back, and an undo makes earlier revision
   })
 }
 
-test "the first route can't be undone, but an edit that changed no row can" {
+test "the first route can't be undone, even after an edit that changed nothing" {
   with_server(() => {
     var ann = sign_in("ann")
     expect ann.ask("UNDO 0").starts_with("ERR missing")
@@ -718,7 +718,42 @@ test "the first route can't be undone, but an edit that changed no row can" {
     expect ann.ask("UNDO 1").starts_with("ERR missing")
     expect ann.ask("TURNAROUND 1 OFF") == "OK 2"
     expect ann.ask("UNDO 1").starts_with("ERR stale")
-    expect ann.ask("UNDO 2") == "OK 3" and ann.updates.is_empty()
+    expect ann.ask("UNDO 2").starts_with("ERR missing")
+  })
+}
+
+test "retyping a mistaken edit keeps the step back, through a kill" {
+  with_server(() => {
+    var ann = marathon_after([])
+    before = ann.rows
+    expect ann.ask("ROUTE 2 mill school bridge") == "OK 3"
+    expect ann.ask("REROUTE 3 mill school bridge") == "OK 4"
+    kill()
+    start([])
+
+    var bo = sign_in("bo")
+    expect bo.ask("UNDO 3").starts_with("ERR stale")
+    expect bo.ask("UNDO 4") == "OK 5" and bo.rows == before
+    expect bo.rows.get("cone") == "pier lighthouse 797.5" and bo.rows.get("length") == "42195 exact"
+    expect bo.ask("TURNAROUND 5 harbor pier lighthouse") == "OK 6"
+    expect bo.ask("UNDO 6").starts_with("ERR missing")
+  })
+}
+
+test "moving the turnaround to another visit is a change to undo, and so is dropping it" {
+  with_server(() => {
+    var ann = marathon_after([
+      "TURNAROUND 2 market#1 mill",
+      "TURNAROUND 3 market#2 mill",
+      "TURNAROUND 4 market#2 mill",
+      "REROUTE 5 mill bridge",
+    ])
+    expect ann.ask("UNDO 6") == "OK 7" and ann.rows.get("turnaround") == "market#1 mill"
+
+    before = ann.rows
+    expect ann.ask(draw_loop.replace("ROUTE 0", "ROUTE 7")) == "OK 8"
+    expect ann.ask("TURNAROUND 8 OFF") == "OK 9"
+    expect ann.ask("UNDO 9") == "OK 10" and ann.rows == before
   })
 }
 
