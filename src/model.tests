@@ -20,6 +20,7 @@ pub type Bend =
 pub type Step =
   | bend(Bend)
   | draw([Node; 5])
+  | retype(Retyped)
   | remove_turnaround(unseen: Small)
   | undo(unseen: Small)
   | pin(Station, from: Node, to: Node, along: Along)
@@ -33,6 +34,9 @@ pub type Step =
   | unbar(Node, Node)
   | need(Station, Wish)  // Needs take the stations' names, to show that they're separate.
   | drop(Station)
+
+// An edit that spells out what's already there.
+pub type Retyped = whole_route | street(Small) | turnaround
 
 pub type Along = near_end | far_end | partway(u16)
 pub type Place = pinned(from: Node, to: Node, meters: Int) | floating(distance: Int)
@@ -93,15 +97,18 @@ fn Model.visit(self, stop: Int) -> Text {
   "{@route[stop]}#{@route[..stop + 1].count(node => node == @route[stop])}"
 }
 
+fn Model.drawing(self) -> Drawing { Drawing { route: @route, base: @base, spur: @spur } }
+
 // Returns the step's command, and whether it should be accepted.
 pub fn Model.take_step(edit self, step: Step) -> (Text, Bool) {
-  before = Drawing { route: @route, base: @base, spur: @spur }
+  before = @drawing()
   (command, is_allowed) = @carry_out(step)
   if is_allowed {
     @revision += 1
     match step {
-      :bend(_) | :draw(_) | :remove_turnaround(_) => {
-        (@route_revision, @before_edit) = (@revision, before)
+      :bend(_) | :draw(_) | :retype(_) | :remove_turnaround(_) => {
+        @route_revision = @revision
+        if @drawing() != before { @before_edit = before }
       }
       :undo(_) => (@route_revision, @before_edit) = (@revision, Drawing {})
       else => {}
@@ -114,11 +121,8 @@ pub fn Model.take_step(edit self, step: Step) -> (Text, Bool) {
 fn Model.carry_out(edit self, step: Step) -> (Text, Bool) {
   match step {
     :bend(how) => @bend(how)
-    :draw(nodes) => {
-      route = @joined(nodes)
-      if route.size > 1 { (@route, @base, @spur) = (route, 0, []) }
-      ("ROUTE {@revision} {spaced(nodes)}", route.size > 1)
-    }
+    :draw(nodes) => @draw(nodes)
+    :retype(what) => @retype(what)
     :remove_turnaround(unseen) => {
       seen = @revision - unseen % 2
       if seen >= @route_revision { (@base, @spur) = (0, []) }
@@ -182,6 +186,24 @@ fn Model.carry_out(edit self, step: Step) -> (Text, Bool) {
   }
 }
 
+fn Model.draw(edit self, nodes: [Node]) -> (Text, Bool) {
+  route = @joined(nodes)
+  if route.size > 1 { (@route, @base, @spur) = (route, 0, []) }
+  ("ROUTE {@revision} {spaced(nodes)}", route.size > 1)
+}
+
+fn Model.retype(edit self, what: Retyped) -> (Text, Bool) {
+  match what {
+    :whole_route => @draw(@route)
+    :street(pick) => {
+      first = pick % (@route.size - 1)
+      @bend(:reroute(first, 1, @route[first], @route[first + 1]))
+    }
+    :turnaround if @spur.is_empty() => @carry_out(:remove_turnaround(0))
+    :turnaround => @set_turnaround(@base, copy @spur[1..])
+  }
+}
+
 fn Model.bend(edit self, how: Bend) -> (Text, Bool) {
   match how {
     :reroute(pick, length, via, onward) => {
@@ -190,17 +212,18 @@ fn Model.bend(edit self, how: Bend) -> (Text, Bool) {
       command = "REROUTE {@revision} {@visit(first)} {via} {onward} {@visit(last)}"
       (command, @reroute(first, last, @joined([@route[first], via, onward, @route[last]])))
     }
-    :turnaround(pick, via, end) => {
-      stop = pick % @route.size
-      spur = @joined([@route[stop], via, end])
-      if spur.size > 1 {
-        @base = stop
-        @spur = spur
-      }
-
-      ("TURNAROUND {@revision} {@visit(stop)} {via} {end}", spur.size > 1)
-    }
+    :turnaround(pick, via, end) => @set_turnaround(pick % @route.size, [via, end])
   }
+}
+
+fn Model.set_turnaround(edit self, stop: Int, onward: [Node]) -> (Text, Bool) {
+  spur = @joined([@route[stop]] + onward)
+  if spur.size > 1 {
+    @base = stop
+    @spur = spur
+  }
+
+  ("TURNAROUND {@revision} {@visit(stop)} {spaced(onward)}", spur.size > 1)
 }
 
 fn Model.reroute(edit self, first: Int, last: Int, stretch: [Node]) -> Bool {
@@ -604,5 +627,14 @@ test "the sheet agrees with a runner's diary, as edits are undone" (
       :unbar(ends[0], ends[1]),
       :undo(0),
     ]
+  }))
+}
+
+test "the sheet agrees with a runner's diary, when what's there is retyped around an undo" (
+  unit: Unit,
+  rounds: [(Bend, Step, [Retyped; 2]); 4],
+) {
+  expect_agreement(unit, rounds.flat_map(((bend, step, retyped)) => {
+    [Step.bend(bend), step, :retype(retyped[0]), :undo(0), :retype(retyped[1]), :undo(0)]
   }))
 }

@@ -133,12 +133,18 @@ pub fn Plan.apply(edit self, change: Change, town: City) -> Int {
     old @route_changed_in <= seen <= old @revision
   }
 
-  // The step back is the route from just before the latest edit, until an undo uses it up.
-  claim if succeeds and change is :edit_route(_, how) {
-    if how is :undo { @step_back is none } else { @step_back?.value == old @route }
-  } else {
+  // **Whatever leaves the route as it was leaves the step back too.** That's the route from just
+  // before the latest edit that changed it, until an undo uses it up.
+  claim if @route == old @route {
     @step_back == old @step_back
+  } else if change is :edit_route(_, :undo) {
+    @step_back is none
+  } else {
+    @step_back?.value == old @route
   }
+
+  // Nobody is told that an edit was undone when nothing came back.
+  claim if succeeds and change is :edit_route(_, :undo) { @route != old @route }
 
   // **An undo changes nothing else that organizers have set,** and nor does any other edit.
   claim if change is :edit_route(_, _) {
