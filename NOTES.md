@@ -13,7 +13,7 @@
 7. No command adds a barred street to the route, and runners never take one on the spur.
 8. A need shows `clear` exactly when none of its place's closings clashes with it. It never refuses a change, steers a route or shortens a closing.
 9. A minute is in `starts` exactly when starting then would leave every need clear.
-10. An accepted `UNDO` brings back exactly the route and turnaround from before the latest edit, and changes nothing else that organizers have set.
+10. An accepted `UNDO` brings back exactly the route and turnaround from before the latest edit that changed either, and changes nothing else that organizers have set.
 11. Nobody undoes an edit that they haven't seen.
 12. An entry of name and token that's accepted is refused when it's written the other way round.
 
@@ -32,7 +32,7 @@
 - Until a route is drawn, every bar is `off-course`, every need is `clear`, and `starts` is the whole day.
 - On a new map, a pin at a junction stays there. Any other keeps its meters from the end that it was measured from, and its street has to stay longer than that.
 - A new map that changes a length or a name on the route or the spur makes earlier revisions stale. One that only changes other streets doesn't, even those that `UNDO` would bring back.
-- Data that was saved before there was `UNDO` has nothing to undo until its next edit.
+- Older data may have no step back, or one that's the same as its route and turnaround. Either way, `UNDO` is `ERR missing` until an edit changes one of them.
 - The map and the tokens are read only at startup.
 - A list of tokens may also be a JSON object that maps each token to its name, with the same rule on lengths.
 - Blank lines are ignored after `HELLO`.

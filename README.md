@@ -54,7 +54,7 @@ Both sides send lines of words. A client begins with `HELLO token`. Each command
 | `REROUTE revision from [via...] to` | Replaces the stretch between two junctions of the route |
 | `TURNAROUND revision base [via...] end` | Sets the spur that the turnaround's cone slides along, from a junction of the route |
 | `TURNAROUND revision OFF` | Removes it |
-| `UNDO revision` | Takes back the latest `ROUTE`, `REROUTE` or `TURNAROUND`, whoever gave it |
+| `UNDO revision` | Takes back the latest `ROUTE`, `REROUTE` or `TURNAROUND` that changed anything, whoever gave it |
 | `PIN station from to meters` | Pins a water station on a street, that far from `from` |
 | `FLOAT station distance` | Keeps a water station at a distance along the course |
 | `REMOVE station` | Removes a station |
@@ -70,10 +70,11 @@ Both sides send lines of words. A client begins with `HELLO token`. Each command
 - `BAR`, `UNBAR` and `NEED` take a street's two junctions in either order.
 - Two waypoints are joined by the street between them, or if there's none, by the shortest way. A barred street counts as not being on the map, and with no way it's `ERR map`.
 - A bar redraws nothing. A route that already uses the street keeps it, closed as usual, until someone reroutes that stretch. The cone stops at the junction before a barred street of its spur, and slides out again when the bar is lifted.
-- `UNDO` brings back just the route and the turnaround. There's one step back, which survives a restart, and no redo. It's `ERR missing` with no route, after the very first route, and after another `UNDO`, until the next edit.
+- `UNDO` brings back just the route and the turnaround. There's one step back, which survives a restart, and no redo. It's `ERR missing` with no route, after the very first route, and after another `UNDO`, until an edit changes the route or the turnaround.
+- An edit that leaves both exactly as they were, visit included, neither replaces the step back nor makes one. It still gets the next revision, and makes earlier ones stale.
 - An `UNDO` that would add a barred street to the route, or another pass along one, is `ERR map`, however old the bar is. Lift the bar, and the step back is still there.
 - If the `route` row has a junction more than once, say which you mean by `from`, `to` or `base`, as in `market#2`.
-- `revision` is the latest that you've seen. If the route or the turnaround has changed since, you get `ERR stale`. So it's also safe to send such a command again when no reply came.
+- `revision` is the latest that you've seen. If the route or the turnaround has been edited or remeasured since, you get `ERR stale`. So it's also safe to send such a command again when no reply came.
 - A refused command changes nothing, except that after `ERR unsure` it may have been saved. The other words are `usage`, `value`, `denied`, `map`, `route`, `missing`, `limit`, `unsaved` and `unknown`.
 - The server hangs up after a refused `HELLO`, after `ERR unknown`, and after `BYE reason`.
 - A route and a spur may each have 2,000 streets and 1,000 km. There may be 200 stations, 2,000 bars, 200 needs, 200 junctions for each marshal, 32 connections for each person, and 128 KB in a command.
@@ -135,10 +136,10 @@ The rules below share these gaps, which are only tested:
 - While there's a need, `starts` is written from exactly the minutes at which a start would leave every need clear, as the fewest ranges, in order. That it's absent otherwise is only tested.
 
 **Undoing**
-- The step back is the route and turnaround from just before the latest accepted `ROUTE`, `REROUTE` or `TURNAROUND`. An accepted `UNDO` uses it up. No other command, no refused one and no new map changes it.
+- The step back is the route and turnaround from just before the latest accepted `ROUTE`, `REROUTE` or `TURNAROUND` that changed either. An accepted `UNDO` uses it up, and always changes one of them. No other command, no refused one and no new map changes it.
 - An accepted `UNDO` brings back the step back's route and spur, junction for junction, with the turnaround at the same visit, and the current map's lengths and names. It changes no station, post, bar, need or schedule.
 - An `UNDO` is only accepted if it cites the latest edit's revision or a later one, even if that edit changed no row.
-- If an `UNDO` is up to date and its step back fits the map, the plan refuses it only for adding a pass along a barred street. Whether a step back fits the map, and the word that each refusal gets, are only tested.
+- If an `UNDO` is up to date and its step back fits the map and differs from what's there, the plan refuses it only for adding a pass along a barred street. Whether a step back fits the map, and the word that each refusal gets, are only tested.
 
 **Changes**
 - A command only reaches the saved plan if it's an organizer's, and is only answered `OK` once the store has taken the change. Signing in as the right person is only tested.

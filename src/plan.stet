@@ -53,8 +53,8 @@ pub type Plan {
   pub readonly bars: Bars = store.Table(max_rows: max_bars),
   pub readonly needs: store.Table<Name, Need> = store.Table(max_rows: max_needs),
 
-  // What `UNDO` brings back, as it was measured before the latest edit. It's frozen so that other
-  // changes don't copy it.
+  // What `UNDO` brings back, as it was measured before the latest edit that changed it. It's frozen
+  // so that other changes don't copy it.
   step_back: Frozen<Route>? = none,
 }
 
@@ -231,8 +231,11 @@ pub fn Plan.apply(edit self, change: Change, town: City) -> Int {
       if seen > @revision { fail Refusal.future_revision }
       if seen < @route_changed_in { fail Refusal.stale(@route_changed_in) }
       edited = @edited_route(how, town)
-      @step_back = if how is :undo { none } else { @route.map(drawn => Frozen.of(drawn)) }
-      @route = edited
+      if edited != @route {
+        @step_back = if how is :undo { none } else { @route.map(drawn => Frozen.of(drawn)) }
+        @route = edited
+      }
+
       @route_changed_in = @revision + 1
     }
     :edit_station(name, how) => @edit_station(name, how, town)
@@ -280,9 +283,10 @@ fn Plan.edited_route(self, how: RouteEdit, town: City) -> Route {
     @step_back is some(earlier) and measures_route(town, earlier, result)
   }
 
-  // If they fit the map, only a bar that the route would take more often stands in its way.
+  // If they fit the map and aren't what's there already, only a bar that the route would take more
+  // often stands in its way.
   claim if how is :undo and @route is some(drawn) and @step_back is some(earlier) {
-    if remeasured_route(earlier, town) returns restored {
+    if remeasured_route(earlier, town) returns restored and restored != drawn {
       succeeds == adds_no_bar(drawn.walk.streets, restored.walk.streets, @bars)
     }
   }
@@ -307,6 +311,9 @@ fn Plan.edited_route(self, how: RouteEdit, town: City) -> Route {
     :remove_turnaround => Route(@drawn_route().walk)
     :undo => {
       restored = remeasured_route(@step_back else fail Refusal.nothing_to_undo, town)
+
+      // Older data may have a step back from an edit that changed nothing.
+      if restored == @route { fail Refusal.nothing_to_undo }
       check_adds_no_bar(@drawn_route().walk.streets, restored.walk.streets, @bars)
       restored
     }

@@ -173,8 +173,9 @@ fn main() {
     panic("the course didn't survive the kill")
   }
 
-  if not change(ann_again, "UNDO 2816", 2_817).contains("SET length 10000 short 32195\n") {
-    panic("the step back didn't survive the kill")
+  _ = change(ann_again, "REROUTE 2816 a#1 b#1", 2_817)
+  if not change(ann_again, "UNDO 2817", 2_818).contains("SET length 10000 short 32195\n") {
+    panic("the step back didn't survive the kill, and an edit that changed nothing")
   }
 
   if exec.stop(restarted, :term, 10s) is not :exited(0) { panic("the server didn't stop cleanly") }
