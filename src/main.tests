@@ -436,7 +436,7 @@ test "a marshal with no post gets no closing times, whether they had one or neve
 }
 
 fn is_private(key: Str) -> Bool {
-  ["junction/", "street/", "post/", "barred/", "need/", "starts"].any(
+  ["junction/", "street/", "post/", "vacant/", "barred/", "need/", "starts"].any(
     prefix => key.starts_with(prefix)
   )
 }
@@ -472,7 +472,29 @@ test "a marshal who has left the staff can be taken off their post" {
     send_sigterm()
     start(["MARSHALS=mia:secret-token-of-mia"])
     var bo = sign_in("bo")
-    expect bo.ask("ASSIGN tom") == "OK 5" and bo.updates == ["DEL post/tom"]
+    expect bo.ask("ASSIGN tom") == "OK 5" and bo.updates == ["DEL post/tom", "DEL vacant/tom"]
+  })
+}
+
+test "organizers see a post as vacant until its marshal is back, or it's cleared" {
+  with_server(() => {
+    just_tom = "MARSHALS=tom:secret-token-of-tom"
+    ann = marathon_after(["ASSIGN mia mill school", "ASSIGN tom bridge"])
+    tom = sign_in("tom")
+    start([just_tom])
+    var bo = sign_in("bo")
+    expect bo.rows.swap_remove("vacant/mia") == "mill school"
+    expect bo.revision == 4 and bo.rows == ann.rows
+    expect sign_in("tom", "tom again").rows == tom.rows
+
+    start(["{just_tom},mia:secret-token-of-mia"])
+    expect sign_in("ann", "ann again").rows == ann.rows
+    expect sign_in("mia").rows.get("post/mia") == "mill school"
+
+    start([just_tom])
+    bo = sign_in("bo", "bo again")
+    expect bo.ask("ASSIGN mia") == "OK 5"
+    expect bo.updates == ["DEL post/mia", "DEL junction/school", "DEL vacant/mia"]
   })
 }
 
