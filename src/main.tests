@@ -7,7 +7,7 @@ import server/scenarios {
   send_sigterm, close, kill,
 }
 import ./client { Client, sign_in }
-import ./model { Marshal, Model, Step, Unit }
+import ./model { Marshal, Model, Node, Small, Step, Unit }
 import ./seaford { add_turnaround, draw_loop }
 
 with scenarios
@@ -495,6 +495,36 @@ test "organizers see a post as vacant until its marshal is back, or it's cleared
     bo = sign_in("bo", "bo again")
     expect bo.ask("ASSIGN mia") == "OK 5"
     expect bo.updates == ["DEL post/mia", "DEL junction/school", "DEL vacant/mia"]
+  })
+}
+
+test "every mirror agrees with the model, as marshals are posted, leave and come back" (
+  rounds: [(Marshal, [Node; 3], Small, [Bool; 2]); 4],
+) {
+  set_time_limit(120s)
+  var expected = Model { unit: 100 }
+  scenarios.run(main, settings: settings, files: [("seaford.map", expected.map())], () => {
+    start(["ORGANIZERS=ann:secret-token-of-ann,mia:secret-token-of-a-namesake"])
+    var ann = sign_in("ann")
+    for step in model.opening {
+      expect ann.ask(expected.take_step(step).0).starts_with("OK ")
+    }
+
+    for i, (marshal, junctions, count, is_listed) in rounds {
+      (command, is_allowed) = expected.take_step(:assign(marshal, junctions, count))
+      expect ann.ask(command).starts_with(if is_allowed { "OK " } else { "ERR missing" })
+      expected.expect_rows(ann.rows)
+
+      expected.on_staff = Marshal.all.filter(name => is_listed[Int(name)])
+      entries = expected.on_staff.map(name => "{name}:secret-token-of-{name}")
+      start(["MARSHALS={entries.join(",")}"])
+      ann = sign_in("ann", "ann {i}")
+      expect ann.revision == expected.revision
+      expected.expect_rows(ann.rows)
+      for name in expected.on_staff {
+        expected.expect_rows(sign_in("{name}", "{name} {i}").rows, name)
+      }
+    }
   })
 }
 

@@ -56,6 +56,7 @@ pub data Model {
   before_edit: Drawing = Drawing {},  // Its route is empty if there's nothing to undo.
   stations: Map<Station, Place> = Map(),
   posts: Map<Marshal, List<Node>> = Map(),
+  on_staff: List<Marshal> = [:mia, :tom],
   bars: Set<(Node, Node)> = Set(),  // Each is here both ways round.
   needs: Map<Station, Wish> = Map(),
   start: Int = 32_400,
@@ -151,8 +152,10 @@ fn Model.carry_out(edit self, step: Step) -> (Text, Bool) {
     :remove(station) => ("REMOVE {station}", @stations.swap_remove(station) is not none)
     :assign(marshal, nodes, count) => {
       junctions = nodes[..3 - count % 4]
-      @posts[marshal] = Set.of(junctions).keys()
-      ("ASSIGN {marshal} {spaced(junctions)}", true)
+      ends_post = junctions.is_empty() and @posts.get(marshal)?.is_empty() == false
+      is_allowed = @on_staff.has(marshal) or ends_post
+      if is_allowed { @posts[marshal] = Set.of(junctions).keys() }
+      ("ASSIGN {marshal} {spaced(junctions)}", is_allowed)
     }
     :set_start(pick) => {
       @start = Int(pick) % 1440 * 60
@@ -511,6 +514,11 @@ fn Model.organizer_rows(self, diary: Diary) -> Map<Text, Text> {
 
   for marshal in Marshal.all {
     for key, value in @marshal_rows(diary, marshal) { rows[key] = value }
+
+    post = @posts.get(marshal) else []
+    if not post.is_empty() and not @on_staff.has(marshal) {
+      rows["vacant/{marshal}"] = spaced(post)
+    }
   }
 
   rows
