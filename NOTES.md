@@ -16,6 +16,7 @@
 10. An accepted `UNDO` brings back exactly the route and turnaround from before the latest edit that changed either, and changes nothing else that organizers have set.
 11. Nobody undoes an edit that they haven't seen.
 12. An entry of name and token that's accepted is refused when it's written the other way round.
+13. Organizers see a post as vacant exactly when its marshal isn't in `MARSHALS`.
 
 ## Other rules
 - Planners, traffic staff and volunteer leads are all organizers, with equal rights.

@@ -95,6 +95,7 @@ The course is a table of rows. An update is some `SET key value` and `DEL key` l
 | `street/A/B` | Closing times, and the street's name | Organizers |
 | `junction/NAME` | Closing times, or `open` for a marshal's junction that's off the course | Organizers, and its marshals |
 | `post/MARSHAL` | That marshal's junctions | Organizers, and that marshal |
+| `vacant/MARSHAL` | The same as `post/MARSHAL`, while that marshal isn't in `MARSHALS`. It goes when the post is cleared, or after a restart with them back | Organizers |
 | `barred/A/B` | `on-course` if runners use that street, or else `off-course` | Organizers |
 | `need/NAME` | The place's key, the need's times, and then `clear`, or `clash` and each overlap with a closing | Organizers, and the marshals of a need's junction |
 | `starts` | While there's any need, the minutes for which `START` would leave them all clear, as in `08:51..09:03,10:45..10:45`, or `none` | Organizers |
@@ -126,8 +127,9 @@ The rules below share these gaps, which are only tested:
 
 **Closings**
 - The organizers' rows close each street and junction for every pass, with both margins to spare for a runner at any steady pace from the fastest to the slowest. Closing for no longer than that, and closing nothing else, are only tested.
-- A marshal's rows have the organizers' closing times for each of their own junctions, and for no other place. A marshal with no post has none, and the rows that everyone gets have no closing, post, bar, need or `starts`. That doesn't make closing times secret, since anyone can work them out from the `corner` and `margins` rows.
-- Other marshals' posts make no difference to a marshal's rows. The revision still shows that something changed.
+- A marshal's rows have the organizers' closing times for each of their own junctions, and for no other place. A marshal with no post has none, and the rows that everyone gets have no closing, post, vacancy, bar, need or `starts`. That doesn't make closing times secret, since anyone can work them out from the `corner` and `margins` rows.
+- Other marshals' posts, held or vacant, make no difference to a marshal's rows. The revision still shows that something changed.
+- Organizers have a `vacant` row, with the post's junctions, for exactly the posts whose marshal isn't among the marshals' names. No marshal gets one. That those are the names in `MARSHALS` is only tested.
 
 **Bars and needs**
 - No command adds a barred street to the route, or another pass along one that it has. That rests on a check of each street as it's drawn, and on refusing an `UNDO` that would. Runners take no barred street on the spur. The `barred` rows are only tested.
@@ -159,4 +161,4 @@ That a saved change is the next revision, and that a change to the route makes e
 ### What's only tested
 Everything else, including reading commands and maps, edits at the same moment, and surviving crashes and disk faults.
 
-Random commands of every kind are compared, row for row, with a plain model of a runner. That's done on the rows themselves, and on the mirrors of an organizer and two marshals through new connections and power failures. Walks through random towns with bars are compared with a table of their shortest ways, and `starts` with a `START` at every minute of the day. test/run.stet runs the built server with 200 marshals, the largest course, 2,000 bars and 200 needs, and kills it. It undoes an edit before the kill, and another after.
+Random commands of every kind are compared, row for row, with a plain model of a runner. That's done on the rows themselves, and on the mirrors of an organizer and two marshals through new connections, power failures and changes of staff. Walks through random towns with bars are compared with a table of their shortest ways, and `starts` with a `START` at every minute of the day. test/run.stet runs the built server with 200 marshals, the largest course, 2,000 bars and 200 needs, and kills it. It undoes an edit before the kill, and another after.

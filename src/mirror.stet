@@ -4,7 +4,7 @@ import server/listener
 import ./plan { database }
 import ./rows
 import ./sheet { Sheet }
-import ./staff { Member }
+import ./staff { Member, Staff }
 
 // Connections share the latest sheet, and the latest update to its common rows, so that a change
 // isn't worked out or held in memory once for each of them.
@@ -21,11 +21,12 @@ fn SheetCache.put_update(edit self, take update: Frozen<Update>) { @update = upd
 // It comes before every revision.
 fn blank_sheet() -> Frozen<Sheet> { Frozen.of(Sheet { revision: -1 }) }
 
-fn latest_sheet() -> Frozen<Sheet> {
+// The staff doesn't change while the server runs, so a revision has just one sheet.
+fn latest_sheet(team: Staff) -> Frozen<Sheet> {
   saved = database.state()
   cached = Sheets.get_sheet()
   if cached.revision == saved.revision { return cached }
-  latest = Frozen.of(sheet.of(saved))
+  latest = Frozen.of(sheet.of(saved, team.marshal_names))
   Sheets.put_sheet(latest)
   latest
 }
@@ -42,14 +43,16 @@ fn common_update(before: Sheet, after: Sheet) -> Frozen<Update> {
   update
 }
 
-pub type Mirror { member: Member, sent: Frozen<Sheet> }
+pub type Mirror { member: Member, team: read Staff, sent: Frozen<Sheet> }
 
-pub fn Mirror.new(take member: Member) -> Mirror { Mirror { member, sent: blank_sheet() } }
+pub fn Mirror.new(take member: Member, team: Staff) -> Mirror {
+  Mirror { member, team, sent: blank_sheet() }
+}
 
 pub fn Mirror.revision(self) -> Int { @sent.revision }
 
 pub fn Mirror.catch_up(edit self, edit connection: listener.Connection) {
-  latest = latest_sheet()
+  latest = latest_sheet(@team)
   if latest.revision == @sent.revision { return }
   common = common_update(@sent, latest)
   own = rows.lines(rows.difference(@sent.rows_for(@member), latest.rows_for(@member)))

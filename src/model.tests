@@ -576,7 +576,7 @@ fn expect_agreement(unit: Unit, steps: [Step]) {
     (command, is_allowed) = model.take_step(step)
     was_accepted = (planned.apply(protocol.parse(command), town) > 0) catch _ { false }
     expect was_accepted == is_allowed
-    expect_same(sheet.of(planned), model)
+    expect_same(sheet.of(planned, Set.of(model.on_staff.map(name => "{name}"))), model)
   }
 }
 

@@ -54,7 +54,8 @@ pub fn Sheet.needs_for(self, member: Member) -> SharedRows {
   shown
 }
 
-pub fn of(plan: Plan) -> Sheet {
+// `marshals` has the names of those who can sign in as one.
+pub fn of(plan: Plan, marshals: Set<Text>) -> Sheet {
   claim result.revision == plan.revision
 
   // **The rows show the course that was laid out,** with its cone, length, corners and markers.
@@ -87,6 +88,9 @@ pub fn of(plan: Plan) -> Sheet {
 
   claim is_public(result.common)
 
+  // **Organizers see a post as vacant exactly when its marshal can't sign in.**
+  claim shows_vacancies(result.for_organizers, plan.posts, marshals)
+
   // Each need's row, and `starts`, are written from the same closings as the organizers' rows.
   spec shown_times = closings.of(laid_out(plan.route, plan.bars), plan.schedule)
   claim shows_needs(result.needs, plan.needs, shown_times)
@@ -105,10 +109,17 @@ pub fn of(plan: Plan) -> Sheet {
   times = closings.of(laid, plan.schedule)
   closed = closing_rows(laid, times)
   for_marshals = marshal_rows(plan.posts, closed)
+  for_organizers = with_planning_rows(with_posts(closed, for_marshals), plan, marshals, times)
+  prove every junction: Junction {
+    (for_organizers.get("junction/{junction}") else "open")
+      == (shown_closings.get("junction/{junction}") else "open")
+  }
+
+  prove every _, own in for_marshals { has_times_of(own, for_organizers) }
   Sheet {
     revision: plan.revision,
     common: common_rows(plan.schedule, plan.route, laid, plan.stations),
-    for_organizers: with_bars_and_starts(with_posts(closed, for_marshals), plan, times),
+    for_organizers,
     for_marshals,
     needs: need_rows(plan.needs, times),
   }
@@ -118,25 +129,31 @@ fn laid_out(route: Route?, bars: Bars) -> Course? {
   route.map(drawn => course.lay_out(drawn, bars))
 }
 
-// Other marshals' posts make no difference to a marshal's rows, so no count or value gives one
-// away.
-pub proof fn other_posts_are_hidden(one: Plan, other: Plan, member: Member) {
+// Other marshals' posts, held or vacant, make no difference to a marshal's rows, so no count or
+// value gives one away.
+pub proof fn other_posts_are_hidden(
+  one: Plan,
+  marshals: Set<Text>,
+  other: Plan,
+  other_marshals: Set<Text>,
+  member: Member,
+) {
   require member.role is :marshal
   require one.schedule == other.schedule and identical(one.route, other.route)
   require identical(one.stations, other.stations) and identical(one.bars, other.bars)
   require post_of(one.posts, member.name) == post_of(other.posts, member.name)
 
-  claim if of(one) returns first and of(other) returns second {
+  claim if of(one, marshals) returns first and of(other, other_marshals) returns second {
     identical(first.common, second.common) and first.rows_for(member) == second.rows_for(member)
   }
 
   claim if identical(one.needs, other.needs)
-      and of(one) returns first
-      and of(other) returns second {
+      and of(one, marshals) returns first
+      and of(other, other_marshals) returns second {
     first.needs_for(member) == second.needs_for(member)
   }
 
-  if of(one) returns first and of(other) returns second {
+  if of(one, marshals) returns first and of(other, other_marshals) returns second {
     spec (own, same) = (first.rows_for(member), second.rows_for(member))
     prove identical(laid_out(one.route, one.bars), laid_out(other.route, other.bars))
     spec laid = laid_out(one.route, one.bars)
@@ -187,6 +204,7 @@ spec fn is_public(common: Rows) -> Bool {
   every key, _ in common {
     not (key.starts_with("junction/") or key.starts_with("street/") or key.starts_with("post/"))
       and not (key.starts_with("barred/") or key.starts_with("need/") or key == "starts")
+      and not key.starts_with("vacant/")
   }
 }
 
@@ -289,6 +307,7 @@ spec fn shows_closing(shown: Rows, place: Place, windows: List<Window>) -> Bool 
 
 fn closing_rows(laid: Course?, times: Closings) -> Rows {
   claim if laid is not none { shows_closings(result, times) }
+  claim has_no_vacancies(result)
 
   var closed = Rows()
   run = laid else return closed
@@ -391,6 +410,10 @@ fn with_posts(take closed: Rows, for_marshals: Map<Text, Rows>) -> Rows {
   proved require every _, own in for_marshals { has_times_of(own, closed) }
   claim every key, value in old closed { result.get(key) == value }
   claim has_times_of(result, old closed)
+  claim if has_no_vacancies(old closed)
+      and (every _, own in for_marshals { has_no_vacancies(own) }) {
+    has_no_vacancies(result)
+  }
 
   for _, own in for_marshals {
     for key, value in own {
@@ -403,19 +426,55 @@ fn with_posts(take closed: Rows, for_marshals: Map<Text, Rows>) -> Rows {
 
 fn junction_key(junction: Junction) -> Text { "junction/{junction}" }
 
-// ## Bars and needs
+// ## Vacancies, bars and needs
 
-fn with_bars_and_starts(take shown: Rows, plan: Plan, times: Closings) -> Rows {
+fn with_planning_rows(take shown: Rows, plan: Plan, marshals: Set<Text>, times: Closings) -> Rows {
+  proved require has_no_vacancies(shown)
   claim every junction: Junction {
     result.get("junction/{junction}") == (old shown).get("junction/{junction}")
   }
 
   claim if shows_closings(old shown, times) { shows_closings(result, times) }
   claim shows_starts(result, plan, times)
+  claim shows_vacancies(result, plan.posts, marshals)
 
+  add_vacancies(edit shown, plan.posts, marshals)
   add_bars(edit shown, plan.bars, times)
   add_starts(edit shown, plan, times)
   shown
+}
+
+spec fn has_no_vacancies(shown: Rows) -> Bool {
+  every key, _ in shown { not key.starts_with("vacant/") }
+}
+
+spec fn shows_vacancies(shown: Rows, posts: store.Table<Name, Post>, marshals: Set<Text>) -> Bool {
+  every name: Name {
+    if posts.row(name) is some(post) and not marshals.has(name) {
+      shown.get("vacant/{name}") == post_text(post)
+    } else {
+      not shown.has("vacant/{name}")
+    }
+  }
+}
+
+fn add_vacancies(edit shown: Rows, posts: store.Table<Name, Post>, marshals: Set<Text>) {
+  proved require has_no_vacancies(shown)
+  claim shows_vacancies(shown, posts, marshals)
+  claim differ_only_under("vacant/", old shown, shown)
+
+  all = posts.all().to_list()
+  for at, (marshal, post) in all {
+    invariant every i in 0..at {
+      marshals.has(all[i].0) or shown.get("vacant/{all[i].0}") == post_text(all[i].1)
+    }
+
+    invariant every name: Name {
+      if shown.has("vacant/{name}") { posts.row(name) is not none and not marshals.has(name) }
+    }
+
+    if not marshals.has(marshal) { shown["vacant/{marshal}"] = post_text(post) }
+  }
 }
 
 fn add_bars(edit shown: Rows, bars: Bars, times: Closings) {
@@ -449,8 +508,13 @@ spec fn shows_needs(
 }
 
 // **Organizers get every need, and a marshal just those at their own junctions.**
-pub proof fn needs_go_to_their_marshals(plan: Plan, member: Member, name: Name) {
-  claim if plan.needs.row(name) is some(need) and of(plan) returns shown {
+pub proof fn needs_go_to_their_marshals(
+  plan: Plan,
+  marshals: Set<Text>,
+  member: Member,
+  name: Name,
+) {
+  claim if plan.needs.row(name) is some(need) and of(plan, marshals) returns shown {
     shown.needs_for(member).has("need/{name}")
       == (member.role is :organizer
         or (need.place is :junction(junction)
@@ -459,7 +523,7 @@ pub proof fn needs_go_to_their_marshals(plan: Plan, member: Member, name: Name) 
   }
 
   need = plan.needs.row(name) else return
-  if of(plan) returns shown {
+  if of(plan, marshals) returns shown {
     has_just_own_places(
       shown.rows_for(member),
       member.name,

@@ -2,7 +2,7 @@ import ./city
 import ./protocol
 import ./seaford { add_turnaround, draw_loop }
 
-fn sheet_after(commands: [Str]) -> Sheet { of(seaford.plan_after(commands)) }
+fn sheet_after(commands: [Str]) -> Sheet { of(seaford.plan_after(commands), Set()) }
 
 test "a route is shown with its shortfall, and when runners pass each corner" {
   common = sheet_after([draw_loop]).common
@@ -185,12 +185,12 @@ test "a minute is in `starts` just if START with that minute leaves every need c
     "NEED bus 9:30 10:30 plaza market",
     "NEED vans 23:50 23:59 plaza",
   ])
-  starts = of(planned).for_organizers.get("starts") else panic("there are needs")
+  starts = of(planned, Set()).for_organizers.get("starts") else panic("there are needs")
   ranges = if starts == "none" { [] } else { starts.split(',').list() }
   for minute in 0..1440 {
     time = minute_text(minute)
     _ = planned.apply(protocol.parse("START {time}"), town)
-    shown = of(planned)
+    shown = of(planned, Set())
     expect shown.for_organizers.get("starts") == starts
     expect shown.needs.all((_, row) => row.value.ends_with(" clear"))
       == ranges.any(range => range[..5] <= time <= range[7..])

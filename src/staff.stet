@@ -13,7 +13,12 @@ const min_token_size = 16
 // Course planners, traffic staff and volunteer leads are all organizers. A marshal only reads.
 pub type Role = organizer | marshal
 pub data Member { name: Text, role: Role }
-pub type Staff { organizers: config.Tokens, marshals: config.Tokens }
+
+pub type Staff {
+  organizers: config.Tokens,
+  marshals: config.Tokens,
+  pub readonly marshal_names: Set<Text>,
+}
 
 pub fn from_env() -> Staff {
   organizers = read_tokens("ORGANIZERS")
@@ -22,7 +27,7 @@ pub fn from_env() -> Staff {
     fail config.exit_error(2, "an organizer and a marshal have the same token")
   }
 
-  Staff { organizers, marshals }
+  Staff { organizers, marshals, marshal_names: Set.of(marshals.names()) }
 }
 
 // `config.Tokens` only keeps hashes, so the tokens are measured in the variable's own text.
@@ -83,7 +88,7 @@ pub proof fn entries_read_one_way(name: names.Name, token: Str, entry: Str, reve
   }
 }
 
-pub fn Staff.has_marshal(self, name: Str) -> Bool { @marshals.has(name) }
+pub fn Staff.has_marshal(self, name: Str) -> Bool { @marshal_names.has(name) }
 
 // Both lists are searched in one try, so that a marshal's token doesn't count as a wrong guess.
 pub fn Staff.sign_in(self, socket: net.Conn, token: Str) -> Member {

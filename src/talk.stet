@@ -47,7 +47,7 @@ pub fn handle_connection(edit connection: listener.Connection, setup: Setup) {
 
 fn serve_member(edit connection: listener.Connection, member: Member, setup: Setup) {
   connection.idle_timeout = forever  // A member may only listen. TCP keepalive drops a dead one.
-  var view = Mirror(member)
+  var view = Mirror(member, setup.team)
   view.catch_up(edit connection)
   connection.send("OK {member.name} {member.role}\n")
   loop {
