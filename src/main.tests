@@ -1061,6 +1061,48 @@ test "the server doesn't start with a map that would break the route, the spur o
   })
 }
 
+// Returns why the server won't start on this map.
+fn misfit_with(map: Str) -> Text {
+  write_file("seaford.map", map)
+  result = run_command("--listen 127.0.0.1:8090 --map seaford.map")
+  expect result.exit_code == 2
+  reason = result.stderr.cut_text("doesn't fit the map: ").1 else panic("no reason was given")
+  reason.trim().trim_chars("\"")
+}
+
+fn map_without(street_names: [Str]) -> Text {
+  map = seaford.map.utf8_lossy()
+  map.lines().filter(line => not street_names.any(name => line.ends_with(name))).join("\n")
+}
+
+test "a map that's refused for a pin names the station" {
+  with_server(() => {
+    _ = marathon_after(["PIN water abbey farm 2000"])
+    send_sigterm()
+    expect misfit_with(map_without(["Farm Track"]))
+      == "for the station water, no street joins abbey and farm"
+    expect misfit_with(seaford.map.utf8_lossy().replace("5000", "1500"))
+      == "for the station water, the street from abbey to farm is too short for its pin at 2000 m"
+
+    write_file("seaford.map", seaford.map)
+    start([])
+    var bo = sign_in("bo")
+    expect bo.ask("PIN tea abbey pier 100") == "ERR map no street joins abbey and pier"
+  })
+}
+
+test "a refused map names the route, the turnaround or the need that doesn't fit" {
+  with_server(() => {
+    _ = marathon_after(["NEED hay 9:00 10:00 farm"])
+    send_sigterm()
+    expect misfit_with(map_without(["River Road"]))
+      == "for the route, no street joins mill and bridge"
+    expect misfit_with(map_without(["The Causeway"]))
+      == "for the turnaround, no street joins pier and lighthouse"
+    expect misfit_with(map_without(["Farm Track", "Moor Road"])) == "hay needs farm, which has gone"
+  })
+}
+
 test "the server doesn't start with a map that has lost a marshal's junction" {
   with_server(() => {
     _ = plan_marathon()
