@@ -1103,6 +1103,31 @@ test "a refused map names the route, the turnaround or the need that doesn't fit
   })
 }
 
+test "however a map doesn't fit, the reason begins with what has to move" {
+  with_server(() => {
+    street = each("a b", "b a")
+    laps = " {street}".repeat(6)
+    (gone, shorter, longer) = ("", "a b 10 Lane", "a b 100000 Lane")
+    (command, line, user) = each(
+      ("ROUTE 1 {street}", gone, "for the route,"),
+      ("ROUTE 1{laps}", longer, "for the route,"),
+      ("TURNAROUND 1 a {street}", gone, "for the turnaround,"),
+      ("TURNAROUND 1 a{laps}", longer, "for the turnaround,"),
+      ("PIN gel {street} 20", gone, "for the station gel,"),
+      ("PIN gel {street} 20", shorter, "for the station gel,"),
+      ("ASSIGN mia {street}", gone, "mia is posted"),
+      ("BAR {street}", gone, "the barred street"),
+      ("NEED hay 9:00 10:00 {street}", gone, "hay needs"),
+    )
+    write_file("seaford.map", "x a 500 Main\na b 500 Lane")
+    start([])
+    var ann = sign_in("ann")
+    expect ann.ask("ROUTE 0 x a") == "OK 1" and ann.ask(command) == "OK 2"
+    send_sigterm()
+    expect misfit_with("x a 500 Main\n{line}").starts_with(user)
+  })
+}
+
 test "the server doesn't start with a map that has lost a marshal's junction" {
   with_server(() => {
     _ = plan_marathon()
