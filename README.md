@@ -41,7 +41,7 @@ Each line of the map file is a street: two junctions, its length in whole meters
 
 Write each length without a space. One of 100 or less that's followed by a word of exactly three digits, as in `mill bridge 4 100 River Road`, stops the server like any other bad line. So a short street called `124 Street` can be written `124th Street`.
 
-To change the map, edit it and restart. The course takes on the new lengths. If a street that the route, the turnaround or a pin uses has gone, or is now too short for its pin, or if a marshal's junction, a barred street or a need's place has gone, the server says which and doesn't start. So move off it first, on the old map.
+To change the map, edit it and restart. The course takes on the new lengths. If a street that the route, the turnaround or a pin uses has gone, or is now too short for its pin, or if a marshal's junction, a barred street or a need's place has gone, the server doesn't start. It names the place and what uses it, as in `for the station water, no street joins abbey and farm`. So move that first, on the old map.
 
 A new map isn't an edit, and what `UNDO` brings back takes on its lengths and names. If one of those streets has gone, the server still starts, and `UNDO` is `ERR map`. If that route or its spur is now over 1,000 km, it's `ERR limit`.
 

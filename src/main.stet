@@ -13,8 +13,8 @@ import server/rules
 import server/saved_state
 import ./city { City }
 import ./mirror { SheetCache, Sheets }
+import ./misfit { Misfit }
 import ./plan { database }
-import ./refusal { Refusal }
 import ./staff
 import ./talk { Setup }
 
@@ -47,7 +47,7 @@ fn fit_plan_to_map(town: City) {
   }) catch e {
     match e {
       NothingToSave(_) => {}
-      Refusal(reason) => {
+      Misfit(reason) => {
         fail config.exit_error(2, "the saved course doesn't fit the map: {reason.explain()}")
       }
       error.Error(failure) => fail failure

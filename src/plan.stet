@@ -2,6 +2,7 @@
 import server/saved_state
 import server/store
 import ./city { City }
+import ./misfit { Misfit, RouteMisfit }
 import ./names { Name }
 import ./needs { Need }
 import ./refusal { Refusal }
@@ -310,7 +311,8 @@ fn Plan.edited_route(self, how: RouteEdit, town: City) -> Route {
     }
     :remove_turnaround => Route(@drawn_route().walk)
     :undo => {
-      restored = remeasured_route(@step_back else fail Refusal.nothing_to_undo, town)
+      earlier = @step_back else fail Refusal.nothing_to_undo
+      restored = remeasured_route(earlier, town) catch unfit { fail unfit.reason }
 
       // Older data may have a step back from an edit that changed nothing.
       if restored == @route { fail Refusal.nothing_to_undo }
@@ -421,7 +423,7 @@ fn Plan.drop_need(edit self, name: Name) {
 // Takes each street's length and name from the map, which may have been edited since the plan was
 // saved. Returns whether that made a new revision, and fails if a street or a junction that's in
 // use has gone.
-pub fn Plan.remeasure(edit self, town: City) -> Bool {
+pub fn Plan.remeasure(edit self, town: City) -> Bool fails Misfit {
   // **The route and its spur** keep their junctions, and take on this map's lengths and names.
   claim if succeeds {
     match (old @route, @route) {
@@ -455,7 +457,10 @@ pub fn Plan.remeasure(edit self, town: City) -> Bool {
   }
 
   var has_changed = false
-  measured = @route.map(drawn => remeasured_route(drawn, town))
+  measured = @route.map(drawn => remeasured_route(drawn, town)) catch unfit {
+    fail Misfit.route(unfit)
+  }
+
   if measured != @route {
     @route = measured
     @route_changed_in = @revision + 1
@@ -474,7 +479,7 @@ pub fn Plan.remeasure(edit self, town: City) -> Bool {
     }
 
     :pinned(spot) = station else continue
-    same_place = town.remeasure_spot(spot)
+    same_place = town.remeasure_spot(spot) catch reason { fail Misfit.station(name, reason) }
     if same_place != spot {
       @stations.put(name, :pinned(same_place))
       has_changed = true
@@ -493,7 +498,7 @@ fn check_posts(posts: store.Table<Name, Post>, town: City) {
 
   for (marshal, post) in posts.all().to_list() {
     if post.junctions.first_where(junction => not town.has_junction(junction)) is some(gone) {
-      fail Refusal.post_off_map(marshal, gone)
+      fail Misfit.post(marshal, gone)
     }
   }
 }
@@ -502,7 +507,7 @@ fn check_bars(bars: Bars, town: City) {
   claim succeeds == bars_are_on(town, bars)
 
   for (ends, _) in bars.all().to_list() {
-    if not town.has_place(:street(ends)) { fail Refusal.bar_off_map(ends.0, ends.1) }
+    if not town.has_place(:street(ends)) { fail Misfit.bar(ends.0, ends.1) }
   }
 }
 
@@ -510,7 +515,7 @@ fn check_needs(needed: store.Table<Name, Need>, town: City) {
   claim succeeds == needs_are_on(town, needed)
 
   for (name, need) in needed.all().to_list() {
-    if not town.has_place(need.place) { fail Refusal.need_off_map(name, need.place.describe()) }
+    if not town.has_place(need.place) { fail Misfit.need(name, need.place) }
   }
 }
 
@@ -533,7 +538,12 @@ spec fn keeps_place(town: City, earlier: Station?, measured: Station?) -> Bool {
 fn remeasured_route(drawn: Route, town: City) -> Route {
   claim if succeeds { measures_route(town, drawn, result) }
 
-  measured = Route(town.remeasure(drawn.walk))
+  measured = Route(town.remeasure(drawn.walk)) catch reason {
+    fail RouteMisfit { part: :route, reason }
+  }
+
   turn = drawn.turnaround else return measured
-  measured.with_turnaround(turn.stop, town.remeasure(turn.spur))
+  measured.with_turnaround(turn.stop, town.remeasure(turn.spur)) catch reason {
+    fail RouteMisfit { part: :turnaround, reason }
+  }
 }

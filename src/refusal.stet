@@ -21,9 +21,6 @@ pub type Refusal =
   | no_street(from: Text, to: Text)
   | past_street_end(from: Text, to: Text, meters: Int)
   | too_short_for_pin(from: Text, to: Text, offset: Int)
-  | post_off_map(marshal: Text, junction: Text)
-  | bar_off_map(from: Text, to: Text)
-  | need_off_map(name: Text, place: Text)
   | restores_bar(from: Text, to: Text)
   | no_station(Text)
   | no_marshal(Text)
@@ -58,9 +55,6 @@ pub fn Refusal.explain(self) -> Text {
     :past_street_end(from, to, meters) => "map that's past the {meters} m from {from} to {to}"
     :too_short_for_pin(from, to, offset) =>
       "map the street from {from} to {to} is too short for its pin at {offset} m"
-    :post_off_map(marshal, junction) => "map {marshal} is posted at {junction}, which has gone"
-    :bar_off_map(from, to) => "map the barred street between {from} and {to} has gone"
-    :need_off_map(name, place) => "map {name} needs {place}, which has gone"
     :restores_bar(from, to) =>
       "map that would bring back the barred street between {from} and {to}, so unbar it first"
     :no_station(name) => "missing there's no station called {name}"
@@ -69,4 +63,8 @@ pub fn Refusal.explain(self) -> Text {
     :no_need(name) => "missing there's no need called {name}"
     :nothing_to_undo => "missing there's no edit to undo"
   }
+}
+
+pub fn Refusal.sentence(self) -> Text {
+  @explain().cut(' ').1 else panic("a sentence follows the word")
 }
