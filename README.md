@@ -6,7 +6,7 @@ A TCP server where organizers plan one marathon's course together. When someone 
     export ORGANIZERS=ann:secret-token-of-ann MARSHALS=mia:secret-token-of-mia
     tmp/main --listen 127.0.0.1:9000 --map maps/seaford.map --data data
 
-Both variables are lists of `name:token` with commas between. Each token must have at least 16 bytes, and be longer than its name, or the server exits with status 2 before it listens. Make each real token from 16 random bytes, as `openssl rand -hex 16` does, or from more if its name has 32 characters or more.
+Both variables are lists of `name:token` with commas between. Each token must have at least 16 bytes, and be longer than its name, or the server exits with status 2 before it listens. Make each real token from 16 random bytes, as `openssl rand -hex 16` does, or from more if its name has 32 characters or more. A token with a colon is refused if its entry would also pass as `token:name`.
 
 The connection isn't encrypted, so keep it to a trusted network or a tunnel. A limit of 1,024 open files has room for about 700 connections, so raise `ulimit -n` for more.
 
@@ -161,4 +161,4 @@ That a saved change is the next revision, and that a change to the route makes e
 ### What's only tested
 Everything else, including reading commands and maps, edits at the same moment, and surviving crashes and disk faults.
 
-Random commands of every kind are compared, row for row, with a plain model of a runner. That's done on the rows themselves, and on the mirrors of an organizer and two marshals through new connections, power failures and changes of staff. Walks through random towns with bars are compared with a table of their shortest ways, and `starts` with a `START` at every minute of the day. test/run.stet runs the built server with 200 marshals, the largest course, 2,000 bars and 200 needs, and kills it. It undoes an edit before the kill, and another after.
+Random commands of every kind are compared, row for row, with a plain model of a runner. That's done on the rows themselves, and on the mirrors of an organizer and two marshals through new connections and power failures. Random posts are compared with it as marshals leave and come back. Walks through random towns with bars are compared with a table of their shortest ways, and `starts` with a `START` at every minute of the day. test/run.stet runs the built server with 200 marshals, the largest course, 2,000 bars and 200 needs, and kills it. It undoes an edit before the kill, and another after.

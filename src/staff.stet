@@ -90,7 +90,7 @@ pub proof fn entries_read_one_way(name: names.Name, token: Str, entry: Str, reve
 
 pub fn Staff.has_marshal(self, name: Str) -> Bool { @marshal_names.has(name) }
 
-// Both lists are searched in one try, so that a marshal's token doesn't count as a wrong guess.
+// Both lists are searched in one try, so that a wrong guess only counts once.
 pub fn Staff.sign_in(self, socket: net.Conn, token: Str) -> Member {
   origin = auth_throttle.from_conn(socket).unless_long_token_text(token)
   match auth_throttle.attempt(origin, () => @owner_of(token)) {
