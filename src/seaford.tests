@@ -12,6 +12,9 @@ pub const draw_loop =
 // The spur is 3,000 m.
 pub const add_turnaround = "TURNAROUND 1 harbor lighthouse"
 
+// It adds 850 m, and goes by School Lane and Orchard Way in place of River Road.
+pub const detour = "REROUTE 2 mill school bridge"
+
 pub fn plan_after(commands: [Str]) -> Plan {
   town = city.parse(map.utf8_lossy())
   var planned = Plan()

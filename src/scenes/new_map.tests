@@ -1,0 +1,302 @@
+// Restarting with a map that has been edited since the plan was saved.
+import server/scenarios { checkpoint, kill, run_command, send_sigterm, start, write_file }
+import ../seaford { detour }
+import ./client { sign_in }
+import ./stage { marathon_after, plan_marathon, with_server }
+
+with scenarios
+
+fn edit_map(from: Str, to: Str) {
+  write_file("seaford.map", seaford.map.utf8_lossy().replace(from, to))
+}
+
+test "a space in a length stops the server, and leaves the street's closing as it was" {
+  with_server(() => {
+    _ = marathon_after([])
+    send_sigterm()
+    since = checkpoint()
+    edit_map("4100", "4 100")
+    start([])
+    expect since.exit_codes() == [1] and since.was_logged("line 6 ")
+    expect since.was_logged("write the length without a space")
+
+    write_file("seaford.map", seaford.map)
+    start([])
+    bo = sign_in("bo")
+    expect bo.revision == 2 and bo.rows.get("street/bridge/mill") == "08:59:10..10:31:54 River Road"
+  })
+}
+
+test "a street that's remeasured moves the cone, but not a pinned station" {
+  with_server(() => {
+    var ann = plan_marathon()
+    expect ann.ask("PIN water bridge mill 100") == "OK 5"
+    edit_map("4100", "4111")
+    start([])
+
+    bo = sign_in("bo")
+    expect bo.revision == 6 and bo.rows.get("length") == "42195 exact"
+    expect bo.rows.get("cone") == "pier lighthouse 792"
+    expect bo.rows.get("station/water") == "pinned bridge mill 100 at 9011"
+  })
+}
+
+test "a station that's pinned at a street's far junction stays there on a new map" {
+  with_server(() => {
+    var ann = plan_marathon()
+    expect ann.ask("PIN water school mill 2300") == "OK 5"
+    meters = each("2310", "2290")
+    edit_map("2300", meters)
+    start([])
+    expect sign_in("bo").rows.get("station/water") == "pinned school mill {meters} at 5000"
+  })
+}
+
+test "a spur that's remeasured moves the cone" {
+  with_server(() => {
+    _ = plan_marathon()
+    edit_map("1200  Quay Street", "1250  Fish Quay")
+    start([])
+
+    bo = sign_in("bo")
+    expect bo.revision == 5 and bo.rows.get("length") == "42195 exact"
+    expect bo.rows.get("cone") == "pier lighthouse 747.5"
+    expect bo.rows.get("street/harbor/pier")?.ends_with(" Fish Quay") == true
+  })
+}
+
+test "someone who last saw the route on the old map has to look at it again" {
+  with_server(() => {
+    _ = plan_marathon()
+    (from, to) = each(("4100", "4111"), ("1200", "1250"))  // One is on the spur.
+    edit_map(from, to)
+    start([])
+
+    var bo = sign_in("bo")
+    expect bo.ask("REROUTE 4 mill school bridge").starts_with("ERR stale")
+    expect bo.ask("REROUTE 5 mill school bridge") == "OK 6"
+  })
+}
+
+test "a new map that leaves the route alone doesn't make anyone look again" {
+  with_server(() => {
+    var ann = plan_marathon()
+    expect ann.ask("PIN water mill school 100") == "OK 5"
+    (from, to, revision) = each(("2300", "2400", 6), ("5900", "6000", 5))  // One has the pin.
+    edit_map(from, to)
+    start([])
+
+    var bo = sign_in("bo")
+    expect bo.revision == revision
+    expect bo.ask("REROUTE 2 mill school bridge") == "OK {revision + 1}"
+    expect bo.rows.get("station/water") == "pinned mill school 100 at 5100"
+  })
+}
+
+test "the server doesn't start with a map that would break the route, the spur or a pin" {
+  with_server(() => {
+    var ann = plan_marathon()
+    expect ann.ask("PIN water mill school 2000") == "OK 5"
+    send_sigterm()
+    (from, to, problem) = each(
+      ("mill     bridge", "# mill bridge", "no street joins mill and bridge"),
+      ("pier     lighthouse", "# pier lighthouse", "no street joins pier and lighthouse"),
+      ("mill     school", "# mill school", "no street joins mill and school"),
+      ("2300", "1999", "from mill to school is too short for its pin at 2000 m"),
+      ("2300", "2000", "from mill to school is too short for its pin at 2000 m"),
+    )
+    edit_map(from, to)
+    result = run_command("--listen 127.0.0.1:8090 --map seaford.map")
+    expect result.exit_code == 2 and result.stderr.contains(problem)
+
+    write_file("seaford.map", seaford.map.utf8_lossy())
+    start([])
+    bo = sign_in("bo")
+    expect bo.revision == 5 and bo.rows == ann.rows
+  })
+}
+
+// Returns why the server won't start on this map.
+fn misfit_with(map: Str) -> Text {
+  write_file("seaford.map", map)
+  result = run_command("--listen 127.0.0.1:8090 --map seaford.map")
+  expect result.exit_code == 2
+  reason = result.stderr.cut_text("doesn't fit the map: ").1 else panic("no reason was given")
+  reason.trim().trim_chars("\"")
+}
+
+fn map_without(street_names: [Str]) -> Text {
+  map = seaford.map.utf8_lossy()
+  map.lines().filter(line => not street_names.any(name => line.ends_with(name))).join("\n")
+}
+
+test "a map that's refused for a pin names the station" {
+  with_server(() => {
+    _ = marathon_after(["PIN water abbey farm 2000"])
+    send_sigterm()
+    expect misfit_with(map_without(["Farm Track"]))
+      == "for the station water, no street joins abbey and farm"
+    expect misfit_with(seaford.map.utf8_lossy().replace("5000", "1500"))
+      == "for the station water, the street from abbey to farm is too short for its pin at 2000 m"
+
+    write_file("seaford.map", seaford.map)
+    start([])
+    var bo = sign_in("bo")
+    expect bo.ask("PIN tea abbey pier 100") == "ERR map no street joins abbey and pier"
+  })
+}
+
+test "a refused map names the route, the turnaround or the need that doesn't fit" {
+  with_server(() => {
+    _ = marathon_after(["NEED hay 9:00 10:00 farm"])
+    send_sigterm()
+    expect misfit_with(map_without(["River Road"]))
+      == "for the route, no street joins mill and bridge"
+    expect misfit_with(map_without(["The Causeway"]))
+      == "for the turnaround, no street joins pier and lighthouse"
+    expect misfit_with(map_without(["Farm Track", "Moor Road"])) == "hay needs farm, which has gone"
+  })
+}
+
+test "however a map doesn't fit, the reason begins with what has to move" {
+  with_server(() => {
+    street = each("a b", "b a")
+    laps = " {street}".repeat(6)
+    (gone, shorter, longer) = ("", "a b 10 Lane", "a b 100000 Lane")
+    (command, line, user) = each(
+      ("ROUTE 1 {street}", gone, "for the route,"),
+      ("ROUTE 1{laps}", longer, "for the route,"),
+      ("TURNAROUND 1 a {street}", gone, "for the turnaround,"),
+      ("TURNAROUND 1 a{laps}", longer, "for the turnaround,"),
+      ("PIN gel {street} 20", gone, "for the station gel,"),
+      ("PIN gel {street} 20", shorter, "for the station gel,"),
+      ("ASSIGN mia {street}", gone, "mia is posted"),
+      ("BAR {street}", gone, "the barred street"),
+      ("NEED hay 9:00 10:00 {street}", gone, "hay needs"),
+    )
+    write_file("seaford.map", "x a 500 Main\na b 500 Lane")
+    start([])
+    var ann = sign_in("ann")
+    expect ann.ask("ROUTE 0 x a") == "OK 1" and ann.ask(command) == "OK 2"
+    send_sigterm()
+    expect misfit_with("x a 500 Main\n{line}").starts_with(user)
+  })
+}
+
+test "the server doesn't start with a map that has lost a marshal's junction" {
+  with_server(() => {
+    _ = plan_marathon()
+    send_sigterm()
+    edit_map("school", "academy")
+    since = checkpoint()
+    start([])
+    expect since.exit_codes() == [2] and since.was_logged("mia is posted at school")
+
+    write_file("seaford.map", seaford.map)
+    start([])
+    var bo = sign_in("bo")
+    expect bo.ask("ASSIGN mia mill") == "OK 5"
+    edit_map("school", "academy")
+    start([])
+    expect sign_in("mia").rows.get("post/mia") == "mill"
+  })
+}
+
+test "a bar survives a kill, and the server doesn't start with a map that has lost its street" {
+  with_server(() => {
+    ann = marathon_after(["BAR bridge quarry"])
+    kill()
+    start([])
+    expect sign_in("bo").rows == ann.rows
+
+    send_sigterm()
+    edit_map("bridge   quarry", "# bridge quarry")
+    result = run_command("--listen 127.0.0.1:8090 --map seaford.map")
+    expect result.exit_code == 2
+      and result.stderr.contains("barred street between bridge and quarry")
+  })
+}
+
+test "a need survives a kill, and the server doesn't start with a map that has lost its place" {
+  with_server(() => {
+    (place, problem) = each(("farm", "hay needs farm"), ("farm abbey", "between abbey and farm"))
+    ann = marathon_after(["BAR bridge quarry", "NEED hay 9:00 12:00 {place}"])
+    kill()
+    start([])
+    expect sign_in("bo").rows == ann.rows
+
+    send_sigterm()
+    edit_map("farm", "ranch")
+    result = run_command("--listen 127.0.0.1:8090 --map seaford.map")
+    expect result.exit_code == 2 and result.stderr.contains(problem)
+  })
+}
+
+test "the step back survives a kill, and takes on the new map's lengths and names" {
+  with_server(() => {
+    _ = marathon_after([detour])
+    kill()
+    edit_map("4100  River Road", "4000  Weir Road")
+    start([])
+
+    var bo = sign_in("bo")
+    expect bo.revision == 3 and bo.ask("UNDO 3") == "OK 4"
+    expect bo.rows.get("cone") == "pier lighthouse 847.5" and bo.rows.get("length") == "42195 exact"
+    expect bo.rows.get("street/bridge/mill")?.ends_with(" Weir Road") == true
+  })
+}
+
+test "a new map that changes the route isn't an edit, so an undo takes back the one before it" {
+  with_server(() => {
+    _ = marathon_after([detour])
+    edit_map("1200", "1250")
+    start([])
+
+    var bo = sign_in("bo")
+    expect bo.ask("UNDO 3").starts_with("ERR stale")
+    expect bo.ask("UNDO 4") == "OK 5" and not bo.rows.has("junction/school")
+    expect bo.rows.get("cone") == "pier lighthouse 747.5"
+
+    edit_map("1200", "1300")
+    start([])
+    var ann = sign_in("ann", "another phone")
+    expect ann.ask("UNDO 6").starts_with("ERR missing")
+  })
+}
+
+test "an undo is refused while the map lacks a street of its route or spur" {
+  with_server(() => {
+    (command, street, problem) = each(
+      (detour, "mill     bridge", "mill and bridge"),
+      ("TURNAROUND 2 OFF", "pier     lighthouse", "pier and lighthouse"),
+    )
+    var ann = marathon_after([])
+    before = ann.rows
+    expect ann.ask(command) == "OK 3"
+    edit_map(street, "# {street}")
+    start([])
+    var bo = sign_in("bo")
+    expect bo.revision == 3 and bo.ask("UNDO 3") == "ERR map no street joins {problem}"
+
+    write_file("seaford.map", seaford.map)
+    start([])
+    bo = sign_in("bo", "another phone")
+    expect bo.ask("UNDO 3") == "OK 4" and bo.rows == before
+  })
+}
+
+test "an undo is refused if its route or spur is now over 1,000 km" {
+  with_server(() => {
+    laps = "mill{" bridge mill".repeat(10)}"
+    _ = marathon_after([each("ROUTE 2 {laps}", "TURNAROUND 2 {laps}"), "ROUTE 3 plaza market"])
+    edit_map("4100", "50001")
+    start([])
+    var bo = sign_in("bo")
+    expect bo.revision == 4 and bo.ask("UNDO 4").starts_with("ERR limit")
+
+    edit_map("4100", "50000")
+    start([])
+    bo = sign_in("bo", "another phone")
+    expect bo.ask("UNDO 4") == "OK 5"
+  })
+}
