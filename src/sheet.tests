@@ -21,7 +21,7 @@ test "the corners' times follow the start and the paces" {
 // ## The turnaround
 
 // Returns the sheet after these changes to revision 2, which is the loop and its turnaround.
-fn marathon_after(commands: [Str]) -> Sheet { sheet_after([draw_loop, add_turnaround] + commands) }
+fn marathon_sheet(commands: [Str]) -> Sheet { sheet_after([draw_loop, add_turnaround] + commands) }
 
 test "the cone slides to restore the distance, and stops at the ends of its spur" {
   (reroute, cone, length) = each(
@@ -31,14 +31,14 @@ test "the cone slides to restore the distance, and stops at the ends of its spur
     ("bridge quarry", "pier lighthouse 1800", "41300 short 895"),
     ("abbey farm quarry", "harbor pier 0", "42800 over 605"),
   )
-  common = marathon_after(["REROUTE 2 {reroute}"]).common
+  common = marathon_sheet(["REROUTE 2 {reroute}"]).common
   expect common.get("turnaround") == "harbor#1 pier lighthouse"
   expect common.get("cone") == cone
   expect common.get("length") == length
 }
 
 test "a turnaround stays at its own visit when a reroute adds an earlier one" {
-  common = marathon_after(["REROUTE 2 quarry harbor quarry"]).common
+  common = marathon_sheet(["REROUTE 2 quarry harbor quarry"]).common
   expect common.get("turnaround") == "harbor#2 pier lighthouse"
 }
 
@@ -54,18 +54,18 @@ test "a turnaround stays in its own lap when several laps are rerouted, or else 
 }
 
 test "a reroute has to pass the turnaround's base, unless that's removed first" {
-  expect marathon_after(["REROUTE 2 quarry harbor depot"]).common == marathon_after([]).common
-  expect marathon_after(["REROUTE 2 quarry mill depot"]) fails :bypasses_turnaround("harbor")
+  expect marathon_sheet(["REROUTE 2 quarry harbor depot"]).common == marathon_sheet([]).common
+  expect marathon_sheet(["REROUTE 2 quarry mill depot"]) fails :bypasses_turnaround("harbor")
 
-  common = marathon_after(["TURNAROUND 2 OFF", "REROUTE 3 quarry mill depot"]).common
+  common = marathon_sheet(["TURNAROUND 2 OFF", "REROUTE 3 quarry mill depot"]).common
   expect not common.has("turnaround") and not common.has("cone")
 }
 
-expect marathon_after(["TURNAROUND 2 mill mill"]) fails :goes_nowhere
-expect marathon_after(["TURNAROUND 2 pier lighthouse"]) fails :not_on_route("pier")
+expect marathon_sheet(["TURNAROUND 2 mill mill"]) fails :goes_nowhere
+expect marathon_sheet(["TURNAROUND 2 pier lighthouse"]) fails :not_on_route("pier")
 
 test "a barred street that's on both the route and the spur is only run on the route" {
-  shown = marathon_after(["TURNAROUND 2 harbor depot", "BAR harbor depot"])
+  shown = marathon_sheet(["TURNAROUND 2 harbor depot", "BAR harbor depot"])
   expect shown.common.get("cone") == "harbor depot 0"
   expect shown.common.get("length") == "38200 short 3995"
   expect shown.for_organizers.get("barred/depot/harbor") == "on-course"
@@ -74,8 +74,8 @@ test "a barred street that's on both the route and the spur is only run on the r
 // ## Markers
 
 test "a detour moves just the markers between it and the cone" {
-  before = marathon_after([]).common
-  after = marathon_after(["REROUTE 2 mill school bridge"]).common
+  before = marathon_sheet([]).common
+  after = marathon_sheet(["REROUTE 2 mill school bridge"]).common
   expect before.get("marker/6") == "mill bridge 1000"
     and after.get("marker/6") == "mill school 1000"
   expect before.get("marker/10") == "bridge abbey 900"
@@ -89,7 +89,7 @@ test "a detour moves just the markers between it and the cone" {
 }
 
 test "a course that's too short has no marker 42" {
-  common = marathon_after(["REROUTE 2 bridge quarry"]).common
+  common = marathon_sheet(["REROUTE 2 bridge quarry"]).common
   expect common.has("marker/41") and not common.has("marker/42")
 }
 
@@ -109,8 +109,8 @@ test "a pinned station keeps its place through a reroute, and a floating one its
     ),
     ("FLOAT water 5010", "floating 5010 at mill bridge 10", "floating 5010 at mill school 10"),
   )
-  expect marathon_after([place]).common.get("station/water") == before
-  expect marathon_after([place, "REROUTE 2 mill school bridge"]).common.get("station/water")
+  expect marathon_sheet([place]).common.get("station/water") == before
+  expect marathon_sheet([place, "REROUTE 2 mill school bridge"]).common.get("station/water")
     == after
 }
 
@@ -121,12 +121,12 @@ test "a station is shown with every pass that runners make" {
     ("pier lighthouse 798", "off-course"),  // This is just past the cone.
     ("school mill 2300", "at 5000"),  // This is a junction of the course, at a side street's end.
   )
-  expect marathon_after(["PIN water {place}"]).common.get("station/water")
+  expect marathon_sheet(["PIN water {place}"]).common.get("station/water")
     == "pinned {place} {passes}"
 }
 
 test "a floating station past the finish is off the course" {
-  common = marathon_after(["FLOAT last 42195", "FLOAT late 42196"]).common
+  common = marathon_sheet(["FLOAT last 42195", "FLOAT late 42196"]).common
   expect common.get("station/last") == "floating 42195 at market plaza 1800"
   expect common.get("station/late") == "floating 42196 off-course"
 }
@@ -134,19 +134,19 @@ test "a floating station past the finish is off the course" {
 // ## Closings
 
 test "a street that's used twice is closed for both passes, and reopens if there's time between" {
-  closed = marathon_after([]).for_organizers
+  closed = marathon_sheet([]).for_organizers
   expect closed.get("street/market/plaza") == "08:45:00..09:26:12,10:39:27..15:29:46 High Street"
   expect closed.get("junction/market") == "08:50:06..09:26:12,10:39:27..15:13:34"
 }
 
 test "passes that overlap make one closing" {
-  closed = marathon_after([]).for_organizers
+  closed = marathon_sheet([]).for_organizers
   expect closed.get("street/harbor/pier") == "09:53:51..13:24:40 Quay Street"
   expect closed.get("junction/harbor") == "09:53:51..13:24:40"
 }
 
 test "the cone's street is closed, and nothing beyond it" {
-  closed = marathon_after([]).for_organizers
+  closed = marathon_sheet([]).for_organizers
   expect closed.has("street/lighthouse/pier") and not closed.has("junction/lighthouse")
 }
 
@@ -157,7 +157,7 @@ test "closing times follow the start, the paces and each margin" {
     ("MARGINS 40 10", "08:34:10..09:55:00", "08:25:06..09:55:00"),
     ("MARGINS 15 0", "08:59:10..09:45:00", "08:50:06..09:45:00"),
   )
-  closed = marathon_after([command]).for_organizers
+  closed = marathon_sheet([command]).for_organizers
   expect closed.get("junction/mill") == junction  // This is 5 km in.
   expect closed.get("street/market/mill") == "{street} Mill Road"
 }
@@ -172,7 +172,7 @@ test "a closing clashes with a need unless they merely touch, even if it takes n
     ("0 0", "9:00 9:01", " clear"),
     ("0 0", "8:59 9:01", " clash 09:00:00..09:00:00"),
   )
-  shown = marathon_after(["MARGINS {margins}", "NEED bus {times} plaza"])
+  shown = marathon_sheet(["MARGINS {margins}", "NEED bus {times} plaza"])
   expect shown.needs.get("need/bus")?.value.ends_with(verdict) == true
 }
 

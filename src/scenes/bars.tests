@@ -1,14 +1,13 @@
 // Streets that are barred to runners.
-import tasks
 import server/scenarios
-import ./client { sign_in }
-import ./stage { marathon_after, with_server }
+import ./client { race, sign_in }
+import ./stage { marathon_planner, with_server }
 
 with scenarios
 
 test "a bar is shown to organizers alone, and leaves the route as it is" {
   with_server(() => {
-    var ann = marathon_after([]), mia = sign_in("mia")
+    var ann = marathon_planner([]), mia = sign_in("mia")
     expect ann.ask("BAR mill bridge") == "OK 3"
     expect ann.updates == ["SET barred/bridge/mill on-course"]
     mia.listen()
@@ -21,7 +20,7 @@ test "a bar is shown to organizers alone, and leaves the route as it is" {
 
 test "a reroute goes around a bar, and stays there when it's lifted" {
   with_server(() => {
-    var ann = marathon_after(["BAR mill bridge"])
+    var ann = marathon_planner(["BAR mill bridge"])
     expect ann.ask("REROUTE 2 mill bridge") == "OK 4"
     expect ann.rows.get("route")?.contains("mill school bridge") == true
     expect ann.rows.get("cone") == "pier lighthouse 372.5"
@@ -34,7 +33,7 @@ test "a reroute goes around a bar, and stays there when it's lifted" {
 
 test "the cone stops before a barred street, and slides out again when the bar is lifted" {
   with_server(() => {
-    var ann = marathon_after([])
+    var ann = marathon_planner([])
     before = ann.rows
     expect ann.ask("BAR pier lighthouse") == "OK 3"
     expect ann.rows.get("cone") == "harbor pier 1200"
@@ -57,12 +56,8 @@ test "the cone stops before a barred street, and slides out again when the bar i
 
 test "a reroute that races a bar takes the street only if it's saved first" {
   with_server(() => {
-    var clients = [marathon_after([]), sign_in("bo")]
-    requests = ["BAR bridge quarry", "REROUTE 2 bridge quarry"]
-    simulate(only: [], () => tasks.each(edit clients, (i, client) => {
-      _ = client.ask(requests[i])
-    }))
-
+    var clients = [marathon_planner([]), sign_in("bo")]
+    race(edit clients, ["BAR bridge quarry", "REROUTE 2 bridge quarry"])
     expect clients.map(client => client.reply).sorted() == ["OK 3", "OK 4"]
     for edit client in clients { client.listen() }
     expect clients[0].rows == clients[1].rows

@@ -1,4 +1,5 @@
 // A client for scenes, which keeps a mirror as README.md describes.
+import tasks
 import server/scenarios { write_bytes, write_bytes_until }
 
 pub data Client {
@@ -55,4 +56,21 @@ fn Client.take_in(edit self, text: Str) -> Text {
   }
 
   others.join("\n")
+}
+
+// ## Races
+
+// Each client sends its request at the same moment. The test is run with them in many orders.
+pub fn race(edit clients: [Client], requests: [Str]) {
+  simulate(only: [], () => tasks.each(edit clients, (i, client) => { _ = client.ask(requests[i]) }))
+}
+
+// Races two edits to the route, and returns the index of the one that became `revision`. The other
+// has to be told to look again, and both clients have to end with the same rows.
+pub fn race_for_revision(edit clients: [Client], requests: [Str], revision: Int) -> Int {
+  race(edit clients, requests)
+  winner = clients.find_where(client => client.reply == "OK {revision}") else panic("neither won")
+  expect clients[1 - winner].reply.starts_with("ERR stale")
+  expect clients[0].rows == clients[1].rows
+  winner
 }

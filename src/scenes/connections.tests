@@ -2,13 +2,13 @@
 import tasks
 import server/scenarios { checkpoint, close, send_sigterm, wait, write_bytes }
 import ./client { sign_in }
-import ./stage { plan_marathon, with_server }
+import ./stage { marathon_planner, two_posts, with_server }
 
 with scenarios
 
 test "a refusal begins with the word that README.md gives it, and changes nothing" {
   with_server(() => {
-    var ann = plan_marathon()
+    var ann = marathon_planner(two_posts)
     for (command, word) in [
       ("FLOAT water 0", "value"),
       ("ROUTE 5 plaza mill", "value"),

@@ -1,10 +1,9 @@
 // What marshals are sent and what is kept from them, and vacant posts.
 import server/scenarios { send_sigterm, start, write_bytes }
-import ../main
 import ../model { Marshal, Model, Node, Small }
 import ../seaford { draw_loop }
 import ./client { Client, sign_in }
-import ./stage { is_private, marathon_after, plan_marathon, settings, with_server }
+import ./stage { is_private, marathon_planner, two_posts, with_server, with_server_on }
 
 with scenarios
 
@@ -14,7 +13,7 @@ fn closing_updates(marshal: Client) -> List<Text> {
 
 test "each marshal gets the course, and the changed closing times of just their own junctions" {
   with_server(() => {
-    var ann = plan_marathon(), mia = sign_in("mia"), tom = sign_in("tom")
+    var ann = marathon_planner(two_posts), mia = sign_in("mia"), tom = sign_in("tom")
     expect closing_updates(tom) == ["SET junction/depot 10:18:29..14:06:58"]
 
     expect ann.ask("REROUTE 4 mill school bridge") == "OK 5"
@@ -34,7 +33,7 @@ test "each marshal gets the course, and the changed closing times of just their 
 
 test "a marshal is sent new closing times when the start or the margins change" {
   with_server(() => {
-    var ann = plan_marathon(), tom = sign_in("tom")
+    var ann = marathon_planner(two_posts), tom = sign_in("tom")
     expect ann.ask("START 7:00") == "OK 5"
     tom.listen()
     expect closing_updates(tom) == ["SET junction/depot 08:18:29..12:06:58"]
@@ -47,7 +46,7 @@ test "a marshal is sent new closing times when the start or the margins change" 
 
 test "a marshal who is moved while connected follows their new junctions" {
   with_server(() => {
-    var ann = plan_marathon(), tom = sign_in("tom")
+    var ann = marathon_planner(two_posts), tom = sign_in("tom")
     expect ann.ask("ASSIGN tom farm farm") == "OK 5"
     tom.listen()
     expect tom.updates == ["DEL junction/depot", "SET post/tom farm", "SET junction/farm open"]
@@ -102,7 +101,7 @@ test "nothing that a marshal is sent gives away another's post" {
 
 test "a marshal who has left the staff can be taken off their post" {
   with_server(() => {
-    _ = plan_marathon()
+    _ = marathon_planner(two_posts)
     send_sigterm()
     start(["MARSHALS=mia:secret-token-of-mia"])
     var bo = sign_in("bo")
@@ -113,7 +112,7 @@ test "a marshal who has left the staff can be taken off their post" {
 test "organizers see a post as vacant until its marshal is back, or it's cleared" {
   with_server(() => {
     just_tom = "MARSHALS=tom:secret-token-of-tom"
-    ann = marathon_after(["ASSIGN mia mill school", "ASSIGN tom bridge"])
+    ann = marathon_planner(["ASSIGN mia mill school", "ASSIGN tom bridge"])
     tom = sign_in("tom")
     start([just_tom])
     var bo = sign_in("bo")
@@ -137,7 +136,7 @@ test "every mirror agrees with the model, as marshals are posted, leave and come
 ) {
   set_time_limit(120s)
   var expected = Model { unit: 100 }
-  scenarios.run(main.main, settings: settings, files: [("seaford.map", expected.map())], () => {
+  with_server_on(expected.map(), () => {
     start(["ORGANIZERS=ann:secret-token-of-ann,mia:secret-token-of-a-namesake"])
     var ann = sign_in("ann")
     for step in model.opening {

@@ -1,11 +1,9 @@
 // Every client's copy of the course follows the saved one.
-import tasks
 import server/scenarios { power_loss, start, wait }
-import ../main
 import ../model { Marshal, Model, Step, Unit }
 import ../seaford { draw_loop }
-import ./client { sign_in }
-import ./stage { plan_marathon, settings, with_server }
+import ./client { race_for_revision, sign_in }
+import ./stage { marathon_planner, two_posts, with_server, with_server_on }
 
 with scenarios
 
@@ -28,20 +26,14 @@ test "when two organizers reroute at once, one is told to look again, and both s
     var clients = [sign_in("ann"), sign_in("bo")]
     expect clients[0].ask(draw_loop) == "OK 1"
     requests = ["REROUTE 1 bridge quarry", "REROUTE 1 abbey farm quarry"]
-    simulate(only: [], () => tasks.each(edit clients, (i, client) => {
-      _ = client.ask(requests[i])
-    }))
-
-    winner = clients.find_where(client => client.reply == "OK 2") else panic("neither won")
-    expect clients[1 - winner].reply.starts_with("ERR stale")
-    expect clients[0].rows == clients[1].rows
+    winner = race_for_revision(edit clients, requests, 2)
     expect clients[0].rows.get("length") == ["35300 short 6895", "42800 over 605"][winner]
   })
 }
 
 test "a client that stops reading holds nobody up, and then skips ahead to the saved course" {
   with_server(() => {
-    var ann = plan_marathon(), mia = sign_in("mia")
+    var ann = marathon_planner(two_posts), mia = sign_in("mia")
     expect ann.ask("ROUTE 4 mill{" bridge mill".repeat(100)}") == "OK 5"
     for hour in 0..20 { expect ann.ask("START {hour}:00") == "OK {hour + 6}" }
 
@@ -60,7 +52,7 @@ test "every mirror agrees with the model, through commands, new connections and 
 ) {
   set_time_limit(120s)
   var expected = Model { unit }
-  scenarios.run(main.main, settings: settings, files: [("seaford.map", expected.map())], () => {
+  with_server_on(expected.map(), () => {
     var ann = sign_in("ann"), marshals = Marshal.all.map(name => sign_in("{name}"))
     for i, (step, event) in model.opening.map(step => (step, Event.nothing)) + rounds {
       (command, is_allowed) = expected.take_step(step)

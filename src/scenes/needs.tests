@@ -1,13 +1,13 @@
 // Places that have to be open, and the start times that would leave them so.
 import server/scenarios
 import ./client { sign_in }
-import ./stage { marathon_after, with_server }
+import ./stage { marathon_planner, with_server }
 
 with scenarios
 
 test "a need shows each clash with its street's closings, until it's replaced or dropped" {
   with_server(() => {
-    var ann = marathon_after(["NEED bus 9:30 10:30 plaza market"])
+    var ann = marathon_planner(["NEED bus 9:30 10:30 plaza market"])
     expect ann.updates == [
       "SET need/bus street/market/plaza 09:30:00..10:30:00 clear",
       "SET starts 00:00..03:00,08:51..09:03,10:45..23:59",
@@ -26,7 +26,7 @@ test "a need shows each clash with its street's closings, until it's replaced or
 
 test "a need may begin just as its junction reopens, and follows the start" {
   with_server(() => {
-    var ann = marathon_after(["NEED vans 9:10 10:00 plaza"])
+    var ann = marathon_planner(["NEED vans 9:10 10:00 plaza"])
     expect ann.rows.get("need/vans") == "junction/plaza 09:10:00..10:00:00 clear"
     expect ann.rows.get("starts") == "00:00..02:40,08:16..09:00,10:15..23:59"
 
@@ -38,7 +38,7 @@ test "a need may begin just as its junction reopens, and follows the start" {
 
 test "a marshal gets just the needs at their own junctions" {
   with_server(() => {
-    var ann = marathon_after([
+    var ann = marathon_planner([
       "ASSIGN mia school",
       "NEED church 10:00 10:30 school",
       "NEED bus 9:30 10:30 plaza market",
@@ -61,7 +61,7 @@ test "a marshal gets just the needs at their own junctions" {
 
 test "a need doesn't repeat on the next day" {
   with_server(() => {
-    var ann = marathon_after(["START 23:00", "NEED milk 0:00 6:00 depot"])
+    var ann = marathon_planner(["START 23:00", "NEED milk 0:00 6:00 depot"])
     expect ann.rows.get("need/milk") == "junction/depot 00:00:00..06:00:00 clear"
     expect ann.rows.get("starts") == "04:42..23:59"
     expect ann.ask("NEED fire 0:00 23:59 plaza") == "OK 5" and ann.rows.get("starts") == "none"

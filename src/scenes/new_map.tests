@@ -2,7 +2,7 @@
 import server/scenarios { checkpoint, kill, run_command, send_sigterm, start, write_file }
 import ../seaford { detour }
 import ./client { sign_in }
-import ./stage { marathon_after, plan_marathon, with_server }
+import ./stage { marathon_planner, two_posts, with_server }
 
 with scenarios
 
@@ -12,7 +12,7 @@ fn edit_map(from: Str, to: Str) {
 
 test "a space in a length stops the server, and leaves the street's closing as it was" {
   with_server(() => {
-    _ = marathon_after([])
+    _ = marathon_planner([])
     send_sigterm()
     since = checkpoint()
     edit_map("4100", "4 100")
@@ -29,7 +29,7 @@ test "a space in a length stops the server, and leaves the street's closing as i
 
 test "a street that's remeasured moves the cone, but not a pinned station" {
   with_server(() => {
-    var ann = plan_marathon()
+    var ann = marathon_planner(two_posts)
     expect ann.ask("PIN water bridge mill 100") == "OK 5"
     edit_map("4100", "4111")
     start([])
@@ -43,7 +43,7 @@ test "a street that's remeasured moves the cone, but not a pinned station" {
 
 test "a station that's pinned at a street's far junction stays there on a new map" {
   with_server(() => {
-    var ann = plan_marathon()
+    var ann = marathon_planner(two_posts)
     expect ann.ask("PIN water school mill 2300") == "OK 5"
     meters = each("2310", "2290")
     edit_map("2300", meters)
@@ -54,7 +54,7 @@ test "a station that's pinned at a street's far junction stays there on a new ma
 
 test "a spur that's remeasured moves the cone" {
   with_server(() => {
-    _ = plan_marathon()
+    _ = marathon_planner(two_posts)
     edit_map("1200  Quay Street", "1250  Fish Quay")
     start([])
 
@@ -67,7 +67,7 @@ test "a spur that's remeasured moves the cone" {
 
 test "someone who last saw the route on the old map has to look at it again" {
   with_server(() => {
-    _ = plan_marathon()
+    _ = marathon_planner(two_posts)
     (from, to) = each(("4100", "4111"), ("1200", "1250"))  // One is on the spur.
     edit_map(from, to)
     start([])
@@ -80,7 +80,7 @@ test "someone who last saw the route on the old map has to look at it again" {
 
 test "a new map that leaves the route alone doesn't make anyone look again" {
   with_server(() => {
-    var ann = plan_marathon()
+    var ann = marathon_planner(two_posts)
     expect ann.ask("PIN water mill school 100") == "OK 5"
     (from, to, revision) = each(("2300", "2400", 6), ("5900", "6000", 5))  // One has the pin.
     edit_map(from, to)
@@ -95,7 +95,7 @@ test "a new map that leaves the route alone doesn't make anyone look again" {
 
 test "the server doesn't start with a map that would break the route, the spur or a pin" {
   with_server(() => {
-    var ann = plan_marathon()
+    var ann = marathon_planner(two_posts)
     expect ann.ask("PIN water mill school 2000") == "OK 5"
     send_sigterm()
     (from, to, problem) = each(
@@ -132,7 +132,7 @@ fn map_without(street_names: [Str]) -> Text {
 
 test "a map that's refused for a pin names the station" {
   with_server(() => {
-    _ = marathon_after(["PIN water abbey farm 2000"])
+    _ = marathon_planner(["PIN water abbey farm 2000"])
     send_sigterm()
     expect misfit_with(map_without(["Farm Track"]))
       == "for the station water, no street joins abbey and farm"
@@ -148,7 +148,7 @@ test "a map that's refused for a pin names the station" {
 
 test "a refused map names the route, the turnaround or the need that doesn't fit" {
   with_server(() => {
-    _ = marathon_after(["NEED hay 9:00 10:00 farm"])
+    _ = marathon_planner(["NEED hay 9:00 10:00 farm"])
     send_sigterm()
     expect misfit_with(map_without(["River Road"]))
       == "for the route, no street joins mill and bridge"
@@ -185,7 +185,7 @@ test "however a map doesn't fit, the reason begins with what has to move" {
 
 test "the server doesn't start with a map that has lost a marshal's junction" {
   with_server(() => {
-    _ = plan_marathon()
+    _ = marathon_planner(two_posts)
     send_sigterm()
     edit_map("school", "academy")
     since = checkpoint()
@@ -204,7 +204,7 @@ test "the server doesn't start with a map that has lost a marshal's junction" {
 
 test "a bar survives a kill, and the server doesn't start with a map that has lost its street" {
   with_server(() => {
-    ann = marathon_after(["BAR bridge quarry"])
+    ann = marathon_planner(["BAR bridge quarry"])
     kill()
     start([])
     expect sign_in("bo").rows == ann.rows
@@ -220,7 +220,7 @@ test "a bar survives a kill, and the server doesn't start with a map that has lo
 test "a need survives a kill, and the server doesn't start with a map that has lost its place" {
   with_server(() => {
     (place, problem) = each(("farm", "hay needs farm"), ("farm abbey", "between abbey and farm"))
-    ann = marathon_after(["BAR bridge quarry", "NEED hay 9:00 12:00 {place}"])
+    ann = marathon_planner(["BAR bridge quarry", "NEED hay 9:00 12:00 {place}"])
     kill()
     start([])
     expect sign_in("bo").rows == ann.rows
@@ -234,7 +234,7 @@ test "a need survives a kill, and the server doesn't start with a map that has l
 
 test "the step back survives a kill, and takes on the new map's lengths and names" {
   with_server(() => {
-    _ = marathon_after([detour])
+    _ = marathon_planner([detour])
     kill()
     edit_map("4100  River Road", "4000  Weir Road")
     start([])
@@ -248,7 +248,7 @@ test "the step back survives a kill, and takes on the new map's lengths and name
 
 test "a new map that changes the route isn't an edit, so an undo takes back the one before it" {
   with_server(() => {
-    _ = marathon_after([detour])
+    _ = marathon_planner([detour])
     edit_map("1200", "1250")
     start([])
 
@@ -270,7 +270,7 @@ test "an undo is refused while the map lacks a street of its route or spur" {
       (detour, "mill     bridge", "mill and bridge"),
       ("TURNAROUND 2 OFF", "pier     lighthouse", "pier and lighthouse"),
     )
-    var ann = marathon_after([])
+    var ann = marathon_planner([])
     before = ann.rows
     expect ann.ask(command) == "OK 3"
     edit_map(street, "# {street}")
@@ -288,7 +288,7 @@ test "an undo is refused while the map lacks a street of its route or spur" {
 test "an undo is refused if its route or spur is now over 1,000 km" {
   with_server(() => {
     laps = "mill{" bridge mill".repeat(10)}"
-    _ = marathon_after([each("ROUTE 2 {laps}", "TURNAROUND 2 {laps}"), "ROUTE 3 plaza market"])
+    _ = marathon_planner([each("ROUTE 2 {laps}", "TURNAROUND 2 {laps}"), "ROUTE 3 plaza market"])
     edit_map("4100", "50001")
     start([])
     var bo = sign_in("bo")

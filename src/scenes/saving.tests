@@ -2,7 +2,7 @@
 import server/scenarios { close, power_loss, set_disk_fault, start, wait, write_bytes }
 import ../seaford { detour, draw_loop }
 import ./client { sign_in }
-import ./stage { marathon_after, plan_marathon, with_server }
+import ./stage { marathon_planner, two_posts, with_server }
 
 with scenarios
 
@@ -57,7 +57,7 @@ test "a change whose sync fails is neither confirmed nor mirrored" {
 test "whatever fails, a reroute is saved whole or not at all, and sending it again does it once" {
   set_time_limit(120s)
   with_server(() => {
-    var ann = plan_marathon()
+    var ann = marathon_planner(two_posts)
     request = "REROUTE 4 plaza#2 market plaza#2"
     reply = simulate(() => ann.ask(request))
     wait(30s)  // If Ann's connection broke, her change may still be on its way to the disk.
@@ -74,7 +74,7 @@ test "whatever fails, a reroute is saved whole or not at all, and sending it aga
 test "whatever fails, an undo is saved whole or not at all, and sending it again does it once" {
   set_time_limit(120s)
   with_server(() => {
-    var ann = marathon_after([])
+    var ann = marathon_planner([])
     before = ann.rows
     expect ann.ask(detour) == "OK 3"
     reply = simulate(() => ann.ask("UNDO 3"))
@@ -91,7 +91,7 @@ test "whatever fails, an undo is saved whole or not at all, and sending it again
 
 test "a reroute that's sent again while it's still being saved is done once" {
   with_server(() => {
-    _ = plan_marathon()
+    _ = marathon_planner(two_posts)
     request = "REROUTE 4 plaza#2 market plaza#2"
     set_disk_fault(:slow(2s))
     _ = write_bytes("ann", "{request}\n", 100ms)

@@ -3,7 +3,7 @@ import fake_net
 import net
 import server/scenarios { checkpoint, send_sigterm, start, write_bytes }
 import ./client { Client, sign_in }
-import ./stage { is_private, plan_marathon, with_server }
+import ./stage { is_private, marathon_planner, two_posts, with_server }
 
 with scenarios
 
@@ -56,7 +56,7 @@ test "a marshal can't change anything" {
 
 test "a marshal who has an organizer's name is still only a marshal" {
   with_server(() => {
-    _ = plan_marathon()
+    _ = marathon_planner(two_posts)
     send_sigterm()
     start(["MARSHALS=ann:secret-token-of-a-namesake"])
     var namesake = Client { connection: "namesake" }

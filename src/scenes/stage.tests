@@ -6,7 +6,7 @@ import ../seaford { add_turnaround, draw_loop }
 import ./client { Client, sign_in }
 
 // Ann and Bo are organizers, and Mia and Tom are marshals.
-pub const settings: [Str] = [
+const settings: [Str] = [
   "--listen",
   "127.0.0.1:8090",
   "--map",
@@ -15,17 +15,18 @@ pub const settings: [Str] = [
   "MARSHALS=mia:secret-token-of-mia,tom:secret-token-of-tom",
 ]
 
-pub fn with_server(scenario: fn()) {
-  scenarios.run(main.main, settings: settings, files: [("seaford.map", seaford.map)], scenario)
+pub fn with_server(scenario: fn()) { with_server_on(seaford.map, scenario) }
+
+pub fn with_server_on(map: [u8], scenario: fn()) {
+  scenarios.run(main.main, settings: settings, files: [("seaford.map", map)], scenario)
 }
 
-// Returns Ann, who has planned the sample marathon up to revision 4.
-pub fn plan_marathon() -> Client {
-  marathon_after(["ASSIGN mia mill school bridge", "ASSIGN tom depot"])
-}
+// These take the marathon to revision 4.
+pub const two_posts: [Str] = ["ASSIGN mia mill school bridge", "ASSIGN tom depot"]
 
-// Returns Ann, who has made these changes to revision 2, which is the loop and its turnaround.
-pub fn marathon_after(commands: [Str]) -> Client {
+// Returns Ann, who has drawn the loop and its turnaround as revisions 1 and 2, and then given these
+// commands.
+pub fn marathon_planner(commands: [Str]) -> Client {
   var ann = sign_in("ann")
   for command in [draw_loop, add_turnaround] + commands {
     expect ann.ask(command).starts_with("OK")

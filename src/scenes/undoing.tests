@@ -1,15 +1,14 @@
 // Taking back an edit. new_map.tests has the undos that follow a change of map.
-import tasks
 import server/scenarios { kill, start }
 import ../seaford { detour, draw_loop }
-import ./client { sign_in }
-import ./stage { marathon_after, with_server }
+import ./client { race_for_revision, sign_in }
+import ./stage { marathon_planner, with_server }
 
 with scenarios
 
 test "another organizer can undo a reroute, once" {
   with_server(() => {
-    var ann = marathon_after([])
+    var ann = marathon_planner([])
     before = ann.rows
     expect ann.ask(detour) == "OK 3"
 
@@ -31,7 +30,7 @@ test "another organizer can undo a reroute, once" {
 
 test "undoing a whole new route brings the turnaround back at the same visit" {
   with_server(() => {
-    var ann = marathon_after(["TURNAROUND 2 market#2 mill"])
+    var ann = marathon_planner(["TURNAROUND 2 market#2 mill"])
     before = ann.rows
     expect ann.ask("ROUTE 3 plaza market") == "OK 4"
     expect ann.rows.get("length") == "1800 short 40395"
@@ -44,7 +43,7 @@ test "undoing a whole new route brings the turnaround back at the same visit" {
 
 test "there's one step back, and each edit gives a new one" {
   with_server(() => {
-    var ann = marathon_after([])
+    var ann = marathon_planner([])
     expect ann.ask("UNDO 2") == "OK 3"
     expect ann.updates.has("DEL turnaround") and ann.updates.has("DEL cone")
     expect ann.rows.get("length") == "38200 short 3995"
@@ -62,7 +61,7 @@ test "there's one step back, and each edit gives a new one" {
 
 test "an undo keeps what was set since the edit, and marshals get their new times" {
   with_server(() => {
-    var ann = marathon_after([
+    var ann = marathon_planner([
       detour,
       "PIN water mill school 500",
       "ASSIGN mia school",
@@ -82,7 +81,7 @@ test "an undo keeps what was set since the edit, and marshals get their new time
 
 test "a refused command leaves the step back, and an undo makes earlier revisions stale" {
   with_server(() => {
-    var ann = marathon_after([])
+    var ann = marathon_planner([])
     before = ann.rows
     expect ann.ask(detour) == "OK 3"
     for (command, word) in [
@@ -119,7 +118,7 @@ test "the first route can't be undone, even after an edit that changed nothing" 
 
 test "retyping a mistaken edit keeps the step back, through a kill" {
   with_server(() => {
-    var ann = marathon_after([])
+    var ann = marathon_planner([])
     before = ann.rows
     expect ann.ask("ROUTE 2 mill school bridge") == "OK 3"
     expect ann.ask("REROUTE 3 mill school bridge") == "OK 4"
@@ -137,7 +136,7 @@ test "retyping a mistaken edit keeps the step back, through a kill" {
 
 test "moving the turnaround to another visit is a change to undo, and so is dropping it" {
   with_server(() => {
-    var ann = marathon_after([
+    var ann = marathon_planner([
       "TURNAROUND 2 market#1 mill",
       "TURNAROUND 3 market#2 mill",
       "TURNAROUND 4 market#2 mill",
@@ -154,7 +153,7 @@ test "moving the turnaround to another visit is a change to undo, and so is drop
 
 test "an undo that would bring a barred street back is refused until the bar is lifted" {
   with_server(() => {
-    var ann = marathon_after(each([detour, "BAR mill bridge"], ["BAR mill bridge", detour]))
+    var ann = marathon_planner(each([detour, "BAR mill bridge"], ["BAR mill bridge", detour]))
     reply = ann.ask("UNDO 4")
     expect reply.starts_with("ERR map") and reply.contains("barred street between bridge and mill")
     expect ann.updates.is_empty()
@@ -166,7 +165,7 @@ test "an undo that would bring a barred street back is refused until the bar is 
 
 test "a spur comes back with its cone before a street that has been barred since" {
   with_server(() => {
-    var ann = marathon_after(["TURNAROUND 2 OFF", "BAR pier lighthouse"])
+    var ann = marathon_planner(["TURNAROUND 2 OFF", "BAR pier lighthouse"])
     expect ann.ask("UNDO 3") == "OK 5"
     expect ann.rows.get("turnaround") == "harbor#1 pier lighthouse"
     expect ann.rows.get("cone") == "harbor pier 1200"
@@ -176,17 +175,11 @@ test "a spur comes back with its cone before a street that has been barred since
 
 test "of an undo and another edit that arrive together, one is told to look again" {
   with_server(() => {
-    var clients = [marathon_after([detour]), sign_in("bo")]
+    var clients = [marathon_planner([detour]), sign_in("bo")]
     (rival, length) =
       each(("UNDO 3", "42195 exact"), ("REROUTE 3 abbey farm quarry", "43650 over 1455"))
     requests = ["UNDO 3", rival]
-    simulate(only: [], () => tasks.each(edit clients, (i, client) => {
-      _ = client.ask(requests[i])
-    }))
-
-    winner = clients.find_where(client => client.reply == "OK 4") else panic("neither won")
-    expect clients[1 - winner].reply.starts_with("ERR stale")
-    expect clients[0].rows == clients[1].rows
+    winner = race_for_revision(edit clients, requests, 4)
     expect clients[0].rows.get("length") == ["42195 exact", length][winner]
     expect clients[0].rows.has("junction/school") == (requests[winner] != "UNDO 3")
   })
