@@ -46,7 +46,7 @@ test "a reroute can't take the route past its limit" {
 test "older data whose step back is the route itself has nothing to undo, on any map" {
   var planned = plan_after([draw_loop, "TURNAROUND 1 OFF"])
   planned.step_back = planned.route.map(drawn => Frozen.of(drawn))
-  town = city.parse(seaford.map.utf8_lossy().replace("4100", each("4100", "4111")))
+  town = city.parse(seaford.map_with([:set_length("River Road", each("4100", "4111"))]))
   _ = planned.remeasure(town)
   expect planned.apply(:edit_route(planned.revision, :undo), town) fails :nothing_to_undo
 }

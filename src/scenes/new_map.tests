@@ -1,13 +1,23 @@
 // Restarting with a map that has been edited since the plan was saved.
 import server/scenarios { checkpoint, kill, run_command, send_sigterm, start, write_file }
-import ../seaford { detour }
+import ../seaford { MapEdit, detour, map_with }
 import ./client { sign_in }
 import ./stage { marathon_planner, two_posts, with_server }
 
 with scenarios
 
-fn edit_map(from: Str, to: Str) {
-  write_file("seaford.map", seaford.map.utf8_lossy().replace(from, to))
+fn restart_with(map: [u8]) {
+  write_file("seaford.map", map)
+  start([])
+}
+
+// Returns why the server won't start on this map.
+fn misfit_with(map: Str) -> Text {
+  write_file("seaford.map", map)
+  result = run_command("--listen 127.0.0.1:8090 --map seaford.map")
+  expect result.exit_code == 2
+  reason = result.stderr.cut_text("doesn't fit the map: ").1 else panic("no reason was given")
+  reason.trim().trim_chars("\"")
 }
 
 test "a space in a length stops the server, and leaves the street's closing as it was" {
@@ -15,13 +25,11 @@ test "a space in a length stops the server, and leaves the street's closing as i
     _ = marathon_planner([])
     send_sigterm()
     since = checkpoint()
-    edit_map("4100", "4 100")
-    start([])
+    restart_with(map_with([:set_length("River Road", "4 100")]))
     expect since.exit_codes() == [1] and since.was_logged("line 6 ")
     expect since.was_logged("write the length without a space")
 
-    write_file("seaford.map", seaford.map)
-    start([])
+    restart_with(seaford.map)
     bo = sign_in("bo")
     expect bo.revision == 2 and bo.rows.get("street/bridge/mill") == "08:59:10..10:31:54 River Road"
   })
@@ -31,8 +39,7 @@ test "a street that's remeasured moves the cone, but not a pinned station" {
   with_server(() => {
     var ann = marathon_planner(two_posts)
     expect ann.ask("PIN water bridge mill 100") == "OK 5"
-    edit_map("4100", "4111")
-    start([])
+    restart_with(map_with([:set_length("River Road", "4111")]))
 
     bo = sign_in("bo")
     expect bo.revision == 6 and bo.rows.get("length") == "42195 exact"
@@ -46,8 +53,7 @@ test "a station that's pinned at a street's far junction stays there on a new ma
     var ann = marathon_planner(two_posts)
     expect ann.ask("PIN water school mill 2300") == "OK 5"
     meters = each("2310", "2290")
-    edit_map("2300", meters)
-    start([])
+    restart_with(map_with([:set_length("School Lane", meters)]))
     expect sign_in("bo").rows.get("station/water") == "pinned school mill {meters} at 5000"
   })
 }
@@ -55,8 +61,10 @@ test "a station that's pinned at a street's far junction stays there on a new ma
 test "a spur that's remeasured moves the cone" {
   with_server(() => {
     _ = marathon_planner(two_posts)
-    edit_map("1200  Quay Street", "1250  Fish Quay")
-    start([])
+    restart_with(map_with([
+      :set_length("Quay Street", "1250"),
+      :rename_street("Quay Street", "Fish Quay"),
+    ]))
 
     bo = sign_in("bo")
     expect bo.revision == 5 and bo.rows.get("length") == "42195 exact"
@@ -68,9 +76,10 @@ test "a spur that's remeasured moves the cone" {
 test "someone who last saw the route on the old map has to look at it again" {
   with_server(() => {
     _ = marathon_planner(two_posts)
-    (from, to) = each(("4100", "4111"), ("1200", "1250"))  // One is on the spur.
-    edit_map(from, to)
-    start([])
+
+    // Quay Street is on the spur.
+    (street, meters) = each(("River Road", "4111"), ("Quay Street", "1250"))
+    restart_with(map_with([:set_length(street, meters)]))
 
     var bo = sign_in("bo")
     expect bo.ask("REROUTE 4 mill school bridge").starts_with("ERR stale")
@@ -82,9 +91,10 @@ test "a new map that leaves the route alone doesn't make anyone look again" {
   with_server(() => {
     var ann = marathon_planner(two_posts)
     expect ann.ask("PIN water mill school 100") == "OK 5"
-    (from, to, revision) = each(("2300", "2400", 6), ("5900", "6000", 5))  // One has the pin.
-    edit_map(from, to)
-    start([])
+
+    // School Lane has the pin.
+    (street, meters, revision) = each(("School Lane", "2400", 6), ("Tunnel Road", "6000", 5))
+    restart_with(map_with([:set_length(street, meters)]))
 
     var bo = sign_in("bo")
     expect bo.revision == revision
@@ -98,49 +108,37 @@ test "the server doesn't start with a map that would break the route, the spur o
     var ann = marathon_planner(two_posts)
     expect ann.ask("PIN water mill school 2000") == "OK 5"
     send_sigterm()
-    (from, to, problem) = each(
-      ("mill     bridge", "# mill bridge", "no street joins mill and bridge"),
-      ("pier     lighthouse", "# pier lighthouse", "no street joins pier and lighthouse"),
-      ("mill     school", "# mill school", "no street joins mill and school"),
-      ("2300", "1999", "from mill to school is too short for its pin at 2000 m"),
-      ("2300", "2000", "from mill to school is too short for its pin at 2000 m"),
+    (map_edit, problem) = each(
+      (MapEdit.remove_street("River Road"), "no street joins mill and bridge"),
+      (:remove_street("The Causeway"), "no street joins pier and lighthouse"),
+      (:remove_street("School Lane"), "no street joins mill and school"),
+      (
+        :set_length("School Lane", "1999"),
+        "from mill to school is too short for its pin at 2000 m",
+      ),
+      (
+        :set_length("School Lane", "2000"),
+        "from mill to school is too short for its pin at 2000 m",
+      ),
     )
-    edit_map(from, to)
-    result = run_command("--listen 127.0.0.1:8090 --map seaford.map")
-    expect result.exit_code == 2 and result.stderr.contains(problem)
+    expect misfit_with(map_with([map_edit])).contains(problem)
 
-    write_file("seaford.map", seaford.map.utf8_lossy())
-    start([])
+    restart_with(seaford.map)
     bo = sign_in("bo")
     expect bo.revision == 5 and bo.rows == ann.rows
   })
-}
-
-// Returns why the server won't start on this map.
-fn misfit_with(map: Str) -> Text {
-  write_file("seaford.map", map)
-  result = run_command("--listen 127.0.0.1:8090 --map seaford.map")
-  expect result.exit_code == 2
-  reason = result.stderr.cut_text("doesn't fit the map: ").1 else panic("no reason was given")
-  reason.trim().trim_chars("\"")
-}
-
-fn map_without(street_names: [Str]) -> Text {
-  map = seaford.map.utf8_lossy()
-  map.lines().filter(line => not street_names.any(name => line.ends_with(name))).join("\n")
 }
 
 test "a map that's refused for a pin names the station" {
   with_server(() => {
     _ = marathon_planner(["PIN water abbey farm 2000"])
     send_sigterm()
-    expect misfit_with(map_without(["Farm Track"]))
+    expect misfit_with(map_with([:remove_street("Farm Track")]))
       == "for the station water, no street joins abbey and farm"
-    expect misfit_with(seaford.map.utf8_lossy().replace("5000", "1500"))
+    expect misfit_with(map_with([:set_length("Farm Track", "1500")]))
       == "for the station water, the street from abbey to farm is too short for its pin at 2000 m"
 
-    write_file("seaford.map", seaford.map)
-    start([])
+    restart_with(seaford.map)
     var bo = sign_in("bo")
     expect bo.ask("PIN tea abbey pier 100") == "ERR map no street joins abbey and pier"
   })
@@ -150,11 +148,12 @@ test "a refused map names the route, the turnaround or the need that doesn't fit
   with_server(() => {
     _ = marathon_planner(["NEED hay 9:00 10:00 farm"])
     send_sigterm()
-    expect misfit_with(map_without(["River Road"]))
+    expect misfit_with(map_with([:remove_street("River Road")]))
       == "for the route, no street joins mill and bridge"
-    expect misfit_with(map_without(["The Causeway"]))
+    expect misfit_with(map_with([:remove_street("The Causeway")]))
       == "for the turnaround, no street joins pier and lighthouse"
-    expect misfit_with(map_without(["Farm Track", "Moor Road"])) == "hay needs farm, which has gone"
+    expect misfit_with(map_with([:remove_street("Farm Track"), :remove_street("Moor Road")]))
+      == "hay needs farm, which has gone"
   })
 }
 
@@ -187,17 +186,14 @@ test "the server doesn't start with a map that has lost a marshal's junction" {
   with_server(() => {
     _ = marathon_planner(two_posts)
     send_sigterm()
-    edit_map("school", "academy")
     since = checkpoint()
-    start([])
+    restart_with(map_with([:rename_junction("school", "academy")]))
     expect since.exit_codes() == [2] and since.was_logged("mia is posted at school")
 
-    write_file("seaford.map", seaford.map)
-    start([])
+    restart_with(seaford.map)
     var bo = sign_in("bo")
     expect bo.ask("ASSIGN mia mill") == "OK 5"
-    edit_map("school", "academy")
-    start([])
+    restart_with(map_with([:rename_junction("school", "academy")]))
     expect sign_in("mia").rows.get("post/mia") == "mill"
   })
 }
@@ -210,10 +206,8 @@ test "a bar survives a kill, and the server doesn't start with a map that has lo
     expect sign_in("bo").rows == ann.rows
 
     send_sigterm()
-    edit_map("bridge   quarry", "# bridge quarry")
-    result = run_command("--listen 127.0.0.1:8090 --map seaford.map")
-    expect result.exit_code == 2
-      and result.stderr.contains("barred street between bridge and quarry")
+    expect misfit_with(map_with([:remove_street("Tunnel Road")]))
+      .contains("barred street between bridge and quarry")
   })
 }
 
@@ -226,9 +220,7 @@ test "a need survives a kill, and the server doesn't start with a map that has l
     expect sign_in("bo").rows == ann.rows
 
     send_sigterm()
-    edit_map("farm", "ranch")
-    result = run_command("--listen 127.0.0.1:8090 --map seaford.map")
-    expect result.exit_code == 2 and result.stderr.contains(problem)
+    expect misfit_with(map_with([:rename_junction("farm", "ranch")])).contains(problem)
   })
 }
 
@@ -236,8 +228,10 @@ test "the step back survives a kill, and takes on the new map's lengths and name
   with_server(() => {
     _ = marathon_planner([detour])
     kill()
-    edit_map("4100  River Road", "4000  Weir Road")
-    start([])
+    restart_with(map_with([
+      :set_length("River Road", "4000"),
+      :rename_street("River Road", "Weir Road"),
+    ]))
 
     var bo = sign_in("bo")
     expect bo.revision == 3 and bo.ask("UNDO 3") == "OK 4"
@@ -249,16 +243,14 @@ test "the step back survives a kill, and takes on the new map's lengths and name
 test "a new map that changes the route isn't an edit, so an undo takes back the one before it" {
   with_server(() => {
     _ = marathon_planner([detour])
-    edit_map("1200", "1250")
-    start([])
+    restart_with(map_with([:set_length("Quay Street", "1250")]))
 
     var bo = sign_in("bo")
     expect bo.ask("UNDO 3").starts_with("ERR stale")
     expect bo.ask("UNDO 4") == "OK 5" and not bo.rows.has("junction/school")
     expect bo.rows.get("cone") == "pier lighthouse 747.5"
 
-    edit_map("1200", "1300")
-    start([])
+    restart_with(map_with([:set_length("Quay Street", "1300")]))
     var ann = sign_in("ann", "another phone")
     expect ann.ask("UNDO 6").starts_with("ERR missing")
   })
@@ -267,19 +259,17 @@ test "a new map that changes the route isn't an edit, so an undo takes back the 
 test "an undo is refused while the map lacks a street of its route or spur" {
   with_server(() => {
     (command, street, problem) = each(
-      (detour, "mill     bridge", "mill and bridge"),
-      ("TURNAROUND 2 OFF", "pier     lighthouse", "pier and lighthouse"),
+      (detour, "River Road", "mill and bridge"),
+      ("TURNAROUND 2 OFF", "The Causeway", "pier and lighthouse"),
     )
     var ann = marathon_planner([])
     before = ann.rows
     expect ann.ask(command) == "OK 3"
-    edit_map(street, "# {street}")
-    start([])
+    restart_with(map_with([:remove_street(street)]))
     var bo = sign_in("bo")
     expect bo.revision == 3 and bo.ask("UNDO 3") == "ERR map no street joins {problem}"
 
-    write_file("seaford.map", seaford.map)
-    start([])
+    restart_with(seaford.map)
     bo = sign_in("bo", "another phone")
     expect bo.ask("UNDO 3") == "OK 4" and bo.rows == before
   })
@@ -289,13 +279,11 @@ test "an undo is refused if its route or spur is now over 1,000 km" {
   with_server(() => {
     laps = "mill{" bridge mill".repeat(10)}"
     _ = marathon_planner([each("ROUTE 2 {laps}", "TURNAROUND 2 {laps}"), "ROUTE 3 plaza market"])
-    edit_map("4100", "50001")
-    start([])
+    restart_with(map_with([:set_length("River Road", "50001")]))
     var bo = sign_in("bo")
     expect bo.revision == 4 and bo.ask("UNDO 4").starts_with("ERR limit")
 
-    edit_map("4100", "50000")
-    start([])
+    restart_with(map_with([:set_length("River Road", "50000")]))
     bo = sign_in("bo", "another phone")
     expect bo.ask("UNDO 4") == "OK 5"
   })
