@@ -42,6 +42,15 @@ test "a refusal begins with the word that README.md gives it, and changes nothin
   })
 }
 
+test "a refusal has a sentence that says what's wrong" {
+  with_server(() => {
+    var ann = marathon_planner([])
+    for (command, reply) in [("PIN tea abbey pier 100", "ERR map no street joins abbey and pier")] {
+      expect ann.ask(command) == reply
+    }
+  })
+}
+
 test "a blank line or a slip keeps the connection, and an unknown command closes it" {
   with_server(() => {
     _ = sign_in("ann")

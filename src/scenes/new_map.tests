@@ -11,29 +11,7 @@ fn restart_with(map: [u8]) {
   start([])
 }
 
-// Returns why the server won't start on this map.
-fn misfit_with(map: Str) -> Text {
-  write_file("seaford.map", map)
-  result = run_command("--listen 127.0.0.1:8090 --map seaford.map")
-  expect result.exit_code == 2
-  reason = result.stderr.cut_text("doesn't fit the map: ").1 else panic("no reason was given")
-  reason.trim().trim_chars("\"")
-}
-
-test "a space in a length stops the server, and leaves the street's closing as it was" {
-  with_server(() => {
-    _ = marathon_planner([])
-    send_sigterm()
-    since = checkpoint()
-    restart_with(map_with([:set_length("River Road", "4 100")]))
-    expect since.exit_codes() == [1] and since.was_logged("line 6 ")
-    expect since.was_logged("write the length without a space")
-
-    restart_with(seaford.map)
-    bo = sign_in("bo")
-    expect bo.revision == 2 and bo.rows.get("street/bridge/mill") == "08:59:10..10:31:54 River Road"
-  })
-}
+// ## Maps that are accepted
 
 test "a street that's remeasured moves the cone, but not a pinned station" {
   with_server(() => {
@@ -103,58 +81,84 @@ test "a new map that leaves the route alone doesn't make anyone look again" {
   })
 }
 
-test "the server doesn't start with a map that would break the route, the spur or a pin" {
+// ## Maps that are refused
+
+test "a space in a length stops the server, and leaves the street's closing as it was" {
   with_server(() => {
-    var ann = marathon_planner(two_posts)
-    expect ann.ask("PIN water mill school 2000") == "OK 5"
+    _ = marathon_planner([])
     send_sigterm()
-    (map_edit, problem) = each(
-      (MapEdit.remove_street("River Road"), "no street joins mill and bridge"),
-      (:remove_street("The Causeway"), "no street joins pier and lighthouse"),
-      (:remove_street("School Lane"), "no street joins mill and school"),
-      (
-        :set_length("School Lane", "1999"),
-        "from mill to school is too short for its pin at 2000 m",
-      ),
-      (
-        :set_length("School Lane", "2000"),
-        "from mill to school is too short for its pin at 2000 m",
-      ),
-    )
-    expect misfit_with(map_with([map_edit])).contains(problem)
+    since = checkpoint()
+    restart_with(map_with([:set_length("River Road", "4 100")]))
+    expect since.exit_codes() == [1] and since.was_logged("line 6 ")
+    expect since.was_logged("write the length without a space")
 
     restart_with(seaford.map)
     bo = sign_in("bo")
-    expect bo.revision == 5 and bo.rows == ann.rows
+    expect bo.revision == 2 and bo.rows.get("street/bridge/mill") == "08:59:10..10:31:54 River Road"
   })
 }
 
-test "a map that's refused for a pin names the station" {
+// Returns why the server won't start on this map.
+fn misfit_with(map: Str) -> Text {
+  write_file("seaford.map", map)
+  result = run_command("--listen 127.0.0.1:8090 --map seaford.map")
+  expect result.exit_code == 2
+  reason = result.stderr.cut_text("doesn't fit the map: ").1 else panic("no reason was given")
+  reason.trim().trim_chars("\"")
+}
+
+// Adds these commands to the marathon, and returns why the edited map is then refused. The plan has
+// to come through a kill before that, and through the refusal, just as it was.
+fn misfit_after(commands: [Str], edits: [MapEdit]) -> Text {
+  var reason = ""
   with_server(() => {
-    _ = marathon_planner(["PIN water abbey farm 2000"])
+    ann = marathon_planner(two_posts + commands)
+    kill()
+    start([])
+    expect sign_in("bo").rows == ann.rows
+
     send_sigterm()
-    expect misfit_with(map_with([:remove_street("Farm Track")]))
-      == "for the station water, no street joins abbey and farm"
-    expect misfit_with(map_with([:set_length("Farm Track", "1500")]))
-      == "for the station water, the street from abbey to farm is too short for its pin at 2000 m"
+    reason = misfit_with(map_with(edits))
 
     restart_with(seaford.map)
-    var bo = sign_in("bo")
-    expect bo.ask("PIN tea abbey pier 100") == "ERR map no street joins abbey and pier"
+    bo = sign_in("bo", "another phone")
+    expect bo.revision == ann.revision and bo.rows == ann.rows
   })
+
+  reason
 }
 
-test "a refused map names the route, the turnaround or the need that doesn't fit" {
-  with_server(() => {
-    _ = marathon_planner(["NEED hay 9:00 10:00 farm"])
-    send_sigterm()
-    expect misfit_with(map_with([:remove_street("River Road")]))
-      == "for the route, no street joins mill and bridge"
-    expect misfit_with(map_with([:remove_street("The Causeway")]))
-      == "for the turnaround, no street joins pier and lighthouse"
-    expect misfit_with(map_with([:remove_street("Farm Track"), :remove_street("Moor Road")]))
-      == "hay needs farm, which has gone"
-  })
+test "a map that has lost a street of the route or the spur is refused, and says which" {
+  expect misfit_after([], [:remove_street("River Road")])
+    == "for the route, no street joins mill and bridge"
+  expect misfit_after([], [:remove_street("The Causeway")])
+    == "for the turnaround, no street joins pier and lighthouse"
+}
+
+test "a map that has no room for a pin is refused, and names the station" {
+  (street, from, to) = each(("School Lane", "mill", "school"), ("Farm Track", "abbey", "farm"))
+  pin = "PIN water {from} {to} 2000"
+  expect misfit_after([pin], [:remove_street(street)])
+    == "for the station water, no street joins {from} and {to}"
+  for meters in ["1500", "1999", "2000"] {
+    expect misfit_after([pin], [:set_length(street, meters)])
+      == "for the station water, the street from {from} to {to} is too short for its pin at 2000 m"
+  }
+}
+
+test "a map that has lost a barred street or a need's place is refused, and names it" {
+  bar = "BAR bridge quarry"
+  expect misfit_after([bar], [:remove_street("Tunnel Road")])
+    == "the barred street between bridge and quarry has gone"
+
+  without_farm: List<MapEdit> = each(
+    [:rename_junction("farm", "ranch")],
+    [:remove_street("Farm Track"), :remove_street("Moor Road")],
+  )
+  expect misfit_after([bar, "NEED hay 9:00 12:00 farm"], without_farm)
+    == "hay needs farm, which has gone"
+  expect misfit_after([bar, "NEED hay 9:00 12:00 farm abbey"], without_farm)
+    == "hay needs the street between abbey and farm, which has gone"
 }
 
 test "however a map doesn't fit, the reason begins with what has to move" {
@@ -182,7 +186,7 @@ test "however a map doesn't fit, the reason begins with what has to move" {
   })
 }
 
-test "the server doesn't start with a map that has lost a marshal's junction" {
+test "a map that has lost a marshal's junction is refused until the post is moved" {
   with_server(() => {
     _ = marathon_planner(two_posts)
     send_sigterm()
@@ -198,31 +202,7 @@ test "the server doesn't start with a map that has lost a marshal's junction" {
   })
 }
 
-test "a bar survives a kill, and the server doesn't start with a map that has lost its street" {
-  with_server(() => {
-    ann = marathon_planner(["BAR bridge quarry"])
-    kill()
-    start([])
-    expect sign_in("bo").rows == ann.rows
-
-    send_sigterm()
-    expect misfit_with(map_with([:remove_street("Tunnel Road")]))
-      .contains("barred street between bridge and quarry")
-  })
-}
-
-test "a need survives a kill, and the server doesn't start with a map that has lost its place" {
-  with_server(() => {
-    (place, problem) = each(("farm", "hay needs farm"), ("farm abbey", "between abbey and farm"))
-    ann = marathon_planner(["BAR bridge quarry", "NEED hay 9:00 12:00 {place}"])
-    kill()
-    start([])
-    expect sign_in("bo").rows == ann.rows
-
-    send_sigterm()
-    expect misfit_with(map_with([:rename_junction("farm", "ranch")])).contains(problem)
-  })
-}
+// ## Undoing
 
 test "the step back survives a kill, and takes on the new map's lengths and names" {
   with_server(() => {
