@@ -42,6 +42,19 @@ test "a turnaround stays at its own visit when a reroute adds an earlier one" {
   expect common.get("turnaround") == "harbor#2 pier lighthouse"
 }
 
+test "a turnaround at the very end of a rerouted stretch stays at its end" {
+  (stretch, turnaround) = each(
+    ("quarry harbor pier harbor", "harbor#2 pier lighthouse"),
+    ("quarry harbor pier harbor depot", "harbor#1 pier lighthouse"),  // Here it's partway along.
+    ("harbor pier harbor", "harbor#1 pier lighthouse"),  // Here it's at the beginning too.
+  )
+  common = marathon_sheet(["REROUTE 2 {stretch}"]).common
+  expect common.get("turnaround") == turnaround
+  expect common.get("route")
+    == "plaza market mill bridge abbey quarry harbor pier harbor depot stadium market plaza"
+  expect common.get("cone") == "harbor pier 797.5" and common.get("length") == "42195 exact"
+}
+
 test "a turnaround stays in its own lap when several laps are rerouted, or else goes to the last" {
   (lap_count, turnaround) =
     each((4, "bridge#3 abbey"), (3, "bridge#3 abbey"), (2, "bridge#2 abbey"))

@@ -45,7 +45,18 @@ test "a refusal begins with the word that README.md gives it, and changes nothin
 test "a refusal has a sentence that says what's wrong" {
   with_server(() => {
     var ann = marathon_planner([])
-    for (command, reply) in [("PIN tea abbey pier 100", "ERR map no street joins abbey and pier")] {
+    for (command, reply) in [
+      ("REROUTE 1 mill bridge", "ERR stale the route changed in revision 2, so look at it again"),
+      ("REROUTE 2 market mill", "ERR route say which of market#1 to market#2 you mean"),
+      (
+        "REROUTE 2 quarry mill depot",
+        "ERR route the turnaround leaves from harbor, so move it first",
+      ),
+      ("PIN tea abbey pier 100", "ERR map no street joins abbey and pier"),
+      ("PIN water plaza market 1801", "ERR map that's past the 1800 m from plaza to market"),
+      ("UNBAR mill bridge", "ERR missing there's no bar between bridge and mill"),
+      ("ASSIGN mia{" mill".repeat(201)}", "ERR limit there may be at most 200 junctions"),
+    ] {
       expect ann.ask(command) == reply
     }
   })
@@ -57,6 +68,18 @@ test "a blank line or a slip keeps the connection, and an unknown command closes
     reply = write_bytes("ann", "\r\nSTART\nEAT pears\nSTART 8:00\n", 1s)
     expect reply.bytes() == "ERR usage START hh:mm\nERR unknown that isn't a command\n"
     expect reply.is_closed()
+  })
+}
+
+test "a command may have 128 KB, and no more" {
+  with_server(() => {
+    var ann = sign_in("ann")
+    longest = "START 8:00".pad_end(131_072)
+    expect ann.ask(longest) == "OK 1"
+
+    reply = write_bytes("ann", "{longest} \n", 1s)
+    expect reply.bytes() == "BYE that line is too long\n" and reply.is_closed()
+    expect sign_in("bo").revision == 1
   })
 }
 

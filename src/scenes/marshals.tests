@@ -99,6 +99,10 @@ test "nothing that a marshal is sent gives away another's post" {
   expect sent_to_tom(own_post, each("mill", "farm bridge")) == sent
 }
 
+// ## Vacant posts
+
+const just_tom = "MARSHALS=tom:secret-token-of-tom"
+
 test "a marshal who has left the staff can be taken off their post" {
   with_server(() => {
     _ = marathon_planner(two_posts)
@@ -111,7 +115,6 @@ test "a marshal who has left the staff can be taken off their post" {
 
 test "organizers see a post as vacant until its marshal is back, or it's cleared" {
   with_server(() => {
-    just_tom = "MARSHALS=tom:secret-token-of-tom"
     ann = marathon_planner(["ASSIGN mia mill school", "ASSIGN tom bridge"])
     tom = sign_in("tom")
     start([just_tom])
@@ -128,6 +131,26 @@ test "organizers see a post as vacant until its marshal is back, or it's cleared
     bo = sign_in("bo", "bo again")
     expect bo.ask("ASSIGN mia") == "OK 5"
     expect bo.updates == ["DEL post/mia", "DEL junction/school", "DEL vacant/mia"]
+  })
+}
+
+test "a vacant post follows a reroute, and its marshal gets the new times on coming back" {
+  with_server(() => {
+    _ = marathon_planner(["ASSIGN mia school", "NEED church 10:00 10:30 school"])
+    start([just_tom])
+    var bo = sign_in("bo")
+    expect bo.ask("REROUTE 4 mill school bridge") == "OK 5"
+    expect bo.rows.get("vacant/mia") == "school"
+    expect bo.rows.get("starts") == "00:00..08:44,10:25..23:59"
+
+    start(["{just_tom},mia:secret-token-of-mia"])
+    mia = sign_in("mia")
+    expect mia.revision == 5 and not mia.rows.has("vacant/mia") and not mia.rows.has("starts")
+    for client in [bo, mia] {
+      expect client.rows.get("junction/school") == "09:05:41..10:15:42"
+      expect client.rows.get("need/church")
+        == "junction/school 10:00:00..10:30:00 clash 10:00:00..10:15:42"
+    }
   })
 }
 

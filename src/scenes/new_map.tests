@@ -2,14 +2,9 @@
 import server/scenarios { checkpoint, kill, run_command, send_sigterm, start, write_file }
 import ../seaford { MapEdit, detour, map_with }
 import ./client { sign_in }
-import ./stage { marathon_planner, two_posts, with_server }
+import ./stage { marathon_planner, restart_with, two_posts, with_server }
 
 with scenarios
-
-fn restart_with(map: [u8]) {
-  write_file("seaford.map", map)
-  start([])
-}
 
 // ## Maps that are accepted
 
@@ -233,6 +228,21 @@ test "a new map that changes the route isn't an edit, so an undo takes back the 
     restart_with(map_with([:set_length("Quay Street", "1300")]))
     var ann = sign_in("ann", "another phone")
     expect ann.ask("UNDO 6").starts_with("ERR missing")
+  })
+}
+
+test "a street that's only renamed makes a revision, and keeps its new name through an undo" {
+  with_server(() => {
+    _ = marathon_planner([])
+    restart_with(map_with([:rename_street("River Road", "Weir Road")]))
+
+    var bo = sign_in("bo")
+    closing = "08:59:10..10:31:54 Weir Road"
+    expect bo.revision == 3 and bo.rows.get("street/bridge/mill") == closing
+    expect bo.ask("UNDO 2").starts_with("ERR stale")
+    expect bo.ask("UNDO 3") == "OK 4" and not bo.rows.has("turnaround")
+    expect bo.rows.get("length") == "38200 short 3995"
+    expect bo.rows.get("street/bridge/mill") == closing
   })
 }
 

@@ -1,6 +1,6 @@
 // What the scenes in this folder share. A scene runs the real main on a simulated network, disk and
 // clock.
-import server/scenarios
+import server/scenarios { start, write_file }
 import ../main
 import ../seaford { add_turnaround, draw_loop }
 import ./client { Client, sign_in }
@@ -19,6 +19,11 @@ pub fn with_server(scenario: fn()) { with_server_on(seaford.map, scenario) }
 
 pub fn with_server_on(map: [u8], scenario: fn()) {
   scenarios.run(main.main, settings: settings, files: [("seaford.map", map)], scenario)
+}
+
+pub fn restart_with(map: [u8]) {
+  write_file("seaford.map", map)
+  start([])
 }
 
 // These take the marathon to revision 4.
