@@ -48,7 +48,7 @@ fn fit_plan_to_map(town: City) {
     match e {
       NothingToSave(_) => {}
       Misfit(reason) => {
-        fail config.exit_error(2, "the saved course doesn't fit the map: {reason.explain()}")
+        fail config.exit_error(2, "the saved course doesn't fit the map: {reason.sentence()}")
       }
       error.Error(failure) => fail failure
     }

@@ -12,7 +12,7 @@ pub type Misfit =
 pub data RouteMisfit { part: RoutePart, reason: Refusal }
 pub type RoutePart = route | turnaround
 
-pub fn Misfit.explain(self) -> Text {
+pub fn Misfit.sentence(self) -> Text {
   match self {
     :route(misfit) => "for the {misfit.part}, {misfit.reason.sentence()}"
     :station(name, reason) => "for the station {name}, {reason.sentence()}"

@@ -28,43 +28,54 @@ pub type Refusal =
   | no_need(Text)
   | nothing_to_undo
 
-// One word for programs, and then a sentence for people.
-pub fn Refusal.explain(self) -> Text {
+// The kind of refusal, for programs. README.md lists the words.
+pub fn Refusal.word(self) -> Literal {
   match self {
-    :unknown_command => "unknown that isn't a command"
-    :usage(form) => "usage {form}"
-    :bad_value(expected) => "value expected {expected}"
-    :not_signed_in => "denied begin with HELLO and your token"
-    :wrong_token => "denied nobody has that token"
-    :too_many_tries => "denied there were too many wrong tokens, so try again later"
-    :not_an_organizer => "denied only an organizer may change the course"
-    :too_many(limit, things) => "limit there may be at most {limit} {things}"
-    :no_junction(junction) => "map {junction} isn't on the map"
-    :no_way(from, to) => "map no streets lead from {from} to {to}"
-    :goes_nowhere => "route that wouldn't run along any street"
-    :stale(changed_in) => "stale the route changed in revision {changed_in}, so look at it again"
-    :future_revision => "value there's no such revision yet"
-    :not_on_route(visit) => "route {visit} isn't on the route"
-    :ambiguous(junction, visits) =>
-      "route say which of {junction}#1 to {junction}#{visits} you mean"
-    :backward => "route a stretch can't end before it begins"
-    :no_route => "route draw a route first"
-    :bypasses_turnaround(junction) =>
-      "route the turnaround leaves from {junction}, so move it first"
-    :no_street(from, to) => "map no street joins {from} and {to}"
-    :past_street_end(from, to, meters) => "map that's past the {meters} m from {from} to {to}"
-    :too_short_for_pin(from, to, offset) =>
-      "map the street from {from} to {to} is too short for its pin at {offset} m"
-    :restores_bar(from, to) =>
-      "map that would bring back the barred street between {from} and {to}, so unbar it first"
-    :no_station(name) => "missing there's no station called {name}"
-    :no_marshal(name) => "missing there's no marshal called {name}"
-    :no_bar(from, to) => "missing there's no bar between {from} and {to}"
-    :no_need(name) => "missing there's no need called {name}"
-    :nothing_to_undo => "missing there's no edit to undo"
+    :unknown_command => "unknown"
+    :usage(_) => "usage"
+    :bad_value(_) | :future_revision => "value"
+    :not_signed_in | :wrong_token | :too_many_tries | :not_an_organizer => "denied"
+    :too_many(_, _) => "limit"
+    :stale(_) => "stale"
+    :no_junction(_) | :no_way(_, _) | :no_street(_, _) | :restores_bar(_, _) => "map"
+    :past_street_end(_, _, _) | :too_short_for_pin(_, _, _) => "map"
+    :no_route | :goes_nowhere | :not_on_route(_) | :ambiguous(_, _) | :backward => "route"
+    :bypasses_turnaround(_) => "route"
+    :no_station(_) | :no_marshal(_) | :no_bar(_, _) | :no_need(_) | :nothing_to_undo => "missing"
   }
 }
 
+// What's wrong, for people.
 pub fn Refusal.sentence(self) -> Text {
-  @explain().cut(' ').1 else panic("a sentence follows the word")
+  match self {
+    :unknown_command => "that isn't a command"
+    :usage(form) => form
+    :bad_value(expected) => "expected {expected}"
+    :not_signed_in => "begin with HELLO and your token"
+    :wrong_token => "nobody has that token"
+    :too_many_tries => "there were too many wrong tokens, so try again later"
+    :not_an_organizer => "only an organizer may change the course"
+    :too_many(limit, things) => "there may be at most {limit} {things}"
+    :no_junction(junction) => "{junction} isn't on the map"
+    :no_way(from, to) => "no streets lead from {from} to {to}"
+    :goes_nowhere => "that wouldn't run along any street"
+    :stale(changed_in) => "the route changed in revision {changed_in}, so look at it again"
+    :future_revision => "there's no such revision yet"
+    :not_on_route(visit) => "{visit} isn't on the route"
+    :ambiguous(junction, visits) => "say which of {junction}#1 to {junction}#{visits} you mean"
+    :backward => "a stretch can't end before it begins"
+    :no_route => "draw a route first"
+    :bypasses_turnaround(junction) => "the turnaround leaves from {junction}, so move it first"
+    :no_street(from, to) => "no street joins {from} and {to}"
+    :past_street_end(from, to, meters) => "that's past the {meters} m from {from} to {to}"
+    :too_short_for_pin(from, to, offset) =>
+      "the street from {from} to {to} is too short for its pin at {offset} m"
+    :restores_bar(from, to) =>
+      "that would bring back the barred street between {from} and {to}, so unbar it first"
+    :no_station(name) => "there's no station called {name}"
+    :no_marshal(name) => "there's no marshal called {name}"
+    :no_bar(from, to) => "there's no bar between {from} and {to}"
+    :no_need(name) => "there's no need called {name}"
+    :nothing_to_undo => "there's no edit to undo"
+  }
 }

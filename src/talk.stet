@@ -32,7 +32,7 @@ pub fn handle_connection(edit connection: listener.Connection, setup: Setup) {
   connection.mark_idle()
   hello = connection.read_line(max_hello_size)
   member = setup.team.sign_in(connection.socket, protocol.parse_hello(hello)) catch reason {
-    return connection.send("ERR {reason.explain()}\n")
+    return connection.send("{refusal_line(reason)}\n")
   }
 
   served = slots.try_run(member_limit, "{member.role} {member.name}", () => {
@@ -41,7 +41,7 @@ pub fn handle_connection(edit connection: listener.Connection, setup: Setup) {
 
   if served is none {
     reason = Refusal.too_many(member_limit.max_per_key, "connections for each person")
-    connection.send("ERR {reason.explain()}\n")
+    connection.send("{refusal_line(reason)}\n")
   }
 }
 
@@ -87,10 +87,7 @@ fn respond(line: [u8], member: Member, setup: Setup) -> Reply {
   revision = save_change(line, member, setup) catch e {
     return match e {
       // After an unknown command, the client may be speaking another protocol.
-      Refusal(reason) => Reply {
-        line: "ERR {reason.explain()}",
-        is_last: reason is :unknown_command,
-      }
+      Refusal(reason) => Reply { line: refusal_line(reason), is_last: reason is :unknown_command }
       error.Error(failure) => {
         Log.line("can't save a change: {failure}")
         if failure.had_no_effect() {
@@ -104,6 +101,8 @@ fn respond(line: [u8], member: Member, setup: Setup) -> Reply {
 
   Reply { line: "OK {revision}" }
 }
+
+fn refusal_line(reason: Refusal) -> Text { "ERR {reason.word()} {reason.sentence()}" }
 
 fn save_change(line: [u8], member: Member, setup: Setup) -> Int {
   // A marshal's command doesn't change the plan, or even read it, so no refusal can give it away.
