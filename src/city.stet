@@ -1,7 +1,9 @@
 // The street network, which is read from a map file when the server starts.
 import graph
+import ./misfit { RouteMisfit }
 import ./names { Name }
 import ./refusal { Refusal }
+import ./route { Route }
 import ./streets { Bars, Junction, Place, Spot, Street, StreetMeters, Walk }
 
 const max_street_name_size = 200
@@ -137,6 +139,14 @@ pub spec fn City.measures(self, earlier: Walk, measured: Walk) -> Bool {
     and every i, street in measured.streets { street.to == earlier.streets[i].to and @has(street) }
 }
 
+// The same for a route and its spur, which also has to leave from the same stop.
+pub spec fn City.measures_route(self, earlier: Route, measured: Route) -> Bool {
+  @measures(earlier.walk, measured.walk) and match (earlier.turnaround, measured.turnaround) {
+    (some(was), some(now)) => now.stop == was.stop and @measures(was.spur, now.spur)
+    (was, now) => was is none and now is none
+  }
+}
+
 pub fn City.street(self, from: Junction, to: Junction) -> Street {
   claim if succeeds { result.from == from and result.to == to and @has(result) }
 
@@ -219,6 +229,20 @@ pub fn City.remeasure(self, earlier: Walk) -> Walk {
 
   walk.check_size()
   walk
+}
+
+// The same for a route and its spur. A failure says which of the two doesn't fit.
+pub fn City.remeasure_route(self, earlier: Route) -> Route {
+  claim if succeeds { @measures_route(earlier, result) }
+
+  measured = Route(@remeasure(earlier.walk)) catch reason {
+    fail RouteMisfit { part: :route, reason }
+  }
+
+  turn = earlier.turnaround else return measured
+  measured.with_turnaround(turn.stop, @remeasure(turn.spur)) catch reason {
+    fail RouteMisfit { part: :turnaround, reason }
+  }
 }
 
 // Returns a spot from an earlier map, at the same junction or else as far along the same street.

@@ -1,14 +1,15 @@
 // What the organizers have decided. Only this is saved, and all else is worked out from it.
 import server/saved_state
 import server/store
+import ./barred_passes { adds_no_bar, check_adds_no_bar, passes_along, splicing_adds_no_bar }
 import ./city { City }
-import ./misfit { Misfit, RouteMisfit }
+import ./misfit { Misfit }
 import ./names { Name }
 import ./needs { Need }
 import ./refusal { Refusal }
 import ./route { Route }
 import ./schedule { Margins, Paces, Schedule, TimeOfDay }
-import ./streets { Bar, Bars, Junction, Spot, Street, Visit }
+import ./streets { Bar, Bars, Junction, Spot, Visit }
 
 const max_stations = 200
 const max_post_junctions = 200
@@ -101,10 +102,6 @@ pub type RouteEdit =
   | set_turnaround(base: Visit, onward: List<Junction>)
   | remove_turnaround
   | undo
-
-spec fn passes_along(run: [Street], ends: (Junction, Junction)) -> Int {
-  run.count(street => street.ends() == ends)
-}
 
 spec fn times_taken(drawn: Route?, ends: (Junction, Junction)) -> Int {
   if drawn is some(taken) { passes_along(taken.walk.streets, ends) } else { 0 }
@@ -281,13 +278,13 @@ fn Plan.edited_route(self, how: RouteEdit, town: City) -> Route {
 
   // **An undo brings back the route and the turnaround** of the step back, as this map has them.
   claim if succeeds and how is :undo {
-    @step_back is some(earlier) and measures_route(town, earlier, result)
+    @step_back is some(earlier) and town.measures_route(earlier, result)
   }
 
   // If they fit the map and aren't what's there already, only a bar that the route would take more
   // often stands in its way.
   claim if how is :undo and @route is some(drawn) and @step_back is some(earlier) {
-    if remeasured_route(earlier, town) returns restored and restored != drawn {
+    if town.remeasure_route(earlier) returns restored and restored != drawn {
       succeeds == adds_no_bar(drawn.walk.streets, restored.walk.streets, @bars)
     }
   }
@@ -312,51 +309,13 @@ fn Plan.edited_route(self, how: RouteEdit, town: City) -> Route {
     :remove_turnaround => Route(@drawn_route().walk)
     :undo => {
       earlier = @step_back else fail Refusal.nothing_to_undo
-      restored = remeasured_route(earlier, town) catch unfit { fail unfit.reason }
+      restored = town.remeasure_route(earlier) catch unfit { fail unfit.reason }
 
       // Older data may have a step back from an edit that changed nothing.
       if restored == @route { fail Refusal.nothing_to_undo }
       check_adds_no_bar(@drawn_route().walk.streets, restored.walk.streets, @bars)
       restored
     }
-  }
-}
-
-spec fn adds_no_bar(current: [Street], restored: [Street], bars: Bars) -> Bool {
-  every ends: (Junction, Junction) {
-    if bars.has(ends) { passes_along(restored, ends) <= passes_along(current, ends) }
-  }
-}
-
-// The route that comes back may have been drawn before a street was barred.
-fn check_adds_no_bar(current: [Street], restored: [Street], bars: Bars) {
-  claim succeeds == adds_no_bar(current, restored, bars)
-
-  allowed = count_passes(current)
-  for ends, passes in count_passes(restored) {
-    if bars.has(ends) and passes > (allowed.get(ends) else 0) {
-      fail Refusal.restores_bar(ends.0, ends.1)
-    }
-  }
-}
-
-fn count_passes(run: [Street]) -> Map<(Junction, Junction), Int> {
-  claim every ends: (Junction, Junction) { (result.get(ends) else 0) == passes_along(run, ends) }
-
-  var passes = Map<(Junction, Junction), Int>()
-  for street in run { passes.increment(street.ends()) }
-
-  passes
-}
-
-proof fn splicing_adds_no_bar(run: [Street], first: Int, last: Int, stretch: [Street], bars: Bars) {
-  require every street in stretch { not bars.has(street.ends()) }
-  claim every ends: (Junction, Junction) {
-    if 0 <= first <= last <= run.size and bars.has(ends) {
-      passes_along(run[..first] + stretch + run[last..], ends) <= passes_along(run, ends)
-    }
-  } by {
-    prove passes_along(stretch, ends) == 0
   }
 }
 
@@ -427,7 +386,7 @@ pub fn Plan.remeasure(edit self, town: City) -> Bool fails Misfit {
   // **The route and its spur** keep their junctions, and take on this map's lengths and names.
   claim if succeeds {
     match (old @route, @route) {
-      (some(earlier), some(measured)) => measures_route(town, earlier, measured)
+      (some(earlier), some(measured)) => town.measures_route(earlier, measured)
       (earlier, measured) => earlier is none and measured is none
     }
   }
@@ -457,7 +416,7 @@ pub fn Plan.remeasure(edit self, town: City) -> Bool fails Misfit {
   }
 
   var has_changed = false
-  measured = @route.map(drawn => remeasured_route(drawn, town)) catch unfit {
+  measured = @route.map(drawn => town.remeasure_route(drawn)) catch unfit {
     fail Misfit.route(unfit)
   }
 
@@ -519,13 +478,6 @@ fn check_needs(needed: store.Table<Name, Need>, town: City) {
   }
 }
 
-spec fn measures_route(town: City, earlier: Route, measured: Route) -> Bool {
-  town.measures(earlier.walk, measured.walk) and match (earlier.turnaround, measured.turnaround) {
-    (some(was), some(now)) => now.stop == was.stop and town.measures(was.spur, now.spur)
-    (was, now) => was is none and now is none
-  }
-}
-
 spec fn keeps_place(town: City, earlier: Station?, measured: Station?) -> Bool {
   some(:pinned(was)) = earlier else return measured == earlier
   measured is some(:pinned(now))
@@ -533,17 +485,4 @@ spec fn keeps_place(town: City, earlier: Station?, measured: Station?) -> Bool {
     and town.has(now.street)
     and now.junction() == was.junction()
     and (was.junction() is not none or now.offset == was.offset)
-}
-
-fn remeasured_route(drawn: Route, town: City) -> Route {
-  claim if succeeds { measures_route(town, drawn, result) }
-
-  measured = Route(town.remeasure(drawn.walk)) catch reason {
-    fail RouteMisfit { part: :route, reason }
-  }
-
-  turn = drawn.turnaround else return measured
-  measured.with_turnaround(turn.stop, town.remeasure(turn.spur)) catch reason {
-    fail RouteMisfit { part: :turnaround, reason }
-  }
 }
