@@ -252,10 +252,7 @@ fn Plan.edit_station(edit self, name: Name, how: StationEdit, town: City) {
 }
 
 fn Plan.put_station(edit self, name: Name, take station: Station) {
-  if @stations.size() >= max_stations and not @stations.has(name) {
-    fail Refusal.too_many(max_stations, "stations")
-  }
-
+  check_room(@stations, name, max_stations, "stations")
   @stations.put(name, station)
 }
 
@@ -273,7 +270,7 @@ fn Plan.assign(edit self, marshal: Name, junctions: [Junction], town: City) {
 
 fn Plan.bar(edit self, ends: (Junction, Junction), town: City) {
   town.check_place(:street(ends))
-  if @bars.size() >= max_bars and not @bars.has(ends) { fail Refusal.too_many(max_bars, "bars") }
+  check_room(@bars, ends, max_bars, "bars")
   @bars.put(ends, Bar {})
 }
 
@@ -284,14 +281,21 @@ fn Plan.unbar(edit self, ends: (Junction, Junction)) {
 
 fn Plan.put_need(edit self, name: Name, take need: Need, town: City) {
   town.check_place(need.place)
-  if @needs.size() >= max_needs and not @needs.has(name) {
-    fail Refusal.too_many(max_needs, "needs")
-  }
-
+  check_room(@needs, name, max_needs, "needs")
   @needs.put(name, need)
 }
 
 fn Plan.drop_need(edit self, name: Name) {
   if not @needs.has(name) { fail Refusal.no_need(name) }
   @needs.remove(name)
+}
+
+// A full table still has room for a row that replaces one.
+fn check_room<K: store.SavedKey, V: Copy + Owned>(
+  rows: store.Table<K, V>,
+  key: K,
+  limit: Int,
+  things: Str,
+) {
+  if rows.size() >= limit and not rows.has(key) { fail Refusal.too_many(limit, things) }
 }
