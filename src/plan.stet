@@ -51,7 +51,12 @@ pub type Plan {
   pub readonly revision: Int = 0,
   pub readonly schedule: Schedule = Schedule {},
   pub readonly route: Route? = none,
-  route_changed_in: Int = 0,
+
+  // An edit to the route has to cite this revision or a later one. Every accepted edit sets it,
+  // even one that leaves the route as it was, so that nobody undoes or overwrites an edit that they
+  // haven't seen. A new map sets it only if it changes the route.
+  stale_before: Int = 0,
+
   pub readonly stations: store.Table<Name, Station> = store.Table(max_rows: max_stations),
   pub readonly posts: store.Table<Name, Post> = store.Table(),
   pub readonly bars: Bars = store.Table(max_rows: max_bars),
@@ -64,7 +69,7 @@ pub type Plan {
 
 pub fn Plan.new() -> Plan { Plan {} }
 
-pub Plan is store.Tables
+pub Plan is store.Tables { stale_before as "route_changed_in" }  // Saved data has that name.
 
 pub const database = saved_state.Database<Plan>.new()
 
@@ -75,8 +80,8 @@ pub Plan is saved_state.Stored {
     proved require kept_is_next
 
     // `apply` refuses anyone who hasn't seen the revision that's noted here.
-    is_noted = after.route_changed_in == after.revision
-      or (after.route == before.route and after.route_changed_in == before.route_changed_in)
+    is_noted = after.stale_before == after.revision
+      or (after.route == before.route and after.stale_before == before.stale_before)
     kept_is_noted = tx.keeps_rule("a change to the route makes earlier revisions stale", is_noted)
     proved require kept_is_noted
   }

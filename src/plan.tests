@@ -139,8 +139,8 @@ test "a new route can't be saved unless earlier revisions become stale" {
   before = plan_after([draw_loop])
   rerouted = plan_after([draw_loop, "REROUTE 1 mill school bridge"])
   expect may_save(before, rerouted)
-  expect not may_save(before, Plan { ..rerouted, route_changed_in: 1 })
+  expect not may_save(before, Plan { ..rerouted, stale_before: 1 })
 
-  forgetful = Plan { ..plan_after([draw_loop]), revision: 2, route_changed_in: 0 }
+  forgetful = Plan { ..plan_after([draw_loop]), revision: 2, stale_before: 0 }
   expect not may_save(before, forgetful)
 }

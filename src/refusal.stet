@@ -11,7 +11,7 @@ pub type Refusal =
   | no_junction(Text)
   | no_way(from: Text, to: Text)
   | goes_nowhere
-  | stale(changed_in: Int)
+  | stale(revision: Int)
   | future_revision
   | not_on_route(visit: Text)
   | ambiguous(junction: Text, visits: Int)
@@ -59,7 +59,7 @@ pub fn Refusal.sentence(self) -> Text {
     :no_junction(junction) => "{junction} isn't on the map"
     :no_way(from, to) => "no streets lead from {from} to {to}"
     :goes_nowhere => "that wouldn't run along any street"
-    :stale(changed_in) => "the route changed in revision {changed_in}, so look at it again"
+    :stale(revision) => "the route changed in revision {revision}, so look at it again"
     :future_revision => "there's no such revision yet"
     :not_on_route(visit) => "{visit} isn't on the route"
     :ambiguous(junction, visits) => "say which of {junction}#1 to {junction}#{visits} you mean"

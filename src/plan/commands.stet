@@ -30,24 +30,22 @@ spec fn times_taken(drawn: Route?, ends: (Junction, Junction)) -> Int {
 pub fn Plan.apply(edit self, change: Change, town: City) -> Int {
   // Nobody overwrites a change to the route that they haven't seen.
   claim identical(@route, old @route)
-    or (change is :edit_route(seen, _)
-      and seen >= old @route_changed_in
-      and @route_changed_in == @revision)
-  claim @route_changed_in
-    == if succeeds and change is :edit_route(_, _) { @revision } else { old @route_changed_in }
+    or (change is :edit_route(seen, _) and seen >= old @stale_before and @stale_before == @revision)
+  claim @stale_before
+    == if succeeds and change is :edit_route(_, _) { @revision } else { old @stale_before }
 
   // An edit to the route that's confirmed is made, and one that's up to date isn't called stale.
   claim if succeeds and change is :edit_route(_, how) {
     @route == (old self).edited_route(how, town)
   }
 
-  claim if change is :edit_route(seen, how) and old @route_changed_in <= seen <= old @revision {
+  claim if change is :edit_route(seen, how) and old @stale_before <= seen <= old @revision {
     if (old self).edited_route(how, town) succeeds { succeeds }
   }
 
   // **Nobody undoes an edit that they haven't seen,** even one that left the route as it was.
   claim if succeeds and change is :edit_route(seen, :undo) {
-    old @route_changed_in <= seen <= old @revision
+    old @stale_before <= seen <= old @revision
   }
 
   // **Whatever leaves the route as it was leaves the step back too.** That's the route from just
@@ -146,14 +144,14 @@ pub fn Plan.apply(edit self, change: Change, town: City) -> Int {
     :set_margins(margins) => @schedule.margins = margins
     :edit_route(seen, how) => {
       if seen > @revision { fail Refusal.future_revision }
-      if seen < @route_changed_in { fail Refusal.stale(@route_changed_in) }
+      if seen < @stale_before { fail Refusal.stale(@stale_before) }
       edited = @edited_route(how, town)
       if edited != @route {
         @step_back = if how is :undo { none } else { @route.map(drawn => Frozen.of(drawn)) }
         @route = edited
       }
 
-      @route_changed_in = @revision + 1
+      @stale_before = @revision + 1
     }
     :edit_station(name, how) => @edit_station(name, how, town)
     :assign(marshal, junctions) => @assign(marshal, junctions, town)

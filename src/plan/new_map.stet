@@ -33,7 +33,7 @@ pub fn Plan.remeasure(edit self, town: City) -> Bool fails Misfit {
   // Whoever saw the route before it changed has to look again, and nobody else.
   claim if succeeds {
     @revision == old @revision + (if result { 1 } else { 0 })
-      and @route_changed_in == if @route == old @route { old @route_changed_in } else { @revision }
+      and @stale_before == if @route == old @route { old @stale_before } else { @revision }
       and (result or @route == old @route)
   }
 
@@ -44,7 +44,7 @@ pub fn Plan.remeasure(edit self, town: City) -> Bool fails Misfit {
 
   if measured != @route {
     @route = measured
-    @route_changed_in = @revision + 1
+    @stale_before = @revision + 1
     has_changed = true
   }
 
