@@ -112,7 +112,7 @@ pub fn of(plan: Plan, marshals: Set<Text>) -> Sheet {
   times = closings.of(laid, plan.schedule)
   closed = closing_rows(laid, times)
   for_marshals = marshal_rows(plan.posts, closed)
-  for_organizers = with_planning_rows(with_posts(closed, for_marshals), plan, marshals, times)
+  for_organizers = organizer_rows(closed, for_marshals, plan, marshals, times)
   prove every junction: Junction {
     (for_organizers.get("junction/{junction}") else "open")
       == (shown_closings.get("junction/{junction}") else "open")
@@ -132,16 +132,30 @@ fn laid_out(route: Route?, bars: Bars) -> Course? {
   route.map(drawn => course.lay_out(drawn, bars))
 }
 
-fn with_planning_rows(take shown: Rows, plan: Plan, marshals: Set<Text>, times: Closings) -> Rows {
-  proved require has_no_vacancies(shown)
-  claim every junction: Junction {
-    result.get("junction/{junction}") == (old shown).get("junction/{junction}")
+// Organizers get every closing, and with them the posts, the bars and `starts`.
+fn organizer_rows(
+  take closed: Rows,
+  for_marshals: Map<Text, Rows>,
+  plan: Plan,
+  marshals: Set<Text>,
+  times: Closings,
+) -> Rows {
+  proved require has_no_vacancies(closed)
+  proved require every _, own in for_marshals {
+    has_times_of(own, closed) and has_no_vacancies(own)
   }
 
-  claim if shows_closings(old shown, times) { shows_closings(result, times) }
+  claim every junction: Junction {
+    (result.get("junction/{junction}") else "open")
+      == ((old closed).get("junction/{junction}") else "open")
+  }
+
+  claim if shows_closings(old closed, times) { shows_closings(result, times) }
   claim shows_starts(result, plan, times)
   claim shows_vacancies(result, plan.posts, marshals)
 
+  var shown = closed
+  add_posts(edit shown, for_marshals)
   add_vacancies(edit shown, plan.posts, marshals)
   add_bars(edit shown, plan.bars, times)
   add_starts(edit shown, plan, times)

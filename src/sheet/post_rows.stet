@@ -35,22 +35,20 @@ fn post_rows(marshal: Str, post: Post, closed: Rows) -> Rows {
 }
 
 // Organizers get every marshal's rows too.
-fn with_posts(take closed: Rows, for_marshals: Map<Text, Rows>) -> Rows {
-  proved require every _, own in for_marshals { has_times_of(own, closed) }
-  claim every key, value in old closed { result.get(key) == value }
-  claim has_times_of(result, old closed)
-  claim if has_no_vacancies(old closed)
+fn add_posts(edit shown: Rows, for_marshals: Map<Text, Rows>) {
+  proved require every _, own in for_marshals { has_times_of(own, shown) }
+  claim every key, value in old shown { shown.get(key) == value }
+  claim has_times_of(shown, old shown)
+  claim if has_no_vacancies(old shown)
       and (every _, own in for_marshals { has_no_vacancies(own) }) {
-    has_no_vacancies(result)
+    has_no_vacancies(shown)
   }
 
   for _, own in for_marshals {
     for key, value in own {
-      if not closed.has(key) { closed[key] = value }
+      if not shown.has(key) { shown[key] = value }
     }
   }
-
-  closed
 }
 
 spec fn has_no_vacancies(shown: Rows) -> Bool {
