@@ -69,38 +69,39 @@ spec fn corners_clash(
   }
 }
 
-pub fn of(laid: Course?, timing: Schedule) -> Closings {
+pub fn of(maybe_laid: Course?, timing: Schedule) -> Closings {
   // **A street is closed for every pass,** in either direction, and so is a junction.
-  claim if laid is some(run) { result.protects_course(run, timing) }
+  claim if maybe_laid is some(laid) { result.protects_course(laid, timing) }
 
   // A place's closings clash with just the times that one of its passes does.
   claim every place: Place, from: Int, until: Int {
     if from < until {
       result.clash(place, from, until)
-        == (laid is some(run)
-          and (legs_clash(run.legs, timing, place, from, until)
-            or corners_clash(run.corners(), timing, place, from, until)))
+        == (maybe_laid is some(laid)
+          and (legs_clash(laid.legs, timing, place, from, until)
+            or corners_clash(laid.corners(), timing, place, from, until)))
     }
   }
 
   var closings = Closings {}
-  run = laid else return closings
-  for at, leg in run.legs {
+  laid = maybe_laid else return closings
+  for at, leg in laid.legs {
     invariant every place: Place, from: Int, until: Int {
       if from < until {
-        closings.clash(place, from, until) == legs_clash(run.legs[..at], timing, place, from, until)
+        closings.clash(place, from, until)
+          == legs_clash(laid.legs[..at], timing, place, from, until)
       }
     }
 
     closings.close(:street(leg.street.ends()), timing.window(leg.start, leg.end))
   }
 
-  corners = run.corners()
+  corners = laid.corners()
   for at, corner in corners {
     invariant every place: Place, from: Int, until: Int {
       if from < until {
         closings.clash(place, from, until)
-          == (legs_clash(run.legs, timing, place, from, until)
+          == (legs_clash(laid.legs, timing, place, from, until)
             or corners_clash(corners[..at], timing, place, from, until))
       }
     }
@@ -112,10 +113,10 @@ pub fn of(laid: Course?, timing: Schedule) -> Closings {
 }
 
 // Starting later clashes with a time just if the present start clashes with one as much earlier.
-pub proof fn move_with_start(laid: Course?, timing: Schedule, start: TimeOfDay) {
+pub proof fn move_with_start(maybe_laid: Course?, timing: Schedule, start: TimeOfDay) {
   spec delay = start - timing.start
-  claim if of(laid, timing) returns present
-      and of(laid, Schedule { ..timing, start }) returns moved {
+  claim if of(maybe_laid, timing) returns present
+      and of(maybe_laid, Schedule { ..timing, start }) returns moved {
     every place: Place, from: TimeOfDay, until: TimeOfDay {
       if from < until {
         moved.clash(place, from, until) == present.clash(place, from - delay, until - delay)

@@ -70,16 +70,16 @@ pub fn clear_starts(needed: [Need], times: Closings, start: TimeOfDay) -> List<M
 }
 
 // **A minute is listed exactly when starting then would leave every need clear.**
-pub proof fn starts_are_exact(needed: [Need], laid: Course?, timing: Schedule, minute: Int) {
+pub proof fn starts_are_exact(needed: [Need], maybe_laid: Course?, timing: Schedule, minute: Int) {
   require 0 <= minute < 1440
 
-  claim if closings.of(laid, timing) returns present
-      and closings.of(laid, Schedule { ..timing, start: 60 * minute }) returns moved
+  claim if closings.of(maybe_laid, timing) returns present
+      and closings.of(maybe_laid, Schedule { ..timing, start: 60 * minute }) returns moved
       and clear_starts(needed, present, timing.start) returns listed {
     include(listed, minute) == every need in needed { need.is_clear(moved) }
   }
 
-  closings.move_with_start(laid, timing, 60 * minute)
+  closings.move_with_start(maybe_laid, timing, 60 * minute)
 }
 
 fn rule_out(edit run_ends: List<Int>, need: Need, windows: [Window], start: TimeOfDay) {

@@ -67,7 +67,8 @@ pub fn of(plan: Plan, marshals: Set<Text>) -> Sheet {
     shows_cone(result.common, laid, drawn) and shows_course(result.common, laid, plan.schedule)
   }
 
-  claim shows_stations(result.common, plan.stations, laid_out(plan.route, plan.bars))
+  spec shown_course = laid_out(plan.route, plan.bars)
+  claim shows_stations(result.common, plan.stations, shown_course)
 
   // **No runner meets traffic.** The closing times that organizers are sent cover every pass along
   // a street and through a junction, by the plan's own start, paces and margins.
@@ -95,22 +96,22 @@ pub fn of(plan: Plan, marshals: Set<Text>) -> Sheet {
   claim shows_vacancies(result.for_organizers, plan.posts, marshals)
 
   // Each need's row, and `starts`, are written from the same closings as the organizers' rows.
-  spec shown_times = closings.of(laid_out(plan.route, plan.bars), plan.schedule)
+  spec shown_times = closings.of(shown_course, plan.schedule)
   claim shows_needs(result.needs, plan.needs, shown_times)
   claim shows_starts(result.for_organizers, plan, shown_times)
 
   // These leave the posts out, which `other_posts_are_hidden` relies on.
   claim identical(
     result.common,
-    common_rows(plan.schedule, plan.route, laid_out(plan.route, plan.bars), plan.stations),
+    common_rows(plan.schedule, plan.route, shown_course, plan.stations),
   )
   claim identical(result.needs, need_rows(plan.needs, shown_times))
-  spec shown_closings = closing_rows(laid_out(plan.route, plan.bars), shown_times)
+  spec shown_closings = closing_rows(shown_course, shown_times)
   claim every _, own in result.for_marshals { has_times_of(own, shown_closings) }
 
-  laid = laid_out(plan.route, plan.bars)
-  times = closings.of(laid, plan.schedule)
-  closed = closing_rows(laid, times)
+  maybe_laid = laid_out(plan.route, plan.bars)
+  times = closings.of(maybe_laid, plan.schedule)
+  closed = closing_rows(maybe_laid, times)
   for_marshals = marshal_rows(plan.posts, closed)
   for_organizers = organizer_rows(closed, for_marshals, plan, marshals, times)
   prove every junction: Junction {
@@ -121,13 +122,14 @@ pub fn of(plan: Plan, marshals: Set<Text>) -> Sheet {
   prove every _, own in for_marshals { has_times_of(own, for_organizers) }
   Sheet {
     revision: plan.revision,
-    common: common_rows(plan.schedule, plan.route, laid, plan.stations),
+    common: common_rows(plan.schedule, plan.route, maybe_laid, plan.stations),
     for_organizers,
     for_marshals,
     needs: need_rows(plan.needs, times),
   }
 }
 
+// There's no course until a route has been drawn.
 fn laid_out(route: Route?, bars: Bars) -> Course? {
   route.map(drawn => course.lay_out(drawn, bars))
 }

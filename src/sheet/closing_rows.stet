@@ -13,13 +13,13 @@ spec fn shows_closing(shown: Rows, place: Place, windows: List<Window>) -> Bool 
   }
 }
 
-fn closing_rows(laid: Course?, times: Closings) -> Rows {
-  claim if laid is not none { shows_closings(result, times) }
+fn closing_rows(maybe_laid: Course?, times: Closings) -> Rows {
+  claim if maybe_laid is not none { shows_closings(result, times) }
   claim has_no_vacancies(result)
 
   var closed = Rows()
-  run = laid else return closed
-  names = Map.of(run.legs, leg => (leg.street.ends(), leg.street.name))
+  laid = maybe_laid else return closed
+  names = Map.of(laid.legs, leg => (leg.street.ends(), leg.street.name))
   for place, windows in times.windows {
     invariant every done, earlier in times.windows {
       _rest.has(done) or shows_closing(closed, done, earlier)

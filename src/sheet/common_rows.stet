@@ -16,10 +16,14 @@ spec fn shows_course(common: Rows, laid: Course, timing: Schedule) -> Bool {
     and every i, spot in laid.markers() { common.get("marker/{i + 1}") == spot_text(spot) }
 }
 
-spec fn shows_stations(common: Rows, stations: store.Table<Name, Station>, laid: Course?) -> Bool {
+spec fn shows_stations(
+  common: Rows,
+  stations: store.Table<Name, Station>,
+  maybe_laid: Course?,
+) -> Bool {
   every name: Name {
     if stations.row(name) is some(station) {
-      common.get("station/{name}") == station_text(station, laid)
+      common.get("station/{name}") == station_text(station, maybe_laid)
     }
   }
 }
@@ -27,24 +31,24 @@ spec fn shows_stations(common: Rows, stations: store.Table<Name, Station>, laid:
 fn common_rows(
   timing: Schedule,
   route: Route?,
-  laid: Course?,
+  maybe_laid: Course?,
   stations: store.Table<Name, Station>,
 ) -> Rows {
-  proved require if (route, laid) is (some(drawn), some(run)) { run.follows(drawn) }
-  claim if (route, laid) is (some(drawn), some(run)) {
-    shows_cone(result, run, drawn) and shows_course(result, run, timing)
+  proved require if (route, maybe_laid) is (some(drawn), some(laid)) { laid.follows(drawn) }
+  claim if (route, maybe_laid) is (some(drawn), some(laid)) {
+    shows_cone(result, laid, drawn) and shows_course(result, laid, timing)
   }
 
-  claim shows_stations(result, stations, laid)
+  claim shows_stations(result, stations, maybe_laid)
   claim is_public(result)
 
   var common = schedule_rows(timing)
-  if (route, laid) is (some(drawn), some(run)) {
-    add_route(edit common, drawn, run)
-    add_course(edit common, run, timing)
+  if (route, maybe_laid) is (some(drawn), some(laid)) {
+    add_route(edit common, drawn, laid)
+    add_course(edit common, laid, timing)
   }
 
-  add_stations(edit common, stations, laid)
+  add_stations(edit common, stations, maybe_laid)
   common
 }
 
@@ -98,11 +102,11 @@ fn add_markers(edit common: Rows, markers: [Spot]) {
   for index, spot in markers { common["marker/{index + 1}"] = spot_text(spot) }
 }
 
-fn add_stations(edit common: Rows, stations: store.Table<Name, Station>, laid: Course?) {
-  claim shows_stations(common, stations, laid)
+fn add_stations(edit common: Rows, stations: store.Table<Name, Station>, maybe_laid: Course?) {
+  claim shows_stations(common, stations, maybe_laid)
   claim differ_only_under("station/", old common, common)
 
   for row in stations.all() {
-    common["station/{row.key()}"] = station_text(row.value(), laid)
+    common["station/{row.key()}"] = station_text(row.value(), maybe_laid)
   }
 }

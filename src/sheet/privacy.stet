@@ -61,9 +61,9 @@ pub proof fn other_posts_are_hidden(
   if of(one, marshals) returns first and of(other, other_marshals) returns second {
     spec (own, same) = (first.rows_for(member), second.rows_for(member))
     prove identical(laid_out(one.route, one.bars), laid_out(other.route, other.bars))
-    spec laid = laid_out(one.route, one.bars)
-    prove identical(closings.of(laid, one.schedule), closings.of(laid, other.schedule))
-    spec closed = closing_rows(laid, closings.of(laid, one.schedule))
+    spec maybe_laid = laid_out(one.route, one.bars)
+    prove identical(closings.of(maybe_laid, one.schedule), closings.of(maybe_laid, other.schedule))
+    spec closed = closing_rows(maybe_laid, closings.of(maybe_laid, one.schedule))
     prove has_times_of(own, closed)
     prove has_times_of(same, closed)
     prove every key: Text { own.has(key) == same.has(key) }

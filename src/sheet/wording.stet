@@ -25,15 +25,15 @@ fn length_text(meters: Int) -> Text {
   "{meters} exact"
 }
 
-fn station_text(station: Station, laid: Course?) -> Text {
+fn station_text(station: Station, maybe_laid: Course?) -> Text {
   match station {
     :pinned(spot) => {
-      distances = laid?.passes(spot) else []
+      distances = maybe_laid?.passes(spot) else []
       if distances.is_empty() { return "pinned {spot_text(spot)} off-course" }
       "pinned {spot_text(spot)} at {distances.map(distance => "{distance}").join(" ")}"
     }
     :floating(distance) => {
-      spot = laid?.spot_at(distance) else return "floating {distance} off-course"
+      spot = maybe_laid?.spot_at(distance) else return "floating {distance} off-course"
       "floating {distance} at {spot_text(spot)}"
     }
   }
