@@ -7,7 +7,10 @@ import ./sheet
 import ./staff { Member }
 
 pub type Node = a | b | c | d | e
-pub type Station = water | gel
+
+// Stations and needs share these names, to show that they're kept apart.
+pub type Label = water | gel
+
 pub type Marshal = mia | tom
 pub type Small = Int where 0 <= it <= 20
 pub type Minute = Int where 0 <= it < 1440
@@ -23,42 +26,44 @@ pub type Step =
   | retype(Retyped)
   | remove_turnaround(unseen: Small)
   | undo(unseen: Small)
-  | pin(Station, from: Node, to: Node, along: Along)
-  | float(Station, distance: u16)
-  | remove(Station)
-  | assign(Marshal, junctions: [Node; 3], count: Small)
+  | pin(Label, from: Node, to: Node, along: Along)
+  | float(Label, distance: u16)
+  | remove(Label)
+  | assign(Marshal, junctions: [Node; 3], left_out: Small)
   | set_start(u16)
   | set_paces(u16, u16)
   | set_margins(u16, u16)
   | bar(Node, Node)
   | unbar(Node, Node)
-  | need(Station, Wish)  // Needs take the stations' names, to show that they're separate.
-  | drop(Station)
+  | need(Label, Wish)
+  | drop(Label)
 
 // An edit that spells out what's already there.
 pub type Retyped = whole_route | street(Small) | turnaround
 
 pub type Along = near_end | far_end | partway(u16)
-pub type Place = pinned(from: Node, to: Node, meters: Int) | floating(distance: Int)
+pub type Station = pinned(from: Node, to: Node, meters: Int) | floating(distance: Int)
 
 // It's for a junction if there's no other end.
 pub data Wish { one: Node, other: Node?, from: Minute, until: Minute }
 
-pub data Drawing { route: List<Node> = [], base: Int = 0, spur: List<Node> = [] }
+pub data Drawing {
+  route: List<Node> = [],
+  base: Int = 0,          // The index in the route at which the spur leaves it.
+  spur: List<Node> = [],  // This begins with the base, and is empty if there's no turnaround.
+}
 
 pub data Model {
   unit: Int,  // Each street's length is a multiple of this.
   revision: Int = 0,
   route_revision: Int = 0,
-  route: List<Node> = [],
-  base: Int = 0,
-  spur: List<Node> = [],  // This begins with the base, and is empty if there's no turnaround.
+  drawn: Drawing = Drawing {},
   before_edit: Drawing = Drawing {},  // Its route is empty if there's nothing to undo.
-  stations: Map<Station, Place> = Map(),
+  stations: Map<Label, Station> = Map(),
   posts: Map<Marshal, List<Node>> = Map(),
   on_staff: List<Marshal> = [:mia, :tom],
   bars: Set<(Node, Node)> = Set(),  // Each is here both ways round.
-  needs: Map<Station, Wish> = Map(),
+  needs: Map<Label, Wish> = Map(),
   start: Int = 32_400,
   paces: (Int, Int) = (170, 540),
   margins: (Int, Int) = (15, 10),
@@ -94,22 +99,20 @@ fn spaced(nodes: [Node]) -> Text { nodes.map(node => "{node}").join(" ") }
 
 fn sixtieths(count: Int) -> Text { "{count / 60}:{(count % 60).zero_pad(2)}" }
 
-fn Model.visit(self, stop: Int) -> Text {
+fn Drawing.visit(self, stop: Int) -> Text {
   "{@route[stop]}#{@route[..stop + 1].count(node => node == @route[stop])}"
 }
 
-fn Model.drawing(self) -> Drawing { Drawing { route: @route, base: @base, spur: @spur } }
-
 // Returns the step's command, and whether it should be accepted.
 pub fn Model.take_step(edit self, step: Step) -> (Text, Bool) {
-  before = @drawing()
+  before = @drawn
   (command, is_allowed) = @carry_out(step)
   if is_allowed {
     @revision += 1
     match step {
       :bend(_) | :draw(_) | :retype(_) | :remove_turnaround(_) => {
         @route_revision = @revision
-        if @drawing() != before { @before_edit = before }
+        if @drawn != before { @before_edit = before }
       }
       :undo(_) => (@route_revision, @before_edit) = (@revision, Drawing {})
       else => {}
@@ -126,14 +129,14 @@ fn Model.carry_out(edit self, step: Step) -> (Text, Bool) {
     :retype(what) => @retype(what)
     :remove_turnaround(unseen) => {
       seen = @revision - unseen % 2
-      if seen >= @route_revision { (@base, @spur) = (0, []) }
+      if seen >= @route_revision { @drawn = Drawing { route: @drawn.route } }
       ("TURNAROUND {seen} OFF", seen >= @route_revision)
     }
     :undo(unseen) => {
       seen = @revision - unseen % 2
       ("UNDO {seen}", seen >= @route_revision and @undo())
     }
-    :pin(station, from, to, along) => {
+    :pin(name, from, to, along) => {
       length = @halves(from, to) / 2
       meters = match along {
         :near_end => 0
@@ -142,16 +145,18 @@ fn Model.carry_out(edit self, step: Step) -> (Text, Bool) {
       }
 
       is_on_map = from != to and meters <= length
-      if is_on_map { @stations[station] = :pinned(from, to, meters) }
-      ("PIN {station} {from} {to} {meters}", is_on_map)
+      if is_on_map { @stations[name] = :pinned(from, to, meters) }
+      ("PIN {name} {from} {to} {meters}", is_on_map)
     }
-    :float(station, distance) => {
-      if distance > 0 { @stations[station] = :floating(distance) }
-      ("FLOAT {station} {distance}", distance > 0)
+    :float(name, distance) => {
+      if distance > 0 { @stations[name] = :floating(distance) }
+      ("FLOAT {name} {distance}", distance > 0)
     }
-    :remove(station) => ("REMOVE {station}", @stations.swap_remove(station) is not none)
-    :assign(marshal, nodes, count) => {
-      junctions = nodes[..3 - count % 4]
+    :remove(name) => ("REMOVE {name}", @stations.swap_remove(name) is not none)
+    :assign(marshal, nodes, left_out) => {
+      // Generated numbers lean toward 0, so counting what's left out keeps most posts from being
+      // empty.
+      junctions = nodes[..3 - left_out % 4]
       ends_post = junctions.is_empty() and @posts.get(marshal)?.is_empty() == false
       is_allowed = @on_staff.has(marshal) or ends_post
       if is_allowed { @posts[marshal] = Set.of(junctions).keys() }
@@ -191,45 +196,49 @@ fn Model.carry_out(edit self, step: Step) -> (Text, Bool) {
 
 fn Model.draw(edit self, nodes: [Node]) -> (Text, Bool) {
   route = @joined(nodes)
-  if route.size > 1 { (@route, @base, @spur) = (route, 0, []) }
+  if route.size > 1 { @drawn = Drawing { route } }
   ("ROUTE {@revision} {spaced(nodes)}", route.size > 1)
 }
 
 fn Model.retype(edit self, what: Retyped) -> (Text, Bool) {
   match what {
-    :whole_route => @draw(@route)
+    :whole_route => @draw(@drawn.route)
     :street(pick) => {
-      first = pick % (@route.size - 1)
-      @bend(:reroute(first, 1, @route[first], @route[first + 1]))
+      first = pick % (@drawn.route.size - 1)
+      @bend(:reroute(first, 1, @drawn.route[first], @drawn.route[first + 1]))
     }
-    :turnaround if @spur.is_empty() => @carry_out(:remove_turnaround(0))
-    :turnaround => @set_turnaround(@base, copy @spur[1..])
+    :turnaround if @drawn.spur.is_empty() => @carry_out(:remove_turnaround(0))
+    :turnaround => @set_turnaround(@drawn.base, copy @drawn.spur[1..])
   }
 }
 
 fn Model.bend(edit self, how: Bend) -> (Text, Bool) {
   match how {
     :reroute(pick, length, via, onward) => {
-      first = pick % @route.size
-      last = min(first + length % 4, @route.size - 1)
-      command = "REROUTE {@revision} {@visit(first)} {via} {onward} {@visit(last)}"
-      (command, @reroute(first, last, @joined([@route[first], via, onward, @route[last]])))
+      first = pick % @drawn.route.size
+      last = min(first + length % 4, @drawn.route.size - 1)
+      command = "REROUTE {@revision} {@drawn.visit(first)} {via} {onward} {@drawn.visit(last)}"
+      (
+        command,
+        @drawn.reroute(first, last, @joined([
+          @drawn.route[first],
+          via,
+          onward,
+          @drawn.route[last],
+        ])),
+      )
     }
-    :turnaround(pick, via, end) => @set_turnaround(pick % @route.size, [via, end])
+    :turnaround(pick, via, end) => @set_turnaround(pick % @drawn.route.size, [via, end])
   }
 }
 
 fn Model.set_turnaround(edit self, stop: Int, onward: [Node]) -> (Text, Bool) {
-  spur = @joined([@route[stop]] + onward)
-  if spur.size > 1 {
-    @base = stop
-    @spur = spur
-  }
-
-  ("TURNAROUND {@revision} {@visit(stop)} {spaced(onward)}", spur.size > 1)
+  spur = @joined([@drawn.route[stop]] + onward)
+  if spur.size > 1 { @drawn = Drawing { route: @drawn.route, base: stop, spur } }
+  ("TURNAROUND {@revision} {@drawn.visit(stop)} {spaced(onward)}", spur.size > 1)
 }
 
-fn Model.reroute(edit self, first: Int, last: Int, stretch: [Node]) -> Bool {
+fn Drawing.reroute(edit self, first: Int, last: Int, stretch: [Node]) -> Bool {
   if stretch.is_empty() { return false }
   route = @route[..first] + stretch + @route[last + 1..]
   if route.size == 1 { return false }
@@ -252,11 +261,11 @@ fn Model.reroute(edit self, first: Int, last: Int, stretch: [Node]) -> Bool {
 fn Model.undo(edit self) -> Bool {
   earlier = @before_edit
   if earlier.route.is_empty() { return false }
-  if @bars.any(ends => times_along(earlier.route, ends) > times_along(@route, ends)) {
+  if @bars.any(ends => times_along(earlier.route, ends) > times_along(@drawn.route, ends)) {
     return false
   }
 
-  (@route, @base, @spur) = (earlier.route, earlier.base, earlier.spur)
+  @drawn = earlier
   true
 }
 
@@ -277,8 +286,8 @@ fn Model.runs_along(self, nodes: [Node]) -> List<Run> {
 
 // Carries the cone out half a meter at a time, until the course is long enough or it meets a bar.
 fn Model.runs_to_cone(self) -> List<Run> {
-  var halves = @runs_along(@route).sum(run => run.exit), out = List<Run>()
-  for whole in @runs_along(@spur) {
+  var halves = @runs_along(@drawn.route).sum(run => run.exit), out = List<Run>()
+  for whole in @runs_along(@drawn.spur) {
     if @bars.has((whole.near, whole.far)) { break }
     var run = Run { ..whole, exit: 0 }
     while halves < 2 * 42_195 and run.exit < whole.exit {
@@ -295,7 +304,10 @@ fn Model.runs_to_cone(self) -> List<Run> {
 fn Model.runs(self) -> List<Run> {
   out = @runs_to_cone()
   back = out.reversed().map(run => Run { ..run, enter: run.exit, exit: 0 })
-  @runs_along(@route[..@base + 1]) + out + back + @runs_along(@route[@base..])
+  @runs_along(@drawn.route[..@drawn.base + 1])
+    + out
+    + back
+    + @runs_along(@drawn.route[@drawn.base..])
 }
 
 // A position in half meters from the end that comes first in the alphabet.
@@ -315,7 +327,11 @@ data Diary {
 }
 
 fn Model.run_race(self) -> Diary {
-  var diary = Diary { corners: [(@route[0], 0)], closings: [("junction/{@route[0]}", 0, 0)] }
+  var diary = Diary {
+    corners: [(@drawn.route[0], 0)],
+    closings: [("junction/{@drawn.route[0]}", 0, 0)],
+  }
+
   for run in @runs() {
     (start, end) = (diary.halves, diary.halves + (run.exit - run.enter).abs())
     (low, high, enter) = @position(run.near, run.far, run.enter)
@@ -445,10 +461,11 @@ fn Model.common_rows(self, diary: Diary) -> Map<Text, List<Text>> {
   rows["start"] = [clock(@start)]
   rows["paces"] = ["{sixtieths(@paces.0)} {sixtieths(@paces.1)}"]
   rows["margins"] = ["{@margins.0} {@margins.1}"]
-  rows["route"] = [spaced(@route)]
-  if not @spur.is_empty() {
-    rows["turnaround"] = ["{@visit(@base)} {spaced(@spur[1..])}"]
-    run = @runs_to_cone().last() else Run { near: @spur[0], far: @spur[1], enter: 0, exit: 0 }
+  rows["route"] = [spaced(@drawn.route)]
+  if not @drawn.spur.is_empty() {
+    rows["turnaround"] = ["{@drawn.visit(@drawn.base)} {spaced(@drawn.spur[1..])}"]
+    run = @runs_to_cone().last()
+      else Run { near: @drawn.spur[0], far: @drawn.spur[1], enter: 0, exit: 0 }
     rows["cone"] = ["{run.near} {run.far} {F64(run.exit) / 2.0}"]
   }
 
@@ -462,13 +479,13 @@ fn Model.common_rows(self, diary: Diary) -> Map<Text, List<Text>> {
   }
 
   for km in 1..=meters / 1000 { rows["marker/{km}"] = @positions_after(diary, 1000 * km) }
-  for station, place in @stations { rows["station/{station}"] = @station_values(diary, place) }
+  for name, station in @stations { rows["station/{name}"] = @station_values(diary, station) }
 
   rows
 }
 
-fn Model.station_values(self, diary: Diary, place: Place) -> List<Text> {
-  match place {
+fn Model.station_values(self, diary: Diary, station: Station) -> List<Text> {
+  match station {
     :pinned(from, to, meters) => {
       drinks = @drinks(diary, from, to, meters).map(halves => "{halves / 2}").join(" ")
       ["pinned {from} {to} {meters} {if drinks == "" { "off-course" } else { "at {drinks}" }}"]
@@ -612,14 +629,14 @@ test "the sheet agrees with a runner's diary, as bars come and go" (
 test "the sheet agrees with a runner's diary, as the course moves around its needs" (
   unit: Unit,
   post: [Node; 3],
-  rounds: [(Station, Wish, Bend, Step); 3],
+  rounds: [(Label, Wish, Bend, Step); 3],
 ) {
   steps = rounds.flat_map(((name, wish, bend, step)) => {
     ordered = Wish { ..wish, from: min(wish.from, wish.until), until: max(wish.from, wish.until) }
     [Step.need(name, ordered), :bend(bend), step]
   })
 
-  expect_agreement(unit, [:assign(:mia, post, 0)] + steps)
+  expect_agreement(unit, [:assign(:mia, post, left_out: 0)] + steps)
 }
 
 test "the sheet agrees with a runner's diary, as edits are undone" (

@@ -166,8 +166,8 @@ test "every mirror agrees with the model, as marshals are posted, leave and come
       expect ann.ask(expected.take_step(step).0).starts_with("OK ")
     }
 
-    for i, (marshal, junctions, count, is_listed) in rounds {
-      (command, is_allowed) = expected.take_step(:assign(marshal, junctions, count))
+    for i, (marshal, junctions, left_out, is_listed) in rounds {
+      (command, is_allowed) = expected.take_step(:assign(marshal, junctions, left_out))
       expect ann.ask(command).starts_with(if is_allowed { "OK " } else { "ERR missing" })
       expected.expect_rows(ann.rows)
 
