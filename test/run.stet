@@ -65,28 +65,32 @@ fn sign_in(port: net.Port, name: Str, role: Str) -> (net.Conn, Text) {
   (client, received)
 }
 
-// Returns all that arrives until the command is confirmed as that revision.
-fn change(client: net.Conn, command: Str, revision: Int) -> Text {
-  client.add("{command}\n".bytes)
-  read_through(client, "OK {revision}\n")
+// The only client who gives commands, so each has to be confirmed as the next revision.
+type Organizer { connection: net.Conn, revision: Int = 0 }
+
+// Returns all that arrives until the command is confirmed.
+fn Organizer.change(edit self, command: Str) -> Text {
+  @connection.add("{command}\n".bytes)
+  @revision += 1
+  read_through(@connection, "OK {@revision}\n")
 }
 
-fn check_marshals_follow_a_reroute(port: net.Port, ann: net.Conn) {
+fn check_marshals_follow_a_reroute(port: net.Port, edit ann: Organizer) {
   var marshals = List<net.Conn>()
   for i in 0..marshal_count {
     (marshal, first_rows) = sign_in(port, "m{i}", "marshal")
     if first_rows.contains("SET junction/") { panic("a marshal with no post got closing times") }
     marshals.push(marshal)
-    _ = change(ann, "ASSIGN m{i} {i}-0", i + 1)
+    _ = ann.change("ASSIGN m{i} {i}-0")
   }
 
-  _ = change(ann, "ROUTE 200 0-0 200-0 200-190", 201)
-  _ = change(ann, "TURNAROUND 201 200-100 150-100", 202)
-  update = change(ann, "REROUTE 202 1-0 1-1 2-1 2-0", 203)
+  _ = ann.change("ROUTE {ann.revision} 0-0 200-0 200-190")
+  _ = ann.change("TURNAROUND {ann.revision} 200-100 150-100")
+  update = ann.change("REROUTE {ann.revision} 1-0 1-1 2-1 2-0")
   if not update.contains("SET cone 186-100 185-100 97.5\n") { panic("the cone didn't slide") }
 
   for i, marshal in marshals {
-    received = read_through(marshal, "REV 203\n")
+    received = read_through(marshal, "REV {ann.revision}\n")
     own = received.count("SET junction/{i}-0 ")
     if own == 0 or received.count("SET junction/") != own { panic("a marshal got the wrong times") }
   }
@@ -113,35 +117,38 @@ fn check_one_marshal_shuts_nobody_out(port: net.Port) {
 }
 
 // Runners pass each of 200 stations 6,000 times.
-fn plan_largest_course(ann: net.Conn) {
-  for i in 0..200 { _ = change(ann, "PIN water-{i} a b 2", 204 + i) }
+fn plan_largest_course(edit ann: Organizer) {
+  for i in 0..200 { _ = ann.change("PIN water-{i} a b 2") }
 
-  draw_most_laps(ann, 403)
+  draw_most_laps(edit ann)
 }
 
-fn draw_most_laps(ann: net.Conn, revision: Int) {
+fn draw_most_laps(edit ann: Organizer) {
   laps = " b a".repeat(1000)
-  _ = change(ann, "ROUTE {revision} a{laps}", revision + 1)
-  _ = change(ann, "TURNAROUND {revision + 1} a#1{laps}", revision + 2)
+  _ = ann.change("ROUTE {ann.revision} a{laps}")
+  _ = ann.change("TURNAROUND {ann.revision} a#1{laps}")
 }
 
 // Adds 2,000 bars, which make ten walls with a gap at one end. Every marshal is then posted at a
 // junction with 200 needs, which each clash with 3,001 closings.
-fn plan_most_bars_and_needs(port: net.Port, ann: net.Conn) {
-  var commands: List<Text> = ["ROUTE 405 a b", "START 0:01", "PACES 20:00 20:00", "MARGINS 0 0"]
+fn plan_most_bars_and_needs(port: net.Port, edit ann: Organizer) {
+  _ = ann.change("ROUTE {ann.revision} a b")
+  last_edit = ann.revision  // None of the commands below makes this stale.
+
+  var commands: List<Text> = ["START 0:01", "PACES 20:00 20:00", "MARGINS 0 0"]
   for i in 0..2_000 {
     commands.push("BAR {i / 200}-{i % 200} {i / 200 + 1}-{i % 200}")
   }
 
   for i in 0..marshal_count { commands.push("ASSIGN m{i} a") }
   for i in 0..200 { commands.push("NEED bus-{i} 0:00 23:59 a") }
-  for i, command in commands { _ = change(ann, command, 406 + i) }
+  for command in commands { _ = ann.change(command) }
 
-  if not change(ann, "ROUTE 406 0-0 1-0", 2_810).contains("SET length 40100 ") {
+  if not ann.change("ROUTE {last_edit} 0-0 1-0").contains("SET length 40100 ") {
     panic("the route didn't go around the wall")
   }
 
-  draw_most_laps(ann, 2_810)
+  draw_most_laps(edit ann)
   (_, rows) = sign_in(port, "m7", "marshal")
   if rows.count(",10:01:00..10:01:00\n") != 201 { panic("a marshal didn't get every clash") }
 }
@@ -150,22 +157,23 @@ fn main() {
   port = settings.port("PORT") else panic("PORT isn't set")
   io.save("grid.map", grid_map())
   server = start_server(port)
-  (ann, _) = sign_in(port, "ann", "organizer")
+  var ann = Organizer { connection: sign_in(port, "ann", "organizer").0 }
   check_one_marshal_shuts_nobody_out(port)
-  check_marshals_follow_a_reroute(port, ann)
-  plan_largest_course(ann)
-  plan_most_bars_and_needs(port, ann)
-  _ = change(ann, "ROUTE 2812 a b", 2_813)
-  if not change(ann, "UNDO 2813", 2_814).contains("SET length 30000 short 12195\n") {
+  check_marshals_follow_a_reroute(port, edit ann)
+  plan_largest_course(edit ann)
+  plan_most_bars_and_needs(port, edit ann)
+  _ = ann.change("ROUTE {ann.revision} a b")
+  if not ann.change("UNDO {ann.revision}").contains("SET length 30000 short 12195\n") {
     panic("the undo didn't bring the largest course back")
   }
 
-  draw_most_laps(ann, 2_814)
+  draw_most_laps(edit ann)
 
   _ = exec.stop(server, :kill, 10s)
   restarted = start_server(port)
-  (ann_again, rows) = sign_in(port, "ann", "organizer")
-  if not rows.ends_with("REV 2816\nOK ann organizer\n")
+  (connection, rows) = sign_in(port, "ann", "organizer")
+  ann.connection = connection
+  if not rows.ends_with("REV {ann.revision}\nOK ann organizer\n")
       or not rows.contains("SET length 30000 short 12195\n")
       or rows.count("SET station/") != 200
       or rows.count("SET barred/") != 2_000
@@ -173,8 +181,8 @@ fn main() {
     panic("the course didn't survive the kill")
   }
 
-  _ = change(ann_again, "REROUTE 2816 a#1 b#1", 2_817)
-  if not change(ann_again, "UNDO 2817", 2_818).contains("SET length 10000 short 32195\n") {
+  _ = ann.change("REROUTE {ann.revision} a#1 b#1")
+  if not ann.change("UNDO {ann.revision}").contains("SET length 10000 short 32195\n") {
     panic("the step back didn't survive the kill, and an edit that changed nothing")
   }
 
