@@ -15,7 +15,6 @@
 12. Organizers see a post as vacant exactly when its marshal isn't in `MARSHALS`.
 
 ## Other rules
-- Planners, traffic staff and volunteer leads are all organizers, with equal rights.
 - A course that's short or over is accepted and shown as such, so that it can be mended in several steps.
 - There's one turnaround, and a reroute leaves it at its junction. A reroute that bypasses that junction is refused, even if a bar is what sent it around.
 - A turnaround at the very end of a rerouted stretch stays at its end. One at the very beginning stays at the beginning, even if the stretch ends at that same visit.
@@ -25,7 +24,6 @@
 - A street closes as a whole block, even if runners turn at a cone partway along it. It reopens between two passes if the margins leave a gap, even one of seconds.
 - Stations, posts, bars, needs and the schedule take no revision, so the later of two changes to the same one wins.
 - Barring a street again makes a new revision, in which no row changes. Neither that nor replacing a need counts toward a limit.
-- A need of a street goes to no marshal, not even one who has both of its junctions.
 - Until a route is drawn, every bar is `off-course`, every need is `clear`, and `starts` is the whole day.
 - On a new map, a pin partway along a street is still measured from the end that `PIN` named first, and the street has to stay longer than that.
 - A new map that changes a length or a name on the route or the spur makes earlier revisions stale. One that only changes other streets doesn't, even those that `UNDO` would bring back.
