@@ -218,15 +218,8 @@ fn Model.bend(edit self, how: Bend) -> (Text, Bool) {
       first = pick % @drawn.route.size
       last = min(first + length % 4, @drawn.route.size - 1)
       command = "REROUTE {@revision} {@drawn.visit(first)} {via} {onward} {@drawn.visit(last)}"
-      (
-        command,
-        @drawn.reroute(first, last, @joined([
-          @drawn.route[first],
-          via,
-          onward,
-          @drawn.route[last],
-        ])),
-      )
+      stretch = @joined([@drawn.route[first], via, onward, @drawn.route[last]])
+      (command, @drawn.reroute(first, last, stretch))
     }
     :turnaround(pick, via, end) => @set_turnaround(pick % @drawn.route.size, [via, end])
   }
@@ -304,10 +297,8 @@ fn Model.runs_to_cone(self) -> List<Run> {
 fn Model.runs(self) -> List<Run> {
   out = @runs_to_cone()
   back = out.reversed().map(run => Run { ..run, enter: run.exit, exit: 0 })
-  @runs_along(@drawn.route[..@drawn.base + 1])
-    + out
-    + back
-    + @runs_along(@drawn.route[@drawn.base..])
+  (route, base) = (@drawn.route, @drawn.base)
+  @runs_along(route[..base + 1]) + out + back + @runs_along(route[base..])
 }
 
 // A position in half meters from the end that comes first in the alphabet.
