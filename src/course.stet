@@ -9,8 +9,6 @@ pub const race_meters = 42_195
 // meters from the start line even if the cone stands on a half.
 pub data Leg { street: Street, start: Int, end: Int, turns_back: Bool = false }
 
-pub fn Leg.meters(self) -> Int { @end - @start }
-
 pub fn Leg.exit(self) -> Junction {
   if @turns_back { @street.from } else { @street.to }
 }
